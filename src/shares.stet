@@ -1,0 +1,112 @@
+// The agreed shares, and the file in which people write them.
+import json { Json }
+import system
+import time
+
+const max_slots = 1000      // Each slot is a file that waiters keep trying.
+const max_share = 10_000    // This is enough for hundredths of a percent.
+const max_name_bytes = 200  // A title has to fit in the name of a ticket's file.
+
+pub type Slot = Int where 1 <= it <= max_slots
+pub type Share = Int where 1 <= it <= max_share
+pub type HalfLife = time.Seconds where 1s <= it <= 8760h
+
+pub data Title { name: Text, share: Share }
+pub data Division { name: Text, share: Share, titles: List<Title> = [] }
+
+// `slots` is how many there are, and they're numbered from 1.
+pub data Agreement { slots: Slot, half_life: HalfLife, divisions: List<Division> }
+
+pub Agreement is Json
+
+pub fn Agreement.has_title(self, name: Str) -> Bool {
+  @divisions.any(division => division.titles.any(title => title.name == name))
+}
+
+pub table Mistake   | message: Str {
+  unknown_line      | "expected slots, half-life, division or title"
+  bad_slots         | "the slots have to be a whole number from 1 to 1000"
+  bad_half_life     | "the half-life has to be from 1s to 365d, such as 90m or 2h"
+  repeated_setting  | "this is set twice"
+  bad_share         | "expected a name, and then a share from 1 to 10000"
+  bad_name          | "a name can't have a slash or a control character, or be over 200 bytes"
+  repeated_name     | "this name is used twice"
+  title_comes_first | "a title has to come after its division"
+  no_slots          | "there's no line for the slots, such as: slots 4"
+  no_half_life      | "there's no line for the half-life, such as: half-life 2h"
+  no_titles         | "there are no titles"
+}
+
+// `line_number` is none if the mistake is something that the file lacks.
+pub data BadShares { mistake: Mistake, line_number: Int? = none }
+
+BadShares is Shown {
+  fn text(self) -> LogLine {
+    message = system.unquoted_line(@mistake.message)
+    if @line_number is some(number) { "line {number}: {message}" } else { message }
+  }
+}
+
+// What has been read so far.
+data Draft { slots: Slot? = none, half_life: HalfLife? = none, divisions: List<Division> = [] }
+
+pub fn parse(text: Str) -> Agreement {
+  var draft = Draft {}
+  for index, line in text.trim_prefix("\u{feff}").lines() {
+    words = line.words().list()
+    if words.is_empty() or words[0].starts_with("#") { continue }
+    draft.add_line(words) catch mistake { fail BadShares { mistake, line_number: index + 1 } }
+  }
+
+  slots = draft.slots else fail BadShares { mistake: :no_slots }
+  half_life = draft.half_life else fail BadShares { mistake: :no_half_life }
+  if draft.divisions.all(division => division.titles.is_empty()) {
+    fail BadShares { mistake: :no_titles }
+  }
+
+  Agreement { slots, half_life, divisions: draft.divisions }
+}
+
+fn Draft.add_line(edit self, words: [Str]) {
+  match words {
+    ["slots", ..] => {
+      if @slots is not none { fail Mistake.repeated_setting }
+      [_, count] = words else fail Mistake.bad_slots
+      @slots = Slot.of(count.to_int() else fail Mistake.bad_slots) else fail Mistake.bad_slots
+    }
+    ["half-life", ..] => {
+      if @half_life is not none { fail Mistake.repeated_setting }
+      [_, length] = words else fail Mistake.bad_half_life
+      duration = time.parse_duration(length) else fail Mistake.bad_half_life
+      @half_life = HalfLife.of(duration) else fail Mistake.bad_half_life
+    }
+    ["division", ..] => {
+      (name, share) = name_and_share(words[1..])
+      if @divisions.any(division => division.name == name) { fail Mistake.repeated_name }
+      @divisions.push(Division { name, share })
+    }
+    ["title", ..] => {
+      (name, share) = name_and_share(words[1..])
+      if @divisions.any(division => division.titles.any(title => title.name == name)) {
+        fail Mistake.repeated_name
+      }
+
+      edit division = @divisions.last() else fail Mistake.title_comes_first
+      division.titles.push(Title { name, share })
+    }
+    else => fail Mistake.unknown_line
+  }
+}
+
+// The last word is the share, so a name may have several.
+fn name_and_share(words: [Str]) -> (Text, Share) {
+  if words.size < 2 { fail Mistake.bad_share }
+  number = words[words.size - 1].to_int() else fail Mistake.bad_share
+  share = Share.of(number) else fail Mistake.bad_share
+  name = words[..words.size - 1].join(" ")
+  if name.size > max_name_bytes or name.chars.any(c => c == '/' or c.is_unsafe_to_print()) {
+    fail Mistake.bad_name
+  }
+
+  (name, share)
+}

@@ -1,0 +1,66 @@
+const settings = "slots 2\nhalf-life 1h\n"
+
+test "a file with comments, indents and names of several words" {
+  text = """
+    # Agreed in January.
+    slots 4
+    half-life 1h30m
+
+    division news 3
+      title The   Daily 2
+      title weekly 1
+    division home 1
+      title café 5
+    """
+
+  expect parse(text) == Agreement {
+    slots: 4,
+    half_life: 90m,
+    divisions: [
+      Division {
+        name: "news",
+        share: 3,
+        titles: [Title { name: "The Daily", share: 2 }, Title { name: "weekly", share: 1 }],
+      },
+      Division { name: "home", share: 1, titles: [Title { name: "café", share: 5 }] },
+    ],
+  }
+
+  expect parse("\u{feff}" + text.replace("\n", "\r\n")) == parse(text)
+}
+
+fn expect_mistake(text: Str, mistake: Mistake, line_number: Int?) {
+  _ = parse(text) catch e {
+    expect e == BadShares { mistake, line_number }
+    return
+  }
+
+  expect false
+}
+
+test "each mistake is reported with its line" {
+  expect_mistake("slot 2", :unknown_line, 1)
+  expect_mistake("slots {each("0", "1001", "two", "", "1 2")}", :bad_slots, 1)
+  expect_mistake("\nhalf-life {each("999ms", "366d", "soon", "")}", :bad_half_life, 2)
+  expect_mistake(settings + each("slots 2", "half-life 1h"), :repeated_setting, 3)
+  expect_mistake(settings + "title a 1", :title_comes_first, 3)
+  expect_mistake("half-life 1h\ndivision a 1\ntitle b 1", :no_slots, none)
+  expect_mistake("slots 1\ndivision a 1\ntitle b 1", :no_half_life, none)
+  expect_mistake(settings + "division a 1", :no_titles, none)
+}
+
+test "names and shares are checked" {
+  expect_mistake("division {each("a", "1", "a 0", "a 10001", "a 1.5")}", :bad_share, 1)
+  expect_mistake("division {each("a/b", "a\u{1b}b", "n".repeat(201)[..])} 1", :bad_name, 1)
+  expect_mistake("division a 1\ndivision a 2", :repeated_name, 2)
+  expect_mistake("division a 1\ntitle t 1\ndivision b 1\ntitle t 1", :repeated_name, 4)
+}
+
+test "the limits themselves are allowed" {
+  agreed = parse("slots 1000\nhalf-life 365d\ndivision a 10000\ntitle {"n".repeat(200)} 1")
+  expect agreed.slots == 1000 and agreed.has_title("n".repeat(200)) and not agreed.has_title("a")
+}
+
+test "any text is either read or refused" (text: Text) {
+  _ = parse(settings + text) catch _ { return }
+}
