@@ -1,0 +1,137 @@
+// Which exports hold the slots, and what each title has been charged.
+//
+// All running exports are charged together, up to one recorded moment. So whoever records next
+// charges only the time since then, whichever process that is.
+import json { Json }
+import ./shares { Agreement, Slot }
+import ./usage { Account, Instant, Micros }
+
+// One export. `arrived` is the machine's uptime when it joined.
+pub data Ticket { arrived: Micros, pid: Int, title: Text }
+pub data Run { slot: Slot, ticket: Ticket, started: Micros }
+
+// A title that's dropped from the agreement keeps its account, in case it comes back.
+pub type Ledger {
+  pub readonly agreement: Agreement,
+  pub readonly recorded: Instant,
+  pub readonly runs: List<Run> = [],
+  pub readonly accounts: Map<Text, Account> = Map(),
+}
+  // No slot holds two exports.
+  // allow(slow-guard): there's one run for each of a few slots
+  claim every run in @runs { @runs.count(other => other.slot == run.slot) == 1 }
+
+pub Ledger is Json { is_saved = true }
+
+pub fn Ledger.new(agreement: Agreement, now: Instant) -> Ledger {
+  Ledger { agreement, recorded: now }
+}
+
+pub fn Ledger.account(self, title: Str) -> Account { @accounts.get(title) else Account {} }
+
+pub fn Ledger.slots_held_by(self, title: Str) -> Size {
+  @runs.count(run => run.ticket.title == title)
+}
+
+spec fn charged(accounts: Map<Text, Account>, title: Text) -> Int {
+  if accounts.get(title) is some(account) { account.total } else { 0 }
+}
+
+// Forgets the exports that were killed. `held` lists the slots that are locked, and `boot` names
+// the machine's present run.
+pub fn Ledger.drop_killed(edit self, boot: Str, held: [Slot]) {
+  claim @runs == (old @runs).filter(run => boot == @recorded.boot and held.has(run.slot))
+  claim identical(self, Ledger { ..old self, runs: @runs })
+
+  is_same_boot = boot == @recorded.boot
+  @runs.retain(run => is_same_boot and held.has(run.slot))
+}
+
+// Fades past use, and charges the exports that still hold their slots. `held` has to be found
+// after `now` is read, so that those slots were held for all the time that's charged.
+pub fn Ledger.record(edit self, now: Instant, held: [Slot]) {
+  claim @runs == (old @runs).filter(run => now.boot == old @recorded.boot and held.has(run.slot))
+  claim @agreement == old @agreement
+
+  // Each export that's still running is charged from the last recorded moment to this one, and
+  // nothing else is charged.
+  claim every title: Text {
+    charged(@accounts, title) - charged(old @accounts, title)
+      == @runs.count(run => run.ticket.title == title) * (@recorded.uptime - old @recorded.uptime)
+  }
+
+  // The recorded moment never goes back over time that has been charged.
+  claim @recorded.boot == now.boot
+  claim if now.boot == old @recorded.boot {
+    @recorded.uptime == max(now.uptime, old @recorded.uptime)
+  }
+
+  @drop_killed(now.boot, held)
+  if now.boot == @recorded.boot and now.uptime < @recorded.uptime { return }
+  elapsed = now.since(@recorded)
+  fade(edit @accounts, elapsed, @agreement.half_life)
+  charge(edit @accounts, @runs, elapsed, @agreement.half_life)
+  @recorded = now
+}
+
+fn fade(edit accounts: Map<Text, Account>, elapsed: Micros, half_life: shares.HalfLife) {
+  for _, edit account in accounts {
+    account.recent = usage.faded(account.recent, elapsed, half_life)
+  }
+}
+
+fn charge(
+  edit accounts: Map<Text, Account>,
+  runs: [Run],
+  elapsed: Micros,
+  half_life: shares.HalfLife,
+) {
+  recent = usage.faded_run(elapsed, half_life)
+  for run in runs {
+    edit account = accounts.get_or_insert(run.ticket.title, Account {})
+    account.total += elapsed
+    account.recent += recent
+  }
+}
+
+// If the slots were cut, an export that's left in a higher one still counts against the new number.
+pub fn Ledger.free_slot(self, held: [Slot]) -> Slot? {
+  claim if result is some(slot) {
+    slot <= @agreement.slots and not held.has(slot) and held.size < @agreement.slots
+  }
+
+  claim if result is none and held.size < @agreement.slots {
+    every slot in 1..=@agreement.slots { held.has(slot) }
+  }
+
+  if held.size >= @agreement.slots { return none }
+  for slot in 1..=@agreement.slots {
+    if not held.has(slot) { return slot }
+  }
+
+  none
+}
+
+// The export is charged from the recorded moment, so record first.
+pub fn Ledger.start(edit self, slot: Slot, ticket: Ticket) {
+  require @runs.all(run => run.slot != slot)
+  claim @runs == old @runs + [Run { slot, ticket, started: @recorded.uptime }]
+  claim identical(self, Ledger { ..old self, runs: @runs })
+
+  @runs.push(Run { slot, ticket, started: @recorded.uptime })
+}
+
+// The export has been charged up to the recorded moment, so record first.
+pub fn Ledger.finish(edit self, ticket: Ticket) {
+  claim @runs == (old @runs).filter(run => run.ticket != ticket)
+  claim identical(self, Ledger { ..old self, runs: @runs })
+
+  @runs.retain(run => run.ticket != ticket)
+}
+
+// Use has faded by the old half-life up to the recorded moment, so record first.
+pub fn Ledger.agree(edit self, agreement: Agreement) {
+  claim identical(self, Ledger { ..old self, agreement })
+
+  @agreement = agreement
+}

@@ -1,0 +1,101 @@
+const second = 1_000_000
+
+fn at(seconds: Int, boot: Str = "a") -> Instant {
+  Instant { boot, uptime: seconds * second, date: Moment.epoch() + Duration.from_seconds(seconds) }
+}
+
+fn ticket(title: Str, pid: Int = 1) -> Ticket { Ticket { arrived: 0, pid, title } }
+
+fn agreed(slots: Int) -> Agreement {
+  shares.parse("slots {slots}\nhalf-life 100s\ndivision d 1\ntitle a 1\ntitle b 1")
+}
+
+fn both_running() -> Ledger {
+  var book = Ledger.new(agreed(2), at(0))
+  book.start(1, ticket("a"))
+  book.start(2, ticket("b"))
+  book
+}
+
+test "a killed export is charged through its last recorded moment" {
+  var book = both_running()
+  book.record(at(3), [1, 2])
+  book.record(at(50), [2])
+  expect book.account("a").total == 3 * second and book.account("b").total == 50 * second
+  expect book.runs.map(run => run.slot) == [2]
+}
+
+test "a moment that's recorded again, or late, charges nothing" {
+  var book = both_running()
+  for seconds in [5, 5, 2, 5, 6] { book.record(at(seconds), [1, 2]) }
+  expect book.account("a").total == 6 * second
+}
+
+test "a restart ends every run, and use fades while the machine is off" {
+  var book = both_running()
+  book.record(at(10), [1, 2])
+  before = book.account("a").recent
+  book.record(Instant { ..at(20, "b"), date: at(110).date }, [1, 2])
+  expect book.runs.is_empty() and book.account("a").total == 10 * second
+  expect (book.account("a").recent - before / 2).abs() <= 1
+}
+
+test "fewer slots take effect as exports finish" {
+  var book = both_running()
+  book.agree(agreed(1))
+  expect book.free_slot([2]) is none
+  expect book.free_slot([]) == 1
+}
+
+test "a saved ledger with two exports in a slot is refused" {
+  saved = json.encode(both_running())
+  expect json.decode_saved<Ledger>(saved).runs.size == 2
+  expect json.try_decode<Ledger>(saved.replace(`"slot":2`, `"slot":1`)) is none
+}
+
+type Event = start(is_a: Bool) | finish(Bool) | kill(Bool) | record | pass(u8)
+
+// The model notes who holds each slot in each second, and which of those seconds a record saw.
+test "the charges match a diary of every second" (events: List<Event>) {
+  var book = Ledger.new(agreed(2), at(0)), now = 0
+  var holders = Map<Slot, Ticket>(), unrecorded = List<(Slot, Text, Int)>()
+  var diary = List<(Slot, Text, Int)>()
+  for pid, event in events + [:record] {
+    if event is :pass(seconds) {
+      for _ in 0..seconds {
+        for slot, holder in holders { unrecorded.push((slot, holder.title, now)) }
+        now += 1
+      }
+
+      continue
+    }
+
+    if event is :kill(is_first) {
+      slot: Slot = if is_first { 1 } else { 2 }
+      _ = holders.swap_remove(slot)
+      unrecorded.retain(entry => entry.0 != slot)
+      continue
+    }
+
+    book.record(at(now), holders.keys())
+    diary.append(replace(edit unrecorded, []))
+    if event is :start(is_a) and book.free_slot(holders.keys()) is some(slot) {
+      holders[slot] = ticket(if is_a { "a" } else { "b" }, pid)
+      book.start(slot, holders[slot])
+    }
+
+    if event is :finish(is_first)
+        and holders.swap_remove(if is_first { 1 } else { 2 }) is some(done) {
+      book.finish(done)
+    }
+  }
+
+  for title in ["a", "b"] {
+    seconds = diary.filter(entry => entry.1 == title).map(entry => entry.2)
+    expect book.account(title).total == seconds.size * second
+
+    var recent = 0.0
+    for began in seconds { recent += F64(0.5).pow((F64(now - began) - 0.5) / 100.0) }
+    expect (F64(book.account(title).recent) / 1e6 - recent).abs() < 0.001
+  }
+}
