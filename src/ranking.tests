@@ -1,0 +1,135 @@
+import ./usage { Instant }
+
+const second = 1_000_000
+
+const agreed = """
+  slots 4
+  half-life 1h
+  division news 3
+    title daily 2
+    title weekly 1
+  division home 1
+    title gardens 1
+    title kitchens 1
+  """
+
+table Magazine | division: Str | division_share: Int | share: Int {
+  daily        | "news"        | 3                   | 2
+  weekly       | "news"        | 3                   | 1
+  gardens      | "home"        | 1                   | 1
+  kitchens     | "home"        | 1                   | 1
+}
+
+fn at(seconds: Int) -> Instant {
+  Instant { boot: "a", uptime: seconds * second, date: Moment.epoch() }
+}
+
+fn ticket(title: Str, arrived: Int = 0) -> Ticket { Ticket { arrived, pid: 1, title } }
+
+// Runs these exports one after another.
+fn after_running(history: [(Magazine, u8)]) -> Ledger {
+  var book = Ledger.new(shares.parse(agreed), at(0)), now = 0
+  for (magazine, seconds) in history {
+    book.start(1, ticket(magazine.name))
+    now += seconds
+    book.record(at(now), [1])
+    book.finish(ticket(magazine.name))
+  }
+
+  book
+}
+
+test "the next turn matches a plain model" (
+  history: List<(Magazine, u8)>,
+  running: Magazine?,
+  queue: List<(Magazine, u8)>,
+) {
+  var book = after_running(history)
+  if running is some(magazine) { book.start(1, ticket(magazine.name)) }
+
+  var loads = Map<Text, Int>()
+  for magazine in Magazine.all {
+    load = book.account(magazine.name).recent + if running == magazine { 60 * second } else { 0 }
+    loads[magazine.name] = load
+    loads.get_or_insert(magazine.division, 0) += load
+  }
+
+  var left = copy queue
+  left.sort_by(((_, arrived)) => arrived)
+  left.sort_by(((one, _)) => (loads[one.name] / one.share, one.name))
+  left.sort_by(((one, _)) => (loads[one.division] / one.division_share, one.division))
+
+  waiting = queue.map(((magazine, arrived)) => ticket(magazine.name, arrived))
+  expect next_turn(standings(book), waiting)
+    == left.first().map(((magazine, arrived)) => ticket(magazine.name, arrived))
+}
+
+// Keeps the slots full for four hours. Each title always has the given number of exports waiting,
+// which last the given number of seconds. Returns the percent of the slot time that each got.
+fn percents(demand: [(Text, Int, Int)]) -> List<Int> {
+  var book = Ledger.new(shares.parse(agreed), at(0)), ends = Map<shares.Slot, (Ticket, Int)>()
+  waiting = demand.flat_map(((title, count, _)) => List.filled_by(count, n => ticket(title, n)))
+  for now in 0..4 * 3600 by 10 {
+    book.record(at(now), ends.keys())
+    for _, (done, end) in ends {
+      if end <= now { book.finish(done) }
+    }
+
+    ends.retain((_, run) => run.1 > now)
+    while book.free_slot(ends.keys()) is some(slot) {
+      next = next_turn(standings(book), waiting) else panic("someone is always waiting")
+      (_, _, seconds) = demand.first_where(one => one.0 == next.title) else panic("it's in demand")
+      ends[slot] = (Ticket { ..next, arrived: now, pid: slot }, now + seconds)
+      book.start(slot, ends[slot].0)
+    }
+  }
+
+  whole = book.accounts.values().sum(account => account.total)
+  demand.map(one => (200 * book.account(one.0).total + whole) / (2 * whole))
+}
+
+fn is_near(got: [Int], due: [Int]) -> Bool {
+  every index in 0..due.size { (got[index] - due[index]).abs() <= 1 }
+}
+
+test "slot time follows the shares, however many exports there are and however long" {
+  even = percents([("daily", 1, 30), ("weekly", 1, 30), ("gardens", 1, 30), ("kitchens", 1, 30)])
+  expect is_near(even, [50, 25, 12, 12])
+  expect percents([("daily", 1, 30), ("weekly", 1, 30), ("gardens", 200, 30), ("kitchens", 1, 30)])
+    == even
+
+  mixed = percents([("daily", 1, 10), ("weekly", 1, 60), ("gardens", 1, 120), ("kitchens", 1, 10)])
+  expect is_near(mixed, [50, 25, 12, 12])
+}
+
+test "an idle title's share goes to its sister, and an idle division's to the others" {
+  expect is_near(percents([("weekly", 1, 30), ("gardens", 1, 30), ("kitchens", 1, 30)]), [
+    75, 12, 12,
+  ])
+  expect is_near(percents([("gardens", 1, 30), ("kitchens", 1, 30)]), [50, 50])
+  expect percents([("gardens", 1, 30)]) == [100]
+}
+
+test "slots that are free together are spread among titles" {
+  var book = after_running([(:weekly, 5)])
+  for slot in 1..=3 {
+    next = next_turn(standings(book), [ticket("daily"), ticket("weekly")]) else panic("they wait")
+    book.start(slot, next)
+  }
+
+  expect book.runs.map(run => run.ticket.title) == ["daily", "weekly", "daily"]
+}
+
+test "a heavy morning is forgiven by the next day" {
+  var book = after_running([(:gardens, 255)])
+  waiting = [ticket("gardens"), ticket("kitchens")]
+  expect next_turn(standings(book), waiting) == ticket("kitchens")
+  book.record(at(30 * 3600), [])
+  expect next_turn(standings(book), waiting) == ticket("gardens")
+}
+
+test "a title that isn't in the agreement gets no turn, and holds nobody up" {
+  all = standings(after_running([]))
+  expect next_turn(all, [ticket("annual")]) is none
+  expect next_turn(all, [ticket("annual"), ticket("daily", 9)]) == ticket("daily", 9)
+}
