@@ -1,0 +1,117 @@
+// The shared folder.
+//
+//   ledger.json  the shares, the running exports and each title's use. It's only ever replaced
+//                whole, by a process that has locked the folder.
+//   slots/N      locked for as long as an export has slot N.
+//
+// The kernel drops a dead process's locks, so the locks say who's alive, and no pid is trusted.
+import error
+import file_details
+import io
+import json
+import unix { Process }
+import ./ledger { Ledger }
+import ./machine
+import ./shares { Agreement, Slot }
+import ./usage { Instant }
+
+const ledger_file = "ledger.json"
+
+pub type SharedFolder { top: io.Folder, boot: Text }
+
+// What the files say. `book` is as it was last recorded, less the exports that have been killed.
+pub type View {
+  pub readonly book: Ledger,
+  pub readonly now: Instant,
+  pub readonly held: List<Slot>,
+}
+
+pub fn SharedFolder.open_to_read(path: Path) -> SharedFolder {
+  SharedFolder { top: io.Folder.open_to_read(path), boot: machine.boot_id() }
+}
+
+pub fn SharedFolder.open_or_create(path: Path) -> SharedFolder {
+  SharedFolder { top: io.Folder.open_or_create(path), boot: machine.boot_id() }
+}
+
+// This needs no lock, but without one the view may be out of date by the time it's returned.
+pub fn SharedFolder.look(self) -> View {
+  var book = @read_ledger()
+
+  // The clock is read first, so a slot that's found locked was still held at `now`.
+  now = machine.now(@boot)
+  var held = List<Slot>()
+  for slot in 1..=book.agreement.slots {
+    if @is_held(slot) { held.push(slot) }
+  }
+
+  for run in book.runs {
+    if run.slot > book.agreement.slots and @is_held(run.slot) { held.push(run.slot) }
+  }
+
+  book.drop_killed(@boot, held)
+  View { book, now, held }
+}
+
+fn SharedFolder.read_ledger(self) -> Ledger {
+  saved = @top.read(ledger_file) catch io.Error { reason: :missing, .. } {
+    fail error.other("no shares have been agreed in {@top.name}")
+  }
+
+  json.decode_saved<Ledger>(saved) catch e {
+    fail error.other("{@top.name_of(ledger_file)} is damaged: {e}")
+  }
+}
+
+fn slot_file(slot: Slot) -> Text { "slots/{slot}" }
+
+fn SharedFolder.is_held(self, slot: Slot) -> Bool { is_locked(@top.open(slot_file(slot))) }
+
+// Owners lock exclusively and this tries a shared lock, so those who ask don't fool each other.
+fn is_locked(file: io.File) -> Bool {
+  file.lock(0s, shared: true) catch io.Error { reason: :busy, .. } { return true }
+  file.unlock()
+  false
+}
+
+// Records what has been used up to the view's moment, makes the change and saves the ledger. The
+// view has to have been read under the lock.
+fn SharedFolder.commit(self, _lock: io.Lock, view: View, change: fn(edit Ledger)) {
+  var book = copy view.book
+  book.record(view.now, view.held)
+  change(edit book)
+  @top.save(ledger_file, json.encode(book))
+}
+
+// Puts these shares in force, and keeps all past use.
+pub fn SharedFolder.agree(self, agreement: Agreement) {
+  lock = @top.lock()
+  @make_folder("slots")
+  for slot in 1..=agreement.slots {
+    @open_up(@top.open_to_write(slot_file(slot), durable: false))
+  }
+
+  @top.sync("slots")
+  if @top.exists(ledger_file) {
+    @commit(lock, @look(), (edit book) => book.agree(agreement))
+  } else {
+    @top.save(ledger_file, json.encode(Ledger.new(agreement, machine.now(@boot))))
+  }
+
+  @open_up(@top.open(ledger_file))
+}
+
+fn SharedFolder.make_folder(self, name: Str) {
+  @top.make_folders(name)
+  @open_up(@top.subfolder(name))
+}
+
+// Gives a file or a folder of ours the permissions of the shared folder, whatever our umask.
+fn SharedFolder.open_up(self, file: any file_details.Opened) {
+  details = file_details.metadata_of(file)
+  mask = if details.kind is :folder { 0o2777 } else { 0o666 }
+  mode = file_details.metadata_of(@top).mode & mask
+  if details.mode != mode and details.user == Process.user() {
+    file_details.set_metadata(file, mode: mode)
+  }
+}
