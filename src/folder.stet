@@ -3,17 +3,20 @@
 //   ledger.json  the shares, the running exports and each title's use. It's only ever replaced
 //                whole, by a process that has locked the folder.
 //   slots/N      locked for as long as an export has slot N.
+//   waiting/     a locked file for each export that's waiting.
 //
 // The kernel drops a dead process's locks, so the locks say who's alive, and no pid is trusted.
+part waiting
+
 import error
 import file_details
 import io
 import json
 import unix { Process }
-import ./ledger { Ledger }
+import ./ledger { Ledger, Ticket }
 import ./machine
 import ./shares { Agreement, Slot }
-import ./usage { Instant }
+import ./usage { Instant, Micros }
 
 const ledger_file = "ledger.json"
 
@@ -28,6 +31,10 @@ pub type View {
 
 pub fn SharedFolder.open_to_read(path: Path) -> SharedFolder {
   SharedFolder { top: io.Folder.open_to_read(path), boot: machine.boot_id() }
+}
+
+pub fn SharedFolder.open_to_edit(path: Path) -> SharedFolder {
+  SharedFolder { top: io.Folder.open_to_edit(path), boot: machine.boot_id() }
 }
 
 pub fn SharedFolder.open_or_create(path: Path) -> SharedFolder {
@@ -86,6 +93,7 @@ fn SharedFolder.commit(self, _lock: io.Lock, view: View, change: fn(edit Ledger)
 // Puts these shares in force, and keeps all past use.
 pub fn SharedFolder.agree(self, agreement: Agreement) {
   lock = @top.lock()
+  @make_folder("waiting")
   @make_folder("slots")
   for slot in 1..=agreement.slots {
     @open_up(@top.open_to_write(slot_file(slot), durable: false))

@@ -21,6 +21,7 @@ pub type Ledger {
   // allow(slow-guard): there's one run for each of a few slots
   claim every run in @runs { @runs.count(other => other.slot == run.slot) == 1 }
 
+pub Ticket is Ordered
 pub Ledger is Json { is_saved = true }
 
 pub fn Ledger.new(agreement: Agreement, now: Instant) -> Ledger {

@@ -76,9 +76,7 @@ pub fn next_turn(all: [Standing], waiting: [Ticket]) -> Ticket? {
 
   ranked = rank(all, waiting)
   first = try ranked.first()
-  waiting
-    .filter(ticket => ticket.title == first.title)
-    .min_by(ticket => (ticket.arrived, ticket.pid))
+  waiting.filter(ticket => ticket.title == first.title).min()
 }
 
 // Only which titles are waiting matters, and not how many exports they have or when those came.

@@ -1,0 +1,92 @@
+// The line of waiting exports. Each has a file in waiting/, named for its ticket, which it keeps
+// locked and in which it keeps writing the time. Joining doesn't lock the folder, so a thousand
+// exports can arrive at once without holding up those that are running.
+part of folder
+
+const stamp_bytes = 20
+pub const stamp_interval = 1s
+
+// A waiter that's suspended keeps its lock, so only its silence shows that it can't take a slot.
+const silence_limit = 5s
+
+pub type Presence = awake | silent | gone
+
+// A waiter's own hold on its ticket. Dropping it leaves a file that others will clear away.
+pub type Place { pub readonly ticket: Ticket, file: io.File, stamped: Micros }
+
+fn ticket_file(ticket: Ticket) -> Text { "waiting/{ticket.arrived}-{ticket.pid}-{ticket.title}" }
+
+fn parse_ticket(name: Str) -> Ticket? {
+  (arrived, some(rest)) = name.cut('-') else return none
+  (pid, some(title)) = rest.cut('-') else return none
+  Ticket { arrived: try Micros.of(try arrived.to_int()), pid: try pid.to_int(), title }
+}
+
+pub fn SharedFolder.join(self, title: Str) -> Place {
+  @hold(Ticket { arrived: machine.uptime(), pid: Process.pid(), title })
+}
+
+fn SharedFolder.hold(self, take ticket: Ticket) -> Place {
+  file = @top.open_to_write(ticket_file(ticket), durable: false)
+  @open_up(file)
+  stamped = stamp(file)
+  file.lock()
+  Place { ticket, file, stamped }
+}
+
+fn stamp(file: io.File) -> Micros {
+  now = machine.uptime()
+  file.write_at(0, now.zero_pad(stamp_bytes))
+  now
+}
+
+// Call this at least once in each `stamp_interval`.
+pub fn SharedFolder.stay_awake(self, edit place: Place) {
+  if machine.uptime() - place.stamped < stamp_interval.micros() / 2 { return }
+  if @top.exists(ticket_file(place.ticket)) {
+    place.stamped = stamp(place.file)
+  } else {
+    // It may have been cleared away in the instant before it was locked.
+    place = @hold(copy place.ticket)
+  }
+}
+
+// If the file can't be removed, no harm is done: it counts for nothing once it's unlocked.
+pub fn SharedFolder.clear_away(self, ticket: Ticket) {
+  @top.remove(ticket_file(ticket), durable: false) catch _ {}
+}
+
+// Returns every ticket that has a file, oldest first, whether or not its waiter is alive.
+pub fn SharedFolder.tickets(self) -> List<Ticket> {
+  @top.list_names("waiting").filter_map(name => parse_ticket(name)).sorted()
+}
+
+pub fn SharedFolder.presence(self, ticket: Ticket) -> Presence {
+  file = @top.open(ticket_file(ticket)) catch e {
+    if e.reason is :missing { return :gone }
+    if e.reason is :denied { return :silent }  // Its owner hasn't opened it up yet.
+    fail e
+  }
+
+  if not is_locked(file) { return :gone }
+  stamped = file.read_exact(0, stamp_bytes)?.to_int() else return :silent
+  if stamped > machine.uptime() - silence_limit.micros() { :awake } else { :silent }
+}
+
+// `fronts` has each title's oldest waiter that's awake, which is all that the ranking needs. `gone`
+// has the dead tickets that were passed on the way to those.
+pub data Line { fronts: List<Ticket> = [], gone: List<Ticket> = [] }
+
+pub fn SharedFolder.line(self) -> Line {
+  var line = Line {}
+  for ticket in @tickets() {
+    if line.fronts.any(front => front.title == ticket.title) { continue }
+    match @presence(ticket) {
+      :awake => line.fronts.push(ticket)
+      :gone => line.gone.push(ticket)
+      :silent => {}
+    }
+  }
+
+  line
+}
