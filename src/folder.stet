@@ -6,7 +6,7 @@
 //   waiting/     a locked file for each export that's waiting.
 //
 // The kernel drops a dead process's locks, so the locks say who's alive, and no pid is trusted.
-part waiting
+part slots, waiting
 
 import error
 import file_details
@@ -15,6 +15,7 @@ import json
 import unix { Process }
 import ./ledger { Ledger, Ticket }
 import ./machine
+import ./ranking
 import ./shares { Agreement, Slot }
 import ./usage { Instant, Micros }
 

@@ -3,14 +3,24 @@ import cli
 import error
 import io
 import system
+import ./export
 import ./folder { SharedFolder }
 import ./shares
+import ./waiter
 
 // Shares a few export slots among divisions and titles, by their fading history of use.
 type Command =
   | agree(folder: cli.File, shares: cli.File)  // set up a shared folder, or change its shares
+  | run(folder: cli.File, title: Text, command: Words)  // wait for a slot, and run what follows --
+
+type Words = List<Text> where it.size > 0
 
 Command is cli.Cli
+
+// `run` exits as its export does, so its own failures have the codes that env and timeout use.
+const run_failed: u8 = 125
+const not_runnable: u8 = 126
+const not_found: u8 = 127
 
 fn agree(path: Path, shares_file: Path) {
   agreement = shares.parse(io.read_text(shares_file)) catch shares.BadShares(e) {
@@ -20,11 +30,33 @@ fn agree(path: Path, shares_file: Path) {
   SharedFolder.open_or_create(path).agree(agreement)
 }
 
+fn run(path: Path, title: Str, program: Str, arguments: [Text]) -> u8 {
+  shared = SharedFolder.open_to_edit(path)
+  shared.look().check_title(title)
+  export.check_program(program)
+  turn = waiter.wait_for_turn(shared, title)
+  match export.run(shared, turn, program, arguments) {
+    :exited(code) => code
+    :killed(signal_number) => u8(128 + signal_number)
+  }
+}
+
 fn main() -> u8 {
   command = cli.read<Command>("turns") catch e { return cli.report(e) }
   match command {
     :agree(path, shares_file) => agree(path.path(), shares_file.path()) catch e {
       return io.report(1, "turns: {e}")
+    }
+    :run(path, title, words) => {
+      return run(path.path(), title, words[0], words[1..]) catch e {
+        match e {
+          export.NotStarted(failure) => io.report(
+            if failure.reason is :missing { not_found } else { not_runnable },
+            "turns: can't run {failure.program}: {failure.reason}",
+          )
+          else => io.report(run_failed, "turns: {e}")
+        }
+      }
     }
   }
 

@@ -1,7 +1,12 @@
 // These tests run the real main on a simulated machine.
+import exec { Exec, Script }
 import json
-import server/scenarios { CommandResult, read_file, run_command, write_file }
+import server/scenarios {
+  CommandResult, HostProcess, read_file, run_command, start_command, wait, write_file,
+}
 import ./ledger { Ledger }
+
+with scenarios
 
 const boot_file = "/proc/sys/kernel/random/boot_id"
 
@@ -20,6 +25,7 @@ fn shares_text(slots: Int) -> Text {
 // Plays a scene in which the folder "f" has been set up with this many slots.
 fn with_slots(slots: Int, scene: fn()) {
   scenarios.run(main, autostart: false, files: [(boot_file, "first\n")], () => {
+    Exec.register("export", Script { steps: [:sleep(10s)] })
     write_file("shares", shares_text(slots))
     expect run_command("agree f shares") == CommandResult {}
     scene()
@@ -30,7 +36,7 @@ fn saved() -> Ledger {
   json.decode_saved<Ledger>(read_file("f/ledger.json") else "") catch e { panic("{e}") }
 }
 
-test "shares can be agreed, and agreed again" with scenarios {
+test "shares can be agreed, and agreed again" {
   with_slots(1, () => {
     write_file("shares", shares_text(3))
     expect run_command("agree f shares") == CommandResult {}
@@ -38,7 +44,7 @@ test "shares can be agreed, and agreed again" with scenarios {
   })
 }
 
-test "a mistake in the shares changes nothing" with scenarios {
+test "a mistake in the shares changes nothing" {
   with_slots(1, () => {
     write_file("shares", "slots 2\nslots 3")
     expect run_command("agree f shares")
@@ -47,12 +53,93 @@ test "a mistake in the shares changes nothing" with scenarios {
   })
 }
 
-test "a damaged ledger is reported, and not replaced" with scenarios {
+test "a damaged ledger is reported, and not replaced" {
   with_slots(1, () => {
     write_file("f/ledger.json", "\{")
     refused = run_command("agree f shares")
     expect refused.exit_code == 1
       and refused.stderr.starts_with(`turns: "f/ledger.json" is damaged`)
     expect read_file("f/ledger.json") == "\{"
+  })
+}
+
+// Starts an export that takes ten seconds, and gives it time to join.
+fn submit(title: Str, label: Str = "page") -> HostProcess {
+  process = start_command("run f {title} export {label}")
+  wait(100ms)
+  process
+}
+
+fn started() -> List<Text> { Exec.calls.map(call => call[1]) }
+
+fn charged_seconds(title: Str) -> Int { saved().account(title).total / 1_000_000 }
+
+fn expect_success(processes: [HostProcess]) {
+  for process in processes { expect process.wait_for_exit(10m) == 0 }
+}
+
+test "an export gets its arguments, is charged as it goes, and passes on its exit code" {
+  with_slots(1, () => {
+    Exec.register("failing", Script { code: 3, steps: [:sleep(10s)] })
+    process = start_command("run f daily -- failing -o --help")
+    wait(4500ms)
+    expect charged_seconds("daily") == 4
+    expect process.wait_for_exit(1m) == 3
+    expect charged_seconds("daily") == 10 and saved().runs.is_empty()
+    expect Exec.calls == [["failing", "-o", "--help"]]
+  })
+}
+
+test "a late sister doesn't wait behind a title's whole line" {
+  with_slots(1, () => {
+    var all = List<HostProcess>()
+    for page in 1..=4 { all.push(submit("daily", "d{page}")) }
+    all.push(submit("weekly", "w1"))
+    all.push(submit("gardens", "g1"))
+    expect_success(all)
+    expect started() == ["d1", "g1", "w1", "d2", "d3", "d4"]
+  })
+}
+
+test "a killed export is charged through its last record, and its slot is used again" {
+  with_slots(1, () => {
+    victim = submit("daily")
+    wait(3500ms)
+    victim.signal(:kill)
+    recorded = saved().account("daily").total
+    wait(1m)
+    expect_success([submit("weekly")])
+    expect saved().account("daily").total == recorded and charged_seconds("daily") == 3
+  })
+}
+
+test "a waiter that's killed or stopped doesn't keep a slot empty" {
+  with_slots(1, () => {
+    running = submit("daily", "running")
+    killed = submit("gardens", "killed")
+    stopped = submit("gardens", "stopped")
+    last = submit("gardens", "last")
+    killed.signal(:kill)
+    stopped.signal(:stop)
+    wait(10s)
+    expect started() == ["running", "last"]
+    stopped.signal(:cont)
+    expect_success([running, last, stopped])
+  })
+}
+
+test "an export that can't run is refused before it waits" {
+  with_slots(1, () => {
+    Exec.only_scripts = true
+    _running = submit("daily")
+    expect run_command("run f annual export")
+      == CommandResult { exit_code: 125, stderr: "turns: \"annual\" has no agreed share\n" }
+    expect run_command("run f daily exprot") == CommandResult {
+      exit_code: 127,
+      stderr: "turns: can't run exprot: no such file or folder\n",
+    }
+
+    expect run_command("run elsewhere daily export").exit_code == 125
+    expect charged_seconds("daily") == 0
   })
 }

@@ -26,6 +26,23 @@ chmod 2770 f
 (umask 077; expect_exit 0 "$PROGRAM" agree f shares)
 test "$(stat -c %a f/slots f/slots/2 f/ledger.json | tr '\n' ' ')" = '2770 660 660 '
 
+# An export has the caller's streams, descriptors and variables, and its exact arguments.
+echo in | PAGE=7 "$PROGRAM" run f daily -- sh -c 'cat; echo "$PAGE $1" >&4' sh "$(printf '\377 -x')" \
+  > out 4> extra
+test "$(cat out)" = in
+printf '7 \377 -x\n' | cmp - extra
+
+# Descriptor 3 is the slot's lock, and mustn't swallow output.
+expect_exit 1 "$PROGRAM" run f daily -- sh -c 'echo lost >&3 || exit 1'
+
+expect_exit 9 "$PROGRAM" run f daily -- sh -c 'exit 9'
+expect_exit 137 "$PROGRAM" run f daily -- sh -c 'kill -9 $$'
+expect_exit 127 "$PROGRAM" run f daily -- no-such-program
+expect_exit 126 "$PROGRAM" run f daily -- ./shares
+expect_exit 125 "$PROGRAM" run f annual -- true
+expect_exit 2 "$PROGRAM" run f daily
+test -z "$(ls f/waiting)"
+
 expect_exit 1 "$PROGRAM" agree f missing
 expect_text err 'no such file or folder'
 

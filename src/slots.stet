@@ -1,0 +1,62 @@
+// Taking a slot, being charged for it and giving it back.
+part of folder
+
+// These give up on a busy folder, so that their callers can go on showing that they're alive.
+const short_wait = 500ms
+const last_wait = 10s
+
+pub const record_interval = 1s
+
+// The right to run one export. The slot is held until every copy of `slot_file` is closed.
+pub type Turn { ticket: Ticket, pub readonly slot_file: io.File }
+
+// Takes a slot if one is free and this export is next. Fails if its title is no longer agreed.
+pub fn SharedFolder.take_turn(self, place: Place) -> Turn? {
+  // Most waiters aren't next, and can see that without the lock.
+  _ = try @slot_for(place.ticket, @look())
+  lock = try @try_lock(short_wait)
+  view = @look()
+  (slot, gone) = try @slot_for(place.ticket, view)
+  file = @top.open(slot_file(slot))
+
+  // The ledger comes first. If this slot's last export was killed, it has to be off the ledger
+  // before the slot is locked again, or it would look alive and be charged for the gap.
+  // allow(slow-guard): there's one run for each of a few slots
+  @commit(lock, view, (edit book) => book.start(slot, place.ticket))
+  file.lock(short_wait) catch io.Error { reason: :busy, .. } { return none }
+  for ticket in gone + [place.ticket] { @clear_away(ticket) }
+  Turn { ticket: place.ticket, slot_file: file }
+}
+
+// If it's this ticket's turn, returns its slot and the dead tickets that were seen.
+fn SharedFolder.slot_for(self, ticket: Ticket, view: View) -> (Slot, List<Ticket>)? {
+  view.check_title(ticket.title)
+  slot = try view.book.free_slot(view.held)
+  line = @line()
+  if ranking.next_turn(ranking.standings(view.book), line.fronts) != ticket { return none }
+  (slot, line.gone)
+}
+
+pub fn View.check_title(self, title: Str) {
+  if not @book.agreement.has_title(title) { fail error.other("{title} has no agreed share") }
+}
+
+fn SharedFolder.try_lock(self, wait: Duration) -> io.Lock? {
+  @top.lock(wait) catch io.Error { reason: :busy, .. } { return none }
+}
+
+// Charges all running exports, unless another has just done so or has the folder locked.
+pub fn SharedFolder.record_progress(self) {
+  lock = @try_lock(short_wait) else return
+  view = @look()
+  if view.now.since(view.book.recorded) < record_interval.micros() / 2 { return }
+  @commit(lock, view, (edit _book) => {})
+}
+
+// Charges the export to its end, and frees its slot. After a failure the slot is free too, and the
+// export is charged as one that was killed.
+pub fn SharedFolder.end_turn(self, take turn: Turn) {
+  lock = @top.lock(last_wait)
+  @commit(lock, @look(), (edit book) => book.finish(turn.ticket))
+  turn.slot_file.unlock()
+}
