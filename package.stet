@@ -5,4 +5,4 @@ limits src/main.stet
   may read args, /proc/sys/kernel/random/boot_id
   may edit $1
   may run anything
-  only src/export may use programs
+  only src/export may use exec.any_program

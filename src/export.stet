@@ -1,14 +1,16 @@
 // Running an export in its slot.
 import exec { Exec }
+import sockets
 import system
 import tasks
-import unix { Terminal }
+import unix { SignalKind, Terminal }
 import ./folder { SharedFolder, Turn }
 
 // How long the processes that an export leaves behind have to finish. They keep its slot meanwhile.
 const leftover_grace = 5s
 
-pub type Ending = exited(u8) | killed(signal_number: Int)
+// `:interrupted` is a death by a signal that was sent to this process, and passed on.
+pub type Ending = exited(u8) | killed(signal_number: Int) | interrupted(SignalKind)
 
 pub data NotStarted { program: Text, reason: system.FsError }
 
@@ -17,8 +19,14 @@ pub fn check_program(program: Str) {
   exec.check_exists(exec.any_program(program)) catch reason { fail NotStarted { program, reason } }
 }
 
-pub fn run(shared: SharedFolder, take turn: Turn, program: Str, arguments: [Text]) -> Ending {
-  ending = supervise(shared, start(turn, program, arguments))
+pub fn run(
+  shared: SharedFolder,
+  take turn: Turn,
+  program: Str,
+  arguments: [Text],
+  signals: sockets.SignalQueue,
+) -> Ending {
+  ending = supervise(shared, start(turn, program, arguments), signals)
   shared.end_turn(turn) catch e { warn("the export's last moments couldn't be charged: {e}") }
   ending
 }
@@ -48,19 +56,59 @@ fn start(turn: Turn, program: Str, arguments: [Text]) -> exec.Child {
   }
 }
 
-// A failure to record doesn't stop the export, since the next record makes up for it.
-fn supervise(shared: SharedFolder, child: exec.Child) -> Ending {
-  var has_warned = false
+fn supervise(shared: SharedFolder, child: exec.Child, signals: sockets.SignalQueue) -> Ending {
+  // With this, a wait reports a stop only if it's for the terminal.
+  Exec.defer_reaping(child, true)
+  var due = Clock.monotonic() + folder.record_interval
+  var passed_on = List<SignalKind>(), has_warned = false
   loop {
-    match tasks.limit_waits(folder.record_interval, () => exec.wait_for_end(child)) {
-      :exited(code) => return :exited(u8(code))
-      :killed(number) => return :killed(number)
-      :gone => panic("only this loop waits for the export")
-      :timed_out => shared.record_progress() catch e {
-        if not has_warned { warn("the export can't be charged for now: {e}") }
-        has_warned = true
+    pause = max(due - Clock.monotonic(), 0s)
+    (status, received) = tasks.race(() => Exec.wait(child), () => signals.next(wait: pause))
+    match status {
+      :exited(code) => {
+        if Exec.killed_leftovers(child) {
+          warn("the export left processes behind, which were killed")
+        }
+
+        return :exited(u8(code))
+      }
+      :killed(number) => {
+        signal =
+          passed_on.first_where(signal => signal.number == number) else return :killed(number)
+        return :interrupted(signal)
+      }
+      :stopped(_) => {
+        warn("the export is being killed, since it asked for the terminal")
+        send(child, :kill)
+      }
+      :timed_out | :canceled => {}
+      :closed | :malformed => panic("only this loop waits for the export")
+    }
+
+    match received {
+      none => {}
+      some(:tstp) => warn("an export can't be suspended while it holds a slot")
+      some(signal) => {
+        passed_on.push_unique(signal)
+        send(child, signal)
       }
     }
+
+    if Clock.monotonic() < due { continue }
+
+    // A failure to record doesn't stop the export, since the next record makes up for it.
+    shared.record_progress() catch e {
+      if not has_warned { warn("the export can't be charged for now: {e}") }
+      has_warned = true
+    }
+
+    due = Clock.monotonic() + folder.record_interval
+  }
+}
+
+fn send(child: exec.Child, signal: SignalKind) {
+  if Exec.signal(child, signal, true) is :failed(reason) and reason is not :missing {
+    warn("the export couldn't be signaled: {reason}")
   }
 }
 

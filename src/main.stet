@@ -2,7 +2,9 @@
 import cli
 import error
 import io
+import sockets { Signals }
 import system
+import unix
 import ./export
 import ./folder { SharedFolder }
 import ./shares
@@ -34,11 +36,24 @@ fn run(path: Path, title: Str, program: Str, arguments: [Text]) -> u8 {
   shared = SharedFolder.open_to_edit(path)
   shared.look().check_title(title)
   export.check_program(program)
-  turn = waiter.wait_for_turn(shared, title)
-  match export.run(shared, turn, program, arguments) {
-    :exited(code) => code
-    :killed(signal_number) => u8(128 + signal_number)
-  }
+  sockets.receive_signals([:term, :int, :hup, :quit, :tstp], signals => {
+    turn = match take waiter.wait_for_turn(shared, title, signals) {
+      :turn(granted) => granted
+      :interrupted(signal) => return end_by(signal)
+    }
+
+    match export.run(shared, turn, program, arguments, signals) {
+      :exited(code) => code
+      :killed(signal_number) => u8(128 + signal_number)
+      :interrupted(signal) => end_by(signal)
+    }
+  })
+}
+
+// A shell only stops its script at Ctrl-C if the command dies by that signal.
+fn end_by(signal: unix.SignalKind) -> u8 {
+  Signals.exit_with_signal(signal)
+  signal.exit_code()
 }
 
 fn main() -> u8 {

@@ -143,3 +143,29 @@ test "an export that can't run is refused before it waits" {
     expect charged_seconds("daily") == 0
   })
 }
+
+test "a signal takes a waiter out of the line, and ends a running export with its full charge" {
+  with_slots(1, () => {
+    running = submit("daily", "running")
+    waiting = submit("weekly", "waiting")
+    wait(2500ms)
+    signal = each(unix.SignalKind.term, :int, :hup)
+    for process in [waiting, running] {
+      process.signal(signal)
+      expect process.wait_for_exit(1s) == signal.exit_code()
+    }
+
+    expect started() == ["running"] and saved().runs.is_empty()
+    expect 2_600_000 < saved().account("daily").total < 2_800_000
+  })
+}
+
+test "an export that ignores a signal keeps its slot, and goes on being charged" {
+  with_slots(1, () => {
+    Exec.register("stubborn", Script { steps: [:sleep(10s)], ignores_signals: true })
+    process = start_command("run f daily stubborn")
+    wait(1s)
+    process.signal(:term)
+    expect process.wait_for_exit(1m) == 0 and charged_seconds("daily") == 10
+  })
+}

@@ -1,27 +1,39 @@
 // Waiting for a turn.
-import tasks
-import ./folder { SharedFolder, Turn }
+import sockets
+import unix { Process, ProcessControl, SignalKind }
+import ./folder { Place, SharedFolder, Turn }
 import ./ledger { Ticket }
 
 // How often the waiter at the front of a title's line looks for a slot. Those behind it look less
 // often, and only at those ahead of them, so that a long line costs little.
 const look_interval = 25ms
 
-pub fn wait_for_turn(shared: SharedFolder, title: Str) -> Turn {
+pub type Outcome = turn(Turn) | interrupted(SignalKind)
+
+pub fn wait_for_turn(shared: SharedFolder, title: Str, signals: sockets.SignalQueue) -> Outcome {
   var place = shared.join(title)
   var ahead = shared.tickets().filter(ticket => ticket.title == title and ticket < place.ticket)
   loop {
     shared.stay_awake(edit place)
     is_behind = is_any_awake(shared, edit ahead)
-    if not is_behind and shared.take_turn(place) is some(turn) { return turn }
-    pause = if is_behind {
-      min(look_interval * ahead.size, folder.stamp_interval)
-    } else {
-      look_interval
+    if not is_behind and shared.take_turn(place) is some(turn) { return :turn(turn) }
+    pause = look_interval * if is_behind { ahead.size } else { 1 }
+    match signals.next(wait: min(pause, folder.stamp_interval)) {
+      none => {}
+      some(:tstp) => suspend(edit place)
+      some(signal) => {
+        shared.clear_away(place.ticket)
+        return :interrupted(signal)
+      }
     }
-
-    _ = tasks.sleep(pause)
   }
+}
+
+// Ctrl-Z takes effect here, where no lock is held that others need.
+fn suspend(edit place: Place) {
+  place.fall_silent()
+  pid = Process.pid()
+  if pid > 1 { _ = ProcessControl.signal(pid, :stop) }  // A container's first process can't stop.
 }
 
 // Stops at the first that's awake, and forgets those before it that have gone.

@@ -12,7 +12,7 @@ const silence_limit = 5s
 pub type Presence = awake | silent | gone
 
 // A waiter's own hold on its ticket. Dropping it leaves a file that others will clear away.
-pub type Place { pub readonly ticket: Ticket, file: io.File, stamped: Micros }
+pub type Place { pub readonly ticket: Ticket, file: io.File, stamped: Micros? }
 
 fn ticket_file(ticket: Ticket) -> Text { "waiting/{ticket.arrived}-{ticket.pid}-{ticket.title}" }
 
@@ -42,13 +42,22 @@ fn stamp(file: io.File) -> Micros {
 
 // Call this at least once in each `stamp_interval`.
 pub fn SharedFolder.stay_awake(self, edit place: Place) {
-  if machine.uptime() - place.stamped < stamp_interval.micros() / 2 { return }
+  if place.stamped is some(last) and machine.uptime() - last < stamp_interval.micros() / 2 {
+    return
+  }
+
   if @top.exists(ticket_file(place.ticket)) {
     place.stamped = stamp(place.file)
   } else {
     // It may have been cleared away in the instant before it was locked.
     place = @hold(copy place.ticket)
   }
+}
+
+// Has others pass this waiter over from now until its next `stay_awake`.
+pub fn Place.fall_silent(edit self) {
+  @file.write_at(0, " ".repeat(stamp_bytes))
+  @stamped = none
 }
 
 // If the file can't be removed, no harm is done: it counts for nothing once it's unlocked.

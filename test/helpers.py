@@ -1,0 +1,61 @@
+"""What the scripts share. Every wait is bounded, and every process is ended at exit."""
+import atexit
+import json
+import os
+import subprocess
+import time
+
+PROGRAM = os.environ["PROGRAM"]
+processes = []
+
+
+def agree(slots, divisions, half_life="1h"):
+    """Sets up the folder f. `divisions` maps (name, share) to a map of titles' shares."""
+    with open("shares", "w") as file:
+        print(f"slots {slots}\nhalf-life {half_life}", file=file)
+        for (division, share), titles in divisions.items():
+            print("division", division, share, file=file)
+            for title, title_share in titles.items():
+                print("title", title, title_share, file=file)
+    subprocess.run([PROGRAM, "agree", "f", "shares"], check=True)
+
+
+def submit(title, script, **options):
+    options.setdefault("stdin", subprocess.DEVNULL)
+    process = subprocess.Popen([PROGRAM, "run", "f", title, "--", "sh", "-c", script], **options)
+    processes.append(process)
+    return process
+
+
+def until(condition, seconds=30):
+    deadline = time.monotonic() + seconds
+    while not condition():
+        assert time.monotonic() < deadline, "it never happened"
+        time.sleep(0.01)
+
+
+def read(path):
+    try:
+        with open(path) as file:
+            return file.read()
+    except (FileNotFoundError, ProcessLookupError):
+        return ""
+
+
+def ledger():
+    return json.loads(read("f/ledger.json"))
+
+
+def charged(title):
+    return ledger()["accounts"].get(title, {}).get("total", 0) / 1e6
+
+
+def waiting_count():
+    return len(os.listdir("f/waiting"))
+
+
+@atexit.register
+def end_all():
+    for process in processes:
+        process.kill()
+        process.wait()
