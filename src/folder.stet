@@ -16,6 +16,7 @@ import unix { Process }
 import ./ledger { Ledger, Ticket }
 import ./machine
 import ./ranking
+import ./report
 import ./shares { Agreement, Slot }
 import ./usage { Instant, Micros }
 

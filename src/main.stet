@@ -14,6 +14,7 @@ import ./waiter
 type Command =
   | agree(folder: cli.File, shares: cli.File)  // set up a shared folder, or change its shares
   | run(folder: cli.File, title: Text, command: Words)  // wait for a slot, and run what follows --
+  | status(folder: cli.File)  // print each title's use, and whose turn is next
 
 type Words = List<Text> where it.size > 0
 
@@ -56,24 +57,27 @@ fn end_by(signal: unix.SignalKind) -> u8 {
   signal.exit_code()
 }
 
-fn main() -> u8 {
-  command = cli.read<Command>("turns") catch e { return cli.report(e) }
+fn print(text: Str) { io.with_stdout(add => add(text)) }
+
+fn perform(command: Command) -> u8 {
   match command {
-    :agree(path, shares_file) => agree(path.path(), shares_file.path()) catch e {
-      return io.report(1, "turns: {e}")
-    }
-    :run(path, title, words) => {
-      return run(path.path(), title, words[0], words[1..]) catch e {
-        match e {
-          export.NotStarted(failure) => io.report(
-            if failure.reason is :missing { not_found } else { not_runnable },
-            "turns: can't run {failure.program}: {failure.reason}",
-          )
-          else => io.report(run_failed, "turns: {e}")
-        }
-      }
-    }
+    :agree(path, shares_file) => agree(path.path(), shares_file.path())
+    :run(path, title, words) => return run(path.path(), title, words[0], words[1..])
+    :status(path) => print(SharedFolder.open_to_read(path.path()).survey().status())
   }
 
   0
+}
+
+fn main() -> u8 {
+  command = cli.read<Command>("turns") catch e { return cli.report(e) }
+  perform(command) catch e {
+    match e {
+      export.NotStarted(failure) => io.report(
+        if failure.reason is :missing { not_found } else { not_runnable },
+        "turns: can't run {failure.program}: {failure.reason}",
+      )
+      else => io.report(if command is :run(..) { run_failed } else { 1 }, "turns: {e}")
+    }
+  }
 }

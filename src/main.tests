@@ -169,3 +169,44 @@ test "an export that ignores a signal keeps its slot, and goes on being charged"
     expect process.wait_for_exit(1m) == 0 and charged_seconds("daily") == 10
   })
 }
+
+test "status shows use, scores and turns" {
+  with_slots(1, () => {
+    for title in ["daily", "daily", "weekly", "gardens"] { _ = submit(title) }
+    stopped = submit("gardens")
+    stopped.signal(:stop)
+    wait(6s)
+
+    // Daily's load is the 6.08s that it has used, and 60s for the slot that it holds.
+    expect run_command("status f").stdout == """
+      slots: 1 of 1 held
+      half-life: 1h0m0s
+
+      NAME       SHARE  RUNNING  WAITING  TOTAL  RECENT    SCORE  TURN
+      news           3        1        2   6.1s    6.1s  22.026s
+        daily        2        1        1   6.1s    6.1s  33.039s     3
+        weekly       1        0        1   0.0s    0.0s   0.000s     2
+      home           1        0        1   0.0s    0.0s   0.000s
+        gardens      1        0        1   0.0s    0.0s   0.000s     1
+
+      slot 1: pid 4000001 (daily), charged 6.1s so far
+      next: pid 4000005 (gardens)
+      suspended: pid 4000006 (gardens)
+
+      """
+  })
+}
+
+test "use fades while nothing runs, and across a restart" {
+  with_slots(1, () => {
+    expect_success([submit("gardens")])
+    if each(false, true) {
+      wait(1h)
+    } else {
+      write_file(boot_file, "second")
+      scenarios.move_clock(1h)
+    }
+
+    expect run_command("status f").stdout.contains("10.0s    5.0s")
+  })
+}

@@ -99,3 +99,22 @@ pub fn SharedFolder.line(self) -> Line {
 
   line
 }
+
+// Looks at every waiter, for a report. It locks nothing, and changes nothing.
+pub fn SharedFolder.survey(self) -> report.Survey {
+  view = @look()
+  var survey = report.Survey { book: view.book, now: view.now, held_count: view.held.size }
+
+  // Nobody records while nothing is running, but use still fades.
+  if view.book.runs.is_empty() { survey.book.record(view.now, view.held) }
+  for ticket in @tickets() {
+    if view.book.runs.any(run => run.ticket == ticket) { continue }
+    match @presence(ticket) {
+      :awake => survey.awake.push(ticket)
+      :silent => survey.silent.push(ticket)
+      :gone => {}
+    }
+  }
+
+  survey
+}
