@@ -87,6 +87,7 @@ fn supervise(shared: SharedFolder, child: exec.Child, signals: sockets.SignalQue
 
     match received {
       none => {}
+      some(:usr1) => shared.explain_self()
       some(:tstp) => warn("an export can't be suspended while it holds a slot")
       some(signal) => {
         passed_on.push_unique(signal)

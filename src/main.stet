@@ -13,12 +13,19 @@ import ./waiter
 // Shares a few export slots among divisions and titles, by their fading history of use.
 type Command =
   | agree(folder: cli.File, shares: cli.File)  // set up a shared folder, or change its shares
-  | run(folder: cli.File, title: Text, command: Words)  // wait for a slot, and run what follows --
-  | status(folder: cli.File)  // print each title's use, and whose turn is next
+  // wait for a slot, and run what follows --
+  | run(folder: cli.File, title: Text, command: Words, RunOptions)
+  | status(folder: cli.File)         // print each title's use, and whose turn is next
+  | why(folder: cli.File, pid: Int)  // explain where the `turns run` with this pid stands
 
 type Words = List<Text> where it.size > 0
 
+data RunOptions {
+  why: Bool,  // if the export has to wait, print why
+}
+
 Command is cli.Cli
+RunOptions is cli.Cli
 
 // `run` exits as its export does, so its own failures have the codes that env and timeout use.
 const run_failed: u8 = 125
@@ -33,12 +40,12 @@ fn agree(path: Path, shares_file: Path) {
   SharedFolder.open_or_create(path).agree(agreement)
 }
 
-fn run(path: Path, title: Str, program: Str, arguments: [Text]) -> u8 {
+fn run(path: Path, title: Str, program: Str, arguments: [Text], explains: Bool) -> u8 {
   shared = SharedFolder.open_to_edit(path)
   shared.look().check_title(title)
   export.check_program(program)
-  sockets.receive_signals([:term, :int, :hup, :quit, :tstp], signals => {
-    turn = match take waiter.wait_for_turn(shared, title, signals) {
+  sockets.receive_signals([:term, :int, :hup, :quit, :tstp, :usr1], signals => {
+    turn = match take waiter.wait_for_turn(shared, title, explains, signals) {
       :turn(granted) => granted
       :interrupted(signal) => return end_by(signal)
     }
@@ -57,13 +64,20 @@ fn end_by(signal: unix.SignalKind) -> u8 {
   signal.exit_code()
 }
 
+fn why(path: Path, pid: Int) {
+  survey = SharedFolder.open_to_read(path).survey()
+  print(survey.explain(pid) else fail error.other("no export here has pid {pid}"))
+}
+
 fn print(text: Str) { io.with_stdout(add => add(text)) }
 
 fn perform(command: Command) -> u8 {
   match command {
     :agree(path, shares_file) => agree(path.path(), shares_file.path())
-    :run(path, title, words) => return run(path.path(), title, words[0], words[1..])
+    :run(path, title, words, options) =>
+      return run(path.path(), title, words[0], words[1..], options.why)
     :status(path) => print(SharedFolder.open_to_read(path.path()).survey().status())
+    :why(path, pid) => why(path.path(), pid)
   }
 
   0

@@ -210,3 +210,50 @@ test "use fades while nothing runs, and across a restart" {
     expect run_command("status f").stdout.contains("10.0s    5.0s")
   })
 }
+
+// A scene numbers its processes in order, and an export's own process takes a number too.
+fn ask_why(process_number: Int) -> Text { run_command("why f {4_000_000 + process_number}").stdout }
+
+test "why gives the sums behind a waiter's place" {
+  with_slots(1, () => {
+    for title in ["daily", "daily", "daily", "weekly"] { _ = submit(title) }
+    next = submit("gardens")
+    wait(2s)
+    expect ask_why(1) == "pid 4000001 (daily) is running in slot 1, charged 2.0s so far.\n"
+    expect ask_why(4) == """
+      pid 4000004 (daily) has waited 2.3s, and pid 4000006 (gardens) is next.
+      slots: 1 of 1 held
+      division: news scores 20.677s = (2.030s recent use + 1 running x 60.0s) / share 3
+        behind home (0.000s)
+      title: daily scores 31.015s = (2.030s recent use + 1 running x 60.0s) / share 2
+        behind weekly (0.000s)
+      line: 1 earlier export of daily waiting
+
+      """
+
+    expect ask_why(6).contains("and it is next.")
+    expect ask_why(6).contains("first among the titles that are waiting in home")
+    next.signal(:stop)
+    wait(6s)
+    expect ask_why(6).contains("is suspended")
+    expect ask_why(5).contains("and it is next.")
+    expect run_command("why f 9")
+      == CommandResult { exit_code: 1, stderr: "turns: no export here has pid 9\n" }
+  })
+}
+
+test "a waiter explains itself with --why or at SIGUSR1, and goes on waiting" {
+  with_slots(1, () => {
+    running = start_command("run --why f gardens export")
+    wait(100ms)
+    first = submit("daily")
+    second = start_command("run --why f weekly export")
+    wait(1s)
+    expect running.stderr() == "" and first.stderr() == ""
+    expect second.stderr().contains("behind daily (a tie, settled by name)")
+
+    for process in [running, first] { process.signal(:usr1) }
+    expect_success([running, first, second])
+    expect running.stderr().contains("is running") and first.stderr().contains("it is next")
+  })
+}

@@ -23,6 +23,10 @@ fn label(ticket: Ticket) -> Text { "pid {ticket.pid} ({ticket.title})" }
 
 fn Survey.slots_text(self) -> Text { "{@held_count} of {@book.agreement.slots} held" }
 
+fn Survey.charge_text(self, run: ledger.Run) -> Text {
+  "charged {seconds(@book.recorded.uptime - run.started)} so far"
+}
+
 // Adds up these titles, for the columns from RUNNING to RECENT.
 fn Survey.usage_cells(self, titles: [shares.Title]) -> List<Text> {
   running = titles.sum(title => @book.slots_held_by(title.name))
@@ -72,11 +76,74 @@ pub fn Survey.status(self) -> Text {
 
   var notes = ""
   for run in @book.runs.sorted_by(run => run.slot) {
-    length = seconds(@book.recorded.uptime - run.started)
-    notes.add("slot {run.slot}: {label(run.ticket)}, charged {length} so far\n")
+    notes.add("slot {run.slot}: {label(run.ticket)}, {@charge_text(run)}\n")
   }
 
   if ranking.next_turn(all, @awake) is some(next) { notes.add("next: {label(next)}\n") }
   for ticket in @silent { notes.add("suspended: {label(ticket)}\n") }
   if notes.is_empty() { text } else { "{text}\n{notes}" }
+}
+
+// Explains where the export with this pid stands. Several containers may each have that pid, and
+// then each is explained. Returns none if there's no such export.
+pub fn Survey.explain(self, pid: Int) -> Text? {
+  var parts = List<Text>()
+  for run in @book.runs.filter(run => run.ticket.pid == pid) {
+    parts.push("{label(run.ticket)} is running in slot {run.slot}, {@charge_text(run)}.\n")
+  }
+
+  for ticket in @silent.filter(ticket => ticket.pid == pid) {
+    parts.push("{label(ticket)} is suspended. It keeps its place, but is passed over for now.\n")
+  }
+
+  for ticket in @awake.filter(ticket => ticket.pid == pid) { parts.push(@explain_wait(ticket)) }
+  if parts.is_empty() { none } else { parts.join("\n") }
+}
+
+fn Survey.explain_wait(self, ticket: Ticket) -> Text {
+  all = ranking.standings(@book)
+  ranked = ranking.rank(all, @awake)
+  (division, title) = @book.agreement.find_title(ticket.title)
+    else return "{label(ticket)} is about to give up, since its title has no agreed share.\n"
+  own = ranked.first_where(one => one.title == title.name) else panic("its title is waiting")
+  next = ranking.next_turn(all, @awake) else panic("this export is waiting")
+
+  var divisions_ahead = List<(Text, Int)>(), titles_ahead = List<(Text, Int)>()
+  for other in ranked.filter(other => other < own) {
+    if other.division == own.division {
+      titles_ahead.push((other.title, other.title_score))
+    } else {
+      divisions_ahead.push_unique((other.division, other.division_score))
+    }
+  }
+
+  // A waiter may have joined since the clock was read.
+  waited = seconds(max(@now.uptime - ticket.arrived, 0))
+  earlier = @awake.count(other => other.title == ticket.title and other < ticket)
+  """
+    {label(ticket)} has waited {waited}, and {if next == ticket { "it" } else { label(next) }} is next.
+    slots: {@slots_text()}
+    division: {division.name} scores {score(own.division_score)} = {@working(division.titles, division.share)}
+      {position(divisions_ahead, own.division_score, "the divisions that are waiting")}
+    title: {title.name} scores {score(own.title_score)} = {@working([title], title.share)}
+      {position(titles_ahead, own.title_score, "the titles that are waiting in {division.name}")}
+    line: {earlier.with_noun("earlier export", "earlier exports")} of {title.name} waiting
+
+    """
+}
+
+// Shows the sum behind a score.
+fn Survey.working(self, titles: [shares.Title], share: Int) -> Text {
+  recent = score(titles.sum(title => @book.account(title.name).recent))
+  running = titles.sum(title => @book.slots_held_by(title.name))
+  "({recent} recent use + {running} running x {seconds(ranking.advance(@book))}) / share {share}"
+}
+
+fn position(ahead: [(Text, Int)], own_score: Int, rivals: Str) -> Text {
+  if ahead.is_empty() { return "first among {rivals}" }
+  listed = ahead.map(((name, rival_score)) => {
+    "{name} ({if rival_score == own_score { "a tie, settled by name" } else { score(rival_score) }})"
+  })
+
+  "behind {listed.join(", ")}"
 }

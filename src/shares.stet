@@ -19,6 +19,16 @@ pub data Agreement { slots: Slot, half_life: HalfLife, divisions: List<Division>
 
 pub Agreement is Json
 
+pub fn Agreement.find_title(self, name: Str) -> (Division, Title)? {
+  for division in @divisions {
+    if division.titles.first_where(title => title.name == name) is some(title) {
+      return (division, title)
+    }
+  }
+
+  none
+}
+
 pub fn Agreement.has_title(self, name: Str) -> Bool {
   @divisions.any(division => division.titles.any(title => title.name == name))
 }

@@ -10,16 +10,26 @@ const look_interval = 25ms
 
 pub type Outcome = turn(Turn) | interrupted(SignalKind)
 
-pub fn wait_for_turn(shared: SharedFolder, title: Str, signals: sockets.SignalQueue) -> Outcome {
+// With `explains`, it says why if it has to wait.
+pub fn wait_for_turn(
+  shared: SharedFolder,
+  title: Str,
+  explains: Bool,
+  signals: sockets.SignalQueue,
+) -> Outcome {
   var place = shared.join(title)
   var ahead = shared.tickets().filter(ticket => ticket.title == title and ticket < place.ticket)
+  var owes_explanation = explains
   loop {
     shared.stay_awake(edit place)
     is_behind = is_any_awake(shared, edit ahead)
     if not is_behind and shared.take_turn(place) is some(turn) { return :turn(turn) }
+    if replace(edit owes_explanation, false) { shared.explain_self() }
+
     pause = look_interval * if is_behind { ahead.size } else { 1 }
     match signals.next(wait: min(pause, folder.stamp_interval)) {
       none => {}
+      some(:usr1) => shared.explain_self()
       some(:tstp) => suspend(edit place)
       some(signal) => {
         shared.clear_away(place.ticket)

@@ -118,3 +118,9 @@ pub fn SharedFolder.survey(self) -> report.Survey {
 
   survey
 }
+
+// Has this process say where it stands, on standard error. A failure doesn't cost it its place.
+pub fn SharedFolder.explain_self(self) {
+  survey = @survey() catch e { return Log.line("turns: can't explain: {e}") }
+  io.print_error((survey.explain(Process.pid()) else "turns: rejoining the line").trim_end())
+}
