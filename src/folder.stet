@@ -103,12 +103,24 @@ pub fn SharedFolder.agree(self, agreement: Agreement) {
 
   @top.sync("slots")
   if @top.exists(ledger_file) {
-    @commit(lock, @look(), (edit book) => book.agree(agreement))
+    view = @look()
+    @check_nobody_is_dropped(view.book, agreement)
+    @commit(lock, view, (edit book) => book.agree(agreement))
   } else {
     @top.save(ledger_file, json.encode(Ledger.new(agreement, machine.now(@boot))))
   }
 
   @open_up(@top.open(ledger_file))
+}
+
+// Without this, one misspelled title would turn away all of its exports.
+fn SharedFolder.check_nobody_is_dropped(self, book: Ledger, agreement: Agreement) {
+  waiting = @tickets().filter(ticket => @presence(ticket) is not :gone)
+  for ticket in waiting + book.runs.map(run => run.ticket) {
+    if book.agreement.has_title(ticket.title) and not agreement.has_title(ticket.title) {
+      fail error.other("{ticket.title} can't be dropped while it has exports")
+    }
+  }
 }
 
 fn SharedFolder.make_folder(self, name: Str) {

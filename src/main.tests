@@ -257,3 +257,44 @@ test "a waiter explains itself with --why or at SIGUSR1, and goes on waiting" {
     expect running.stderr().contains("is running") and first.stderr().contains("it is next")
   })
 }
+
+fn agree_on(text: Str) -> CommandResult {
+  write_file("shares", text)
+  run_command("agree f shares")
+}
+
+test "a title can only be dropped once its exports are done, and keeps its history" {
+  with_slots(1, () => {
+    all = [submit("daily"), submit("weekly")]
+    title = each("daily", "weekly")
+    without = shares_text(1).replace(title, "other")
+    expect agree_on(without) == CommandResult {
+      exit_code: 1,
+      stderr: "turns: \"{title}\" can't be dropped while it has exports\n",
+    }
+
+    expect_success(all)
+    expect agree_on(without).exit_code == 0
+    expect run_command("run f {title} export").exit_code == 125
+    expect agree_on(shares_text(1)).exit_code == 0 and charged_seconds(title) == 10
+  })
+}
+
+test "waiters follow a change in the number of slots" {
+  with_slots(1, () => {
+    first = submit("daily")
+    wait(5s)
+    rest = [submit("daily"), submit("daily")]
+    expect agree_on(shares_text(2)).exit_code == 0
+    wait(1s)
+    expect started().size == 2
+
+    // Slot 1 is free again, but the export in slot 2 is all that's now allowed.
+    expect agree_on(shares_text(1)).exit_code == 0
+    expect_success([first])
+    wait(1s)
+    expect started().size == 2
+    expect_success(rest)
+    expect charged_seconds("daily") == 30
+  })
+}
