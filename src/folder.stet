@@ -32,16 +32,27 @@ pub type View {
 }
 
 pub fn SharedFolder.open_to_read(path: Path) -> SharedFolder {
-  SharedFolder { top: io.Folder.open_to_read(path), boot: machine.boot_id() }
+  top = io.Folder.open_to_read(path) catch io.Error { reason: :missing, .. } {
+    fail not_set_up(path.display())
+  }
+
+  SharedFolder { top, boot: machine.boot_id() }
 }
 
 pub fn SharedFolder.open_to_edit(path: Path) -> SharedFolder {
-  SharedFolder { top: io.Folder.open_to_edit(path), boot: machine.boot_id() }
+  top = io.Folder.open_to_edit(path) catch io.Error { reason: :missing, .. } {
+    fail not_set_up(path.display())
+  }
+
+  SharedFolder { top, boot: machine.boot_id() }
 }
 
 pub fn SharedFolder.open_or_create(path: Path) -> SharedFolder {
   SharedFolder { top: io.Folder.open_or_create(path), boot: machine.boot_id() }
 }
+
+// A missing folder is no different from one whose first `agree` was cut short.
+fn not_set_up(name: Str) -> error.Error { error.other("no shares have been agreed in {name}") }
 
 // This needs no lock, but without one the view may be out of date by the time it's returned.
 pub fn SharedFolder.look(self) -> View {
@@ -64,7 +75,7 @@ pub fn SharedFolder.look(self) -> View {
 
 fn SharedFolder.read_ledger(self) -> Ledger {
   saved = @top.read(ledger_file) catch io.Error { reason: :missing, .. } {
-    fail error.other("no shares have been agreed in {@top.name}")
+    fail not_set_up(@top.name)
   }
 
   json.decode_saved<Ledger>(saved) catch e {

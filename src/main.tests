@@ -1,6 +1,8 @@
 // These tests run the real main on a simulated machine.
 import exec { Exec, Script }
+import io
 import json
+import tasks
 import server/scenarios {
   CommandResult, HostProcess, read_file, run_command, start_command, wait, write_file,
 }
@@ -22,14 +24,30 @@ fn shares_text(slots: Int) -> Text {
     """
 }
 
+// An export of 1.5s, which exits with 99 if another like it is running.
+fn lone_export(_program: Str) -> u8 {
+  _lock = io.lock("alone", 0s) catch e {
+    return if e.reason is :busy { 99 } else { 1 }
+  }
+
+  _ = tasks.sleep(1500ms)
+  0
+}
+
 // Plays a scene in which the folder "f" has been set up with this many slots.
 fn with_slots(slots: Int, scene: fn()) {
-  scenarios.run(main, autostart: false, files: [(boot_file, "first\n")], () => {
-    Exec.register("export", Script { steps: [:sleep(10s)] })
-    write_file("shares", shares_text(slots))
-    expect run_command("agree f shares") == CommandResult {}
-    scene()
-  })
+  scenarios.run(
+    main,
+    autostart: false,
+    files: [(boot_file, "first\n")],
+    other_programs: lone_export,
+    () => {
+      Exec.register("export", Script { steps: [:sleep(10s)] })
+      write_file("shares", shares_text(slots))
+      expect run_command("agree f shares") == CommandResult {}
+      scene()
+    },
+  )
 }
 
 fn saved() -> Ledger {
@@ -296,5 +314,58 @@ test "waiters follow a change in the number of slots" {
     expect started().size == 2
     expect_success(rest)
     expect charged_seconds("daily") == 30
+  })
+}
+
+fn total_charged() -> Duration {
+  1us * saved().accounts.values().sum(account => account.total)
+}
+
+test "whatever fails, one slot runs one export, and isn't charged for more time than has passed" {
+  set_time_limit(120s)
+  with_slots(1, () => {
+    began = Clock.monotonic()
+    titles: [Str] = ["daily", "daily", "gardens"]
+    codes = simulate(() => tasks.map(titles, title => run_command("run f {title} lone").exit_code))
+    expect not codes.has(99)
+    spent = Clock.monotonic() - began
+
+    // Whatever was left behind holds nobody up, and is charged for none of the time since.
+    wait(1m)
+    expect run_command("run f weekly lone") == CommandResult {}
+    expect saved().runs.is_empty() and charged_seconds("weekly") == 1
+    expect total_charged() - 1us * saved().account("weekly").total <= spent
+  })
+}
+
+test "in any order, exports that arrive together all run, one at a time, and are all charged" {
+  with_slots(1, () => {
+    titles: [Str] = ["daily", "weekly", "gardens"]
+    codes = simulate(
+      only: [],
+      () => tasks.map(titles, title => run_command("run f {title} lone").exit_code),
+    )
+    expect codes == [0, 0, 0]
+    for title in titles { expect saved().account(title).total >= 1_500_000 }
+  })
+}
+
+test "whatever fails, the shares are the old ones or the new ones" {
+  with_slots(1, () => {
+    write_file("shares", shares_text(2))
+    scenarios.check_all_or_nothing("agree {each("f", "new")} shares", reads: [
+      "status f", "status new",
+    ])
+  })
+}
+
+test "a full disk doesn't stop an export, and its time is charged once there's room" {
+  with_slots(1, () => {
+    process = submit("daily")
+    scenarios.set_disk_fault(:full)
+    wait(5s)
+    scenarios.set_disk_fault(:ok)
+    expect process.wait_for_exit(1m) == 0 and charged_seconds("daily") == 10
+    expect process.stderr().count("can't be charged for now") == 1
   })
 }
