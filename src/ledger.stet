@@ -38,6 +38,14 @@ spec fn charged(accounts: Map<Text, Account>, title: Text) -> Int {
   if accounts.get(title) is some(account) { account.total } else { 0 }
 }
 
+spec fn remembered(accounts: Map<Text, Account>, title: Text) -> Int {
+  if accounts.get(title) is some(account) { account.recent } else { 0 }
+}
+
+spec fn all_charged(accounts: Map<Text, Account>) -> Int {
+  accounts.values().sum(account => account.total)
+}
+
 // Forgets the exports that were killed. `held` lists the slots that are locked, and `boot` names
 // the machine's present run.
 pub fn Ledger.drop_killed(edit self, boot: Str, held: [Slot]) {
@@ -61,6 +69,15 @@ pub fn Ledger.record(edit self, now: Instant, held: [Slot]) {
       == @runs.count(run => run.ticket.title == title) * (@recorded.uptime - old @recorded.uptime)
   }
 
+  // All titles together never pay for more time than the held slots had, and nobody's recent use
+  // grows by more than they pay.
+  claim all_charged(@accounts) - all_charged(old @accounts)
+    <= held.size * max(now.uptime - old @recorded.uptime, 0)
+  claim every title: Text {
+    remembered(@accounts, title) - remembered(old @accounts, title)
+      <= charged(@accounts, title) - charged(old @accounts, title)
+  }
+
   // The recorded moment never goes back over time that has been charged.
   claim @recorded.boot == now.boot
   claim if now.boot == old @recorded.boot {
@@ -68,6 +85,7 @@ pub fn Ledger.record(edit self, now: Instant, held: [Slot]) {
   }
 
   @drop_killed(now.boot, held)
+  proof pigeonhole(@runs, run => run.slot, held)
   if now.boot == @recorded.boot and now.uptime < @recorded.uptime { return }
   elapsed = now.since(@recorded)
   fade(edit @accounts, elapsed, @agreement.half_life)
@@ -76,6 +94,12 @@ pub fn Ledger.record(edit self, now: Instant, held: [Slot]) {
 }
 
 fn fade(edit accounts: Map<Text, Account>, elapsed: Micros, half_life: shares.HalfLife) {
+  claim all_charged(accounts) == all_charged(old accounts)
+  claim every title: Text {
+    charged(accounts, title) == charged(old accounts, title)
+      and remembered(accounts, title) <= remembered(old accounts, title)
+  }
+
   for _, edit account in accounts {
     account.recent = usage.faded(account.recent, elapsed, half_life)
   }
@@ -87,6 +111,17 @@ fn charge(
   elapsed: Micros,
   half_life: shares.HalfLife,
 ) {
+  claim all_charged(accounts) == all_charged(old accounts) + runs.size * elapsed
+  claim every title: Text {
+    charged(accounts, title) - charged(old accounts, title)
+      == runs.count(run => run.ticket.title == title) * elapsed
+  }
+
+  claim every title: Text {
+    remembered(accounts, title) - remembered(old accounts, title)
+      <= charged(accounts, title) - charged(old accounts, title)
+  }
+
   recent = usage.faded_run(elapsed, half_life)
   for run in runs {
     edit account = accounts.get_or_insert(run.ticket.title, Account {})
