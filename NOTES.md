@@ -18,3 +18,30 @@
 5. A running export is charged as it goes, and a killed one through its last recorded moment.
 6. No second of slot time is charged twice.
 7. No slot stays empty for an export that was killed or suspended while it waited.
+
+## Other rules
+- In the shares, a line that starts with `#` is a comment, and indents mean nothing. A name may have
+  several words, and is matched exactly. No two divisions have the same name, and no two titles do,
+  even in different divisions.
+- There are 1 to 1000 slots, a share is from 1 to 10000, the half-life is from 1s to 365d, and a
+  name has at most 200 bytes, with no slash or control character.
+- A title's history follows its name, even to another division, or if it's dropped and comes back.
+- New shares are refused if they drop a title that has exports waiting or running.
+- With fewer slots, running exports finish, and none starts until there's room under the new number.
+- An unknown title or a missing program is refused at once, without waiting.
+- An export is charged for the time that it holds its slot, whether it works, sleeps or fails.
+- Setting the date changes no charge. Use also fades while the machine is off, going by the date.
+- SIGINT, SIGTERM, SIGHUP and SIGQUIT take a waiter out of the line. Once its export runs, they're
+  passed on to it, and it keeps its slot until it ends.
+- Ctrl-Z suspends a waiter, which is passed over and keeps its place. So is any waiter that has been
+  silent for 5 seconds. Ctrl-Z doesn't suspend an export that holds a slot.
+- A `turns` that's frozen by SIGSTOP keeps its locks: its slot, or the folder if it was changing the
+  ledger. Others wait for those until it's continued or killed.
+- An export has its caller's streams and descriptors, with two exceptions. If the input is a
+  terminal, it gets an empty one, and descriptor 3 is its slot's lock.
+- An export that asks a question on the terminal is killed. Processes that an export leaves behind
+  keep its slot for up to 5 seconds, and are then killed. Both get a warning.
+- If the ledger can't be saved, a running export goes on with a warning, and the next record makes
+  up for it. A waiter that can't record its start fails without running.
+- A damaged ledger is reported and never replaced. To start afresh, remove ledger.json and agree
+  again.
