@@ -29,6 +29,8 @@
 - New shares are refused if they drop a title that has exports waiting or running.
 - With fewer slots, running exports finish, and none starts until there's room under the new number.
 - An unknown title or a missing program is refused at once, without waiting.
+- A waiter looks for a slot every 25 ms if it's next, and less often further back, down to once a
+  second. So a free slot can stay empty for up to a second when the order has just changed.
 - An export is charged for the time that it holds its slot, whether it works, sleeps or fails.
 - Setting the date changes no charge. Use also fades while the machine is off, going by the date.
 - SIGINT, SIGTERM, SIGHUP and SIGQUIT take a waiter out of the line. Once its export runs, they're

@@ -10,13 +10,33 @@ pub const record_interval = 1s
 // The right to run one export. The slot is held until every copy of `slot_file` is closed.
 pub type Turn { ticket: Ticket, pub readonly slot_file: io.File }
 
-// Takes a slot if one is free and this export is next. Fails if its title is no longer agreed.
+// `titles_ahead` may count a title whose waiters have all died.
+pub data Prospect { titles_ahead: Size, may_be_next: Bool }
+
+// A cheap look with no lock, so that only the waiter that's next goes on to `take_turn`. Fails if
+// the title is no longer agreed.
+pub fn SharedFolder.prospect(self, title: Str) -> Prospect {
+  view = @look()
+  view.check_title(title)
+  tickets = @tickets()
+  var ahead = Set<Text>()
+  for standing in ranking.rank(ranking.standings(view.book), tickets) {
+    if standing.title == title { break }
+    ahead.add(standing.title)
+  }
+
+  may_be_next = view.book.free_slot(view.held) is not none
+    and not tickets.any(ticket => ahead.has(ticket.title) and @presence(ticket) is :awake)
+  Prospect { titles_ahead: ahead.size, may_be_next }
+}
+
+// Takes a slot if one is free and this export is next.
 pub fn SharedFolder.take_turn(self, place: Place) -> Turn? {
-  // Most waiters aren't next, and can see that without the lock.
-  _ = try @slot_for(place.ticket, @look())
   lock = try @try_lock(short_wait)
   view = @look()
-  (slot, gone) = try @slot_for(place.ticket, view)
+  slot = try view.book.free_slot(view.held)
+  line = @line()
+  if ranking.next_turn(ranking.standings(view.book), line.fronts) != place.ticket { return none }
   file = @top.open(slot_file(slot))
 
   // The ledger comes first. If this slot's last export was killed, it has to be off the ledger
@@ -24,17 +44,8 @@ pub fn SharedFolder.take_turn(self, place: Place) -> Turn? {
   // allow(slow-guard): there's one run for each of a few slots
   @commit(lock, view, (edit book) => book.start(slot, place.ticket))
   file.lock(short_wait) catch io.Error { reason: :busy, .. } { return none }
-  for ticket in gone + [place.ticket] { @clear_away(ticket) }
+  for ticket in line.gone + [place.ticket] { @clear_away(ticket) }
   Turn { ticket: place.ticket, slot_file: file }
-}
-
-// If it's this ticket's turn, returns its slot and the dead tickets that were seen.
-fn SharedFolder.slot_for(self, ticket: Ticket, view: View) -> (Slot, List<Ticket>)? {
-  view.check_title(ticket.title)
-  slot = try view.book.free_slot(view.held)
-  line = @line()
-  if ranking.next_turn(ranking.standings(view.book), line.fronts) != ticket { return none }
-  (slot, line.gone)
 }
 
 pub fn View.check_title(self, title: Str) {

@@ -4,8 +4,8 @@ import unix { Process, ProcessControl, SignalKind }
 import ./folder { Place, SharedFolder, Turn }
 import ./ledger { Ticket }
 
-// How often the waiter at the front of a title's line looks for a slot. Those behind it look less
-// often, and only at those ahead of them, so that a long line costs little.
+// How often the waiter that's next looks for a slot. The further back a waiter is, the less often
+// it looks, and behind the front of its title's line it looks only at that line.
 const look_interval = 25ms
 
 pub type Outcome = turn(Turn) | interrupted(SignalKind)
@@ -22,12 +22,17 @@ pub fn wait_for_turn(
   var owes_explanation = explains
   loop {
     shared.stay_awake(edit place)
-    is_behind = is_any_awake(shared, edit ahead)
-    if not is_behind and shared.take_turn(place) is some(turn) { return :turn(turn) }
+    distance = if is_any_awake(shared, edit ahead) {
+      ahead.size
+    } else {
+      prospect = shared.prospect(title)
+      if prospect.may_be_next and shared.take_turn(place) is some(turn) { return :turn(turn) }
+      prospect.titles_ahead + 1
+    }
+
     if replace(edit owes_explanation, false) { shared.explain_self() }
 
-    pause = look_interval * if is_behind { ahead.size } else { 1 }
-    match signals.next(wait: min(pause, folder.stamp_interval)) {
+    match signals.next(wait: min(look_interval * distance, folder.stamp_interval)) {
       none => {}
       some(:usr1) => shared.explain_self()
       some(:tstp) => suspend(edit place)

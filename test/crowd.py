@@ -59,3 +59,10 @@ assert set(starts[150:]) == {"daily"}, starts[:200]
 totals = [charged(title) for title in ["daily", "weekly", "gardens"]]
 assert len(exports) * 0.02 <= sum(totals) <= SLOTS * (time.monotonic() - began)
 assert ledger()["runs"] == [] and waiting_count() == 0
+
+# Many titles at once mustn't swamp the machine with their rankings.
+agree(SLOTS, {(f"d{d}", 1): {f"t{d}-{t}": 1 for t in range(10)} for d in range(10)})
+released = time.monotonic()
+exports = [export(f"t{d}-{t}") for d in range(10) for t in range(10)]
+assert all(each.wait(300) == 0 for each in exports)
+print(f"a hundred titles took {time.monotonic() - released:.1f}s")
