@@ -40,7 +40,8 @@
 - A `turns` that's frozen by SIGSTOP keeps its locks: its slot, or the folder if it was changing the
   ledger. Others wait for those until it's continued or killed.
 - An export has its caller's streams and descriptors, with two exceptions. If the input is a
-  terminal, it gets an empty one, and descriptor 3 is its slot's lock.
+  terminal, it gets an empty one, and descriptor 3 is one of its slot's locks. Closing or unlocking
+  that doesn't free the slot or stop the charge.
 - An export that asks a question on the terminal is killed. Processes that an export leaves behind
   keep its slot for up to 5 seconds, and are then killed. Both get a warning.
 - If the ledger can't be saved, a running export goes on with a warning, and the next record makes

@@ -31,13 +31,13 @@ pub fn run(
   ending
 }
 
-// The export is a tree that shares the slot's lock. So if this process is killed, all of the
+// The export is a tree that's lent a lock on the slot. So if this process is killed, all of the
 // export is killed too, and the slot isn't free until it has gone. The lock is its descriptor 3,
 // since a higher one would close those that it inherits below it, such as a shell's <(command).
 fn start(turn: Turn, program: Str, arguments: [Text]) -> exec.Child {
-  slot_lock = match Exec.from_file(turn.slot_file.handle, 0) {
+  slot_lock = match Exec.from_file(turn.lock.lent.handle, 0) {
     :ok(copy_of_lock) => copy_of_lock
-    :failed(reason) => fail turn.slot_file.error(reason)
+    :failed(reason) => fail turn.lock.lent.error(reason)
   }
 
   options = exec.Start {

@@ -2,7 +2,7 @@
 //
 //   ledger.json  the shares, the running exports and each title's use. It's only ever replaced
 //                whole, by a process that has locked the folder.
-//   slots/N      locked for as long as an export has slot N.
+//   slots/N      locked for as long as an export has slot N (see slot_lock.stet).
 //   waiting/     a locked file for each export that's waiting.
 //
 // The kernel drops a dead process's locks, so the locks say who's alive, and no pid is trusted.
@@ -18,6 +18,7 @@ import ./machine
 import ./ranking
 import ./report
 import ./shares { Agreement, Slot }
+import ./slot_lock { SlotLock }
 import ./usage { Instant, Micros }
 
 const ledger_file = "ledger.json"
@@ -85,14 +86,7 @@ fn SharedFolder.read_ledger(self) -> Ledger {
 
 fn slot_file(slot: Slot) -> Text { "slots/{slot}" }
 
-fn SharedFolder.is_held(self, slot: Slot) -> Bool { is_locked(@top.open(slot_file(slot))) }
-
-// Owners lock exclusively and this tries a shared lock, so those who ask don't fool each other.
-fn is_locked(file: io.File) -> Bool {
-  file.lock(0s, shared: true) catch io.Error { reason: :busy, .. } { return true }
-  file.unlock()
-  false
-}
+fn SharedFolder.is_held(self, slot: Slot) -> Bool { slot_lock.is_held(@top.open(slot_file(slot))) }
 
 // Records what has been used up to the view's moment, makes the change and saves the ledger. The
 // view has to have been read under the lock.

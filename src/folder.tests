@@ -1,3 +1,4 @@
+import system { Disk }
 import tasks
 import server/scenarios { main_host, read_file, remove_file, write_file }
 
@@ -52,5 +53,32 @@ test "a living waiter puts back a ticket that was cleared away" with scenarios {
     _ = tasks.sleep(1s)
     shared.stay_awake(edit place)
     expect shared.presence(place.ticket) is :awake
+  })
+}
+
+fn take_slot(shared: SharedFolder, title: Str) -> Turn {
+  shared.take_turn(arrive(shared, title)) else panic("a slot is free, and nobody else waits")
+}
+
+test "an export can't free its slot by unlocking the handle that it's lent" with scenarios {
+  with_folder(shared => {
+    turn = take_slot(shared, "a")
+    turn.lock.lent.unlock()
+    expect Disk.lock(turn.lock.lent.handle, 0, 1, :unlock) is :done
+    _ = tasks.sleep(2s)
+    expect shared.take_turn(arrive(shared, "b-c")) is none
+    shared.end_turn(turn)
+    expect shared.look().book.account("a").total >= 2_000_000 and shared.look().held.is_empty()
+  })
+}
+
+test "a slot that an earlier version holds, by its flock alone, isn't taken" with scenarios {
+  with_folder(shared => {
+    earlier = shared.top.open(slot_file(1))
+    earlier.lock()
+    place = arrive(shared, "a")
+    expect shared.take_turn(place) is none
+    earlier.unlock()
+    expect shared.take_turn(place) is not none
   })
 }

@@ -7,8 +7,8 @@ const last_wait = 10s
 
 pub const record_interval = 1s
 
-// The right to run one export. The slot is held until every copy of `slot_file` is closed.
-pub type Turn { ticket: Ticket, pub readonly slot_file: io.File }
+// The right to run one export.
+pub type Turn { ticket: Ticket, pub readonly lock: SlotLock }
 
 // `titles_ahead` may count a title whose waiters have all died.
 pub data Prospect { titles_ahead: Size, may_be_next: Bool }
@@ -37,15 +37,14 @@ pub fn SharedFolder.take_turn(self, place: Place) -> Turn? {
   slot = try view.book.free_slot(view.held)
   line = @line()
   if ranking.next_turn(ranking.standings(view.book), line.fronts) != place.ticket { return none }
-  file = @top.open(slot_file(slot))
 
   // The ledger comes first. If this slot's last export was killed, it has to be off the ledger
   // before the slot is locked again, or it would look alive and be charged for the gap.
   // allow(slow-guard): there's one run for each of a few slots
   @commit(lock, view, (edit book) => book.start(slot, place.ticket))
-  file.lock(short_wait) catch io.Error { reason: :busy, .. } { return none }
+  held = try slot_lock.acquire(@top, slot_file(slot), short_wait)
   for ticket in line.gone + [place.ticket] { @clear_away(ticket) }
-  Turn { ticket: place.ticket, slot_file: file }
+  Turn { ticket: place.ticket, lock: held }
 }
 
 pub fn View.check_title(self, title: Str) {
@@ -69,5 +68,5 @@ pub fn SharedFolder.record_progress(self) {
 pub fn SharedFolder.end_turn(self, take turn: Turn) {
   lock = @top.lock(last_wait)
   @commit(lock, @look(), (edit book) => book.finish(turn.ticket))
-  turn.slot_file.unlock()
+  (take turn.lock).release()
 }

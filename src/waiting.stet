@@ -82,6 +82,13 @@ pub fn SharedFolder.presence(self, ticket: Ticket) -> Presence {
   if stamped > machine.uptime() - silence_limit.micros() { :awake } else { :silent }
 }
 
+// Owners lock exclusively and this tries a shared lock, so those who ask don't fool each other.
+fn is_locked(file: io.File) -> Bool {
+  file.lock(0s, shared: true) catch io.Error { reason: :busy, .. } { return true }
+  file.unlock()
+  false
+}
+
 // `fronts` has each title's oldest waiter that's awake, which is all that the ranking needs. `gone`
 // has the dead tickets that were passed on the way to those.
 pub data Line { fronts: List<Ticket> = [], gone: List<Ticket> = [] }
