@@ -32,6 +32,8 @@
 - A waiter looks for a slot every 25 ms if it's next, and less often further back, down to once a
   second. So a free slot can stay empty for up to a second when the order has just changed.
 - An export is charged for the time that it holds its slot, whether it works, sleeps or fails.
+- Waiters rank by the use that was last recorded, so while any is waiting, `status` and `why` show
+  that. With nothing waiting or running, `status` fades it to the present.
 - Setting the date changes no charge. Use also fades while the machine is off, going by the date.
 - SIGINT, SIGTERM, SIGHUP and SIGQUIT take a waiter out of the line. Once its export runs, they're
   passed on to it, and it keeps its slot until it ends.

@@ -4,12 +4,18 @@ import server/scenarios { main_host, read_file, remove_file, write_file }
 
 fn no_main() -> u8 { 0 }
 
+fn agreed(slots: Int) -> Agreement {
+  shares.parse(
+    "slots {slots}\nhalf-life 1m\ndivision d 1\ntitle a 1\ntitle b-c 1\ndivision e 1\ntitle f 1"
+  )
+}
+
 // Runs `scene` as one process, with a folder that has one slot.
 fn with_folder(scene: fn(SharedFolder)) {
   files: [(Str, [u8])] = [("/proc/sys/kernel/random/boot_id", "first")]
   scenarios.run(no_main, autostart: false, files: files, () => main_host().run_function(() => {
     shared = SharedFolder.open_or_create("f")
-    shared.agree(shares.parse("slots 1\nhalf-life 1h\ndivision d 1\ntitle a 1\ntitle b-c 1"))
+    shared.agree(agreed(1))
     scene(shared)
   }))
 }
@@ -80,5 +86,114 @@ test "a slot that an earlier version holds, by its flock alone, isn't taken" wit
     expect shared.take_turn(place) is none
     earlier.unlock()
     expect shared.take_turn(place) is not none
+  })
+}
+
+test "a free slot is refused to every waiter but the next" with scenarios {
+  with_folder(shared => {
+    passed_over = [arrive(shared, "f"), arrive(shared, "b-c")]
+    next = arrive(shared, "a")
+    later = arrive(shared, "a")
+    for place in passed_over { expect shared.take_turn(place) is none }
+    expect shared.take_turn(later) is none
+    expect shared.look().book.runs.is_empty() and shared.look().held.is_empty()
+    expect shared.take_turn(next) is not none
+  })
+}
+
+test "after a long quiet time, status names the export that does go next" with scenarios {
+  with_folder(shared => {
+    turn = take_slot(shared, "a")
+    _ = tasks.sleep(1s)
+    shared.end_turn(turn)
+
+    // If its use were faded to now, "a" would tie with its sister and win by name.
+    _ = tasks.sleep(1h)
+    _used = arrive(shared, "a")
+    unused = arrive(shared, "b-c")
+    expect shared.survey().status().contains("next: pid {unused.ticket.pid} (b-c)")
+    expect shared.take_turn(unused) is not none
+  })
+}
+
+// A number picks one of the waiters or of the running exports, counting round.
+type Step =
+  | arrive(u8)
+  | kill_waiter(u8)
+  | suspend(u8)
+  | resume(u8)
+  | finish(u8)
+  | kill_export(u8)
+  | set_slots(u8)
+  | pass(is_long: Bool)
+
+// The Bool says whether the waiters look for a slot after that step.
+type Steps = List<(Step, Bool)> where it.size <= 30
+
+// What a test knows without reading the folder.
+type Office { slots: Int, awake: List<Place>, suspended: List<Place>, running: List<Turn> }
+
+fn pick<T>(edit items: List<T>, number: u8) -> T? {
+  if items.is_empty() { none } else { items.remove(Int(number) % items.size) }
+}
+
+// Has every waiter ask for a slot, the newest first, and checks that only the next one gets it.
+fn Office.offer(edit self, shared: SharedFolder) {
+  @awake.sort_by(place => place.ticket.arrived)
+  survey = shared.survey()
+  expect survey.awake == @awake.map(place => place.ticket)
+  expect survey.silent == @suspended.map(place => place.ticket).sorted()
+  expect survey.held_count == @running.size
+
+  next = ranking.next_turn(ranking.standings(survey.book), survey.awake)
+  for index in reverse 0..@awake.size {
+    ticket = copy @awake[index].ticket
+    is_due = ticket == next and @running.size < @slots
+    if is_due { expect shared.prospect(ticket.title).may_be_next }
+    turn = shared.take_turn(@awake[index])
+    expect (turn is not none) == is_due
+    if take turn is some(granted) {
+      @running.push(granted)
+      _ = @awake.remove(index)
+      return
+    }
+  }
+}
+
+test "the waiters and the reports agree on who's next" (steps: Steps) with scenarios {
+  titles: [Str] = ["a", "b-c", "f"]
+  with_folder(shared => {
+    var office = Office { slots: 1, awake: [], suspended: [], running: [] }
+    for title in titles + titles { office.awake.push(arrive(shared, title)) }
+    for (step, waiters_look) in steps {
+      match step {
+        :arrive(number) => office.awake.push(arrive(shared, titles[number % 3]))
+        :kill_waiter(number) => _ = pick(edit office.awake, number)
+        :suspend(number) => if pick(edit office.awake, number) is some(place) {
+          office.suspended.push(place)
+        }
+        :resume(number) => if pick(edit office.suspended, number) is some(place) {
+          office.awake.push(place)
+        }
+        :finish(number) => if pick(edit office.running, number) is some(turn) {
+          shared.end_turn(turn)
+        }
+        :kill_export(number) => _ = pick(edit office.running, number)
+        :set_slots(number) => {
+          office.slots = number % 3 + 1
+          shared.agree(agreed(office.slots))
+        }
+        :pass(is_long) => {
+          _ = tasks.sleep(if is_long { 1h } else { 1s })
+          if not office.running.is_empty() { shared.record_progress() }
+        }
+      }
+
+      for edit place in office.awake { shared.stay_awake(edit place) }
+      for edit place in office.suspended { place.fall_silent() }
+      if waiters_look { office.offer(shared) }
+      expect shared.look().book.runs.map(run => run.ticket)
+        == office.running.map(turn => turn.ticket)
+    }
   })
 }

@@ -111,9 +111,6 @@ pub fn SharedFolder.line(self) -> Line {
 pub fn SharedFolder.survey(self) -> report.Survey {
   view = @look()
   var survey = report.Survey { book: view.book, now: view.now, held_count: view.held.size }
-
-  // Nobody records while nothing is running, but use still fades.
-  if view.book.runs.is_empty() { survey.book.record(view.now, view.held) }
   for ticket in @tickets() {
     if view.book.runs.any(run => run.ticket == ticket) { continue }
     match @presence(ticket) {
@@ -121,6 +118,12 @@ pub fn SharedFolder.survey(self) -> report.Survey {
       :silent => survey.silent.push(ticket)
       :gone => {}
     }
+  }
+
+  // Nobody records while nothing is running, but use still fades. Waiters rank by what was
+  // recorded, though, and rounding the faded use could put them in another order.
+  if view.book.runs.is_empty() and survey.awake.is_empty() {
+    survey.book.record(view.now, view.held)
   }
 
   survey
