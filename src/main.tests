@@ -2,6 +2,7 @@
 import exec { Exec, Script }
 import io
 import json
+import sim
 import tasks
 import server/scenarios {
   CommandResult, HostProcess, read_file, run_command, start_command, wait, write_file,
@@ -314,6 +315,54 @@ test "waiters follow a change in the number of slots" {
     expect started().size == 2
     expect_success(rest)
     expect charged_seconds("daily") == 30
+  })
+}
+
+// Runs the command, and holds it up before one of its file operations while `meanwhile` runs. Tests
+// call this for every operation up to `count`, which has to be past the command's last.
+fn interrupt(command: Str, operation: Int, count: Int, meanwhile: concurrent fn()) {
+  (outcome, interruption) =
+    sim.pause_at_file_operation(operation, 4s, () => run_command(command), _ => meanwhile())
+  expect outcome == CommandResult {}
+  if operation == count { expect interruption is none }
+}
+
+test "an export that's killed in the middle of a record isn't charged past its death" {
+  // With a second slot, the record can be held up just after it has found the first one locked.
+  with_slots(2, () => {
+    victim = submit("daily")
+    interrupt("agree f shares", each(1..=60), 60, () => {
+      victim.signal(:kill)
+      wait(3s)
+    })
+
+    // It lived for just over 100ms.
+    expect saved().account("daily").total < 200_000
+  })
+}
+
+test "a killed export never looks alive while its slot is taken again" {
+  with_slots(1, () => {
+    Exec.register("quick", Script {})
+    submit("daily").signal(:kill)
+    wait(1m)
+    interrupt("run f weekly quick", each(1..=100), 100, () => {
+      expect run_command("why f 4000001").stderr == "turns: no export here has pid 4000001\n"
+    })
+
+    expect saved().account("daily").total == 0
+  })
+}
+
+test "an export that's held up at any point doesn't undo what another recorded" {
+  with_slots(2, () => {
+    Exec.register("brief", Script { steps: [:sleep(1500ms)] })
+    interrupt("run f daily brief", each(1..=120), 120, () => {
+      expect run_command("run f weekly brief") == CommandResult {}
+    })
+
+    expect saved().runs.is_empty() and saved().account("daily").total >= 1_500_000
+    if Exec.calls.size == 2 { expect saved().account("weekly").total >= 1_500_000 }
   })
 }
 
