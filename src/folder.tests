@@ -101,6 +101,16 @@ test "a free slot is refused to every waiter but the next" with scenarios {
   })
 }
 
+test "a start clears away its own ticket, and the dead ones that it passed" with scenarios {
+  with_folder(shared => {
+    _ = arrive(shared, "a")
+    next = arrive(shared, "a")
+    later = arrive(shared, "a")
+    expect shared.take_turn(next) is not none
+    expect shared.tickets() == [later.ticket]
+  })
+}
+
 test "after a long quiet time, status names the export that does go next" with scenarios {
   with_folder(shared => {
     turn = take_slot(shared, "a")

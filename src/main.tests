@@ -147,6 +147,57 @@ test "a waiter that's killed or stopped doesn't keep a slot empty" {
   })
 }
 
+test "a waiter that's far back in the line isn't taken for a suspended one" {
+  with_slots(1, () => {
+    for _ in 0..2 { _ = submit("daily") }
+
+    // Nobody looks past the waiter in front, so the rest of the line needn't be alive.
+    scenarios.main_host().run_function(() => {
+      shared = SharedFolder.open_to_edit("f")
+      for _ in 0..400 {
+        _ = shared.join("daily")
+        _ = tasks.sleep(1ms)
+      }
+    })
+
+    _ = submit("daily")
+    wait(7s)
+    expect ask_why(4).contains("line: 1 earlier export of daily waiting")
+  })
+}
+
+test "while a frozen process has the folder, nothing starts and signals still work" {
+  with_slots(2, () => {
+    running = submit("daily", "running")
+    scenarios.main_host().run_function(() => {
+      _lock = io.lock("f/")
+      leaving = submit("gardens", "leaving")
+      _staying = submit("weekly", "staying")
+      wait(6s)
+      expect not run_command("status f").stdout.contains("suspended")
+      for process in [leaving, running] { process.signal(:term) }
+      expect leaving.wait_for_exit(1s) == 143
+      wait(1s)
+      expect started() == ["running"] and Exec.signal called
+    })
+
+    // The signal ended the export, which is charged for all the time that it kept its slot.
+    expect running.wait_for_exit(1s) == 143
+    wait(1s)
+    expect started() == ["running", "staying"] and charged_seconds("daily") == 7
+  })
+}
+
+test "setting the date changes no charge" {
+  with_slots(1, () => {
+    process = submit("daily")
+    wait(2s)
+    scenarios.move_clock(each(-24h, 24h))
+    expect_success([process])
+    expect charged_seconds("daily") == 10 and saved().account("daily").recent > 9_900_000
+  })
+}
+
 test "an export that can't run is refused before it waits" {
   with_slots(1, () => {
     Exec.only_scripts = true
@@ -296,6 +347,20 @@ test "a title can only be dropped once its exports are done, and keeps its histo
     expect agree_on(without).exit_code == 0
     expect run_command("run f {title} export").exit_code == 125
     expect agree_on(shares_text(1)).exit_code == 0 and charged_seconds(title) == 10
+  })
+}
+
+test "a title can't be dropped while its waiter is suspended, but can once that's killed" {
+  with_slots(1, () => {
+    _running = submit("daily")
+    waiter = submit("weekly")
+    without = shares_text(1).replace("weekly", "other")
+    waiter.signal(:stop)
+    wait(6s)
+    expect agree_on(without).exit_code == 1
+    waiter.signal(:kill)
+    wait(1s)
+    expect agree_on(without).exit_code == 0
   })
 }
 

@@ -3,19 +3,24 @@
 import os
 import shlex
 import signal
+import socket
 import sys
 import time
 
 from helpers import agree, charged, ledger, read, submit, until
 
-RANGE_UNLOCK = ("import fcntl, struct; "
-                "fcntl.fcntl(3, fcntl.F_OFD_SETLK, struct.pack('hhqqi4x', fcntl.F_UNLCK, 0, 0, 0, 0))")
+
+def python(code):
+    return shlex.join([sys.executable, "-c", f"import fcntl, socket, struct; {code}"])
+
+
+UNLOCK_BYTES = python("fcntl.fcntl(3, fcntl.F_OFD_SETLK, struct.pack('h30x', fcntl.F_UNLCK))")
 MEDDLING = {
     "unlocks": "flock -u 3",
     "shares": "flock -s 3",
     "relocks": "flock -u 3 && flock 3",
     "closes": "exec 3<&-",
-    "unlocks-all": f"flock -u 3 && {shlex.quote(sys.executable)} -c {shlex.quote(RANGE_UNLOCK)}",
+    "unlocks-all": f"flock -u 3 && {UNLOCK_BYTES}",
 }
 agree(1, {("news", 1): {title: 1 for title in [*MEDDLING, "killed", "next"]}})
 
@@ -40,5 +45,13 @@ try:
 finally:
     os.kill(killer, signal.SIGCONT)
 assert heir.wait(30) == 0
+
+# A copy that gets out of the export doesn't keep the slot once the export has ended.
+ours, theirs = socket.socketpair()
+sender = submit("next", python("socket.send_fds(socket.socket(fileno=1), [b'x'], [3])"), stdout=theirs)
+assert sender.wait(30) == 0
+_, [escaped], _, _ = socket.recv_fds(ours, 1, 1)
+assert submit("next", "true").wait(30) == 0
+os.close(escaped)
 
 assert ledger()["runs"] == []

@@ -7,7 +7,7 @@ import subprocess
 import termios
 import time
 
-from helpers import agree, charged, ledger, read, submit, until, waiting_count
+from helpers import PROGRAM, agree, charged, ledger, read, submit, until, waiting_count
 
 agree(1, {("news", 1): {"daily": 1, "weekly": 1, "monthly": 1}})
 
@@ -37,6 +37,7 @@ sleeper = submit("monthly", "echo sleeper >> order")
 until(lambda: waiting_count() == 1)
 sleeper.send_signal(signal.SIGTSTP)
 until(lambda: state(sleeper.pid) == "T")
+assert b"is suspended" in subprocess.check_output([PROGRAM, "why", "f", str(sleeper.pid)])
 later = submit("monthly", "echo later >> order")
 holder.send_signal(signal.SIGTSTP)
 assert b"can't be suspended" in holder.stderr.readline()
