@@ -435,12 +435,20 @@ fn total_charged() -> Duration {
   1us * saved().accounts.values().sum(account => account.total)
 }
 
-test "whatever fails, one slot runs one export, and isn't charged for more time than has passed" {
-  set_time_limit(120s)
+fn run_together(titles: [Str]) -> List<Int> {
+  tasks.map(titles, title => run_command("run f {title} lone").exit_code)
+}
+
+// Whatever fails, one slot runs one export, and isn't charged for more time than has passed. A test
+// only gets so many runs, so the kinds of fault are divided among several.
+fn share_a_slot(
+  titles: [Str],
+  only: [sim.FaultKind] = sim.FaultKind.all,
+  except: [sim.FaultKind] = [],
+) {
   with_slots(1, () => {
     began = Clock.monotonic()
-    titles: [Str] = ["daily", "daily", "gardens"]
-    codes = simulate(() => tasks.map(titles, title => run_command("run f {title} lone").exit_code))
+    codes = simulate(only: only, except: except, () => run_together(titles))
     expect not codes.has(99)
     spent = Clock.monotonic() - began
 
@@ -452,14 +460,30 @@ test "whatever fails, one slot runs one export, and isn't charged for more time 
   })
 }
 
+test "three exports share a slot through kills and power cuts" {
+  set_time_limit(120s)
+  share_a_slot(["daily", "daily", "gardens"], only: [:crash, :power_loss])
+}
+
+test "three exports share a slot on a failing disk" {
+  set_time_limit(120s)
+  share_a_slot(["daily", "daily", "gardens"], only: [:error])
+}
+
+test "three exports share a slot through every other fault" {
+  set_time_limit(120s)
+  share_a_slot(["daily", "daily", "gardens"], except: [:crash, :power_loss, :error])
+}
+
+test "two exports share a slot through faults of all kinds together" {
+  set_time_limit(120s)
+  share_a_slot(["daily", "daily"])
+}
+
 test "in any order, exports that arrive together all run, one at a time, and are all charged" {
   with_slots(1, () => {
     titles: [Str] = ["daily", "weekly", "gardens"]
-    codes = simulate(
-      only: [],
-      () => tasks.map(titles, title => run_command("run f {title} lone").exit_code),
-    )
-    expect codes == [0, 0, 0]
+    expect simulate(only: [], () => run_together(titles)) == [0, 0, 0]
     for title in titles { expect saved().account(title).total >= 1_500_000 }
   })
 }
