@@ -99,6 +99,8 @@ fn SharedFolder.commit(self, _lock: io.Lock, view: View, change: fn(edit Ledger)
 
 // Puts these shares in force, and keeps all past use.
 pub fn SharedFolder.agree(self, agreement: Agreement) {
+  proved require shares.has_distinct_names(agreement.divisions)
+
   lock = @top.lock()
   @make_folder("waiting")
   @make_folder("slots")

@@ -25,6 +25,8 @@ pub Ticket is Ordered
 pub Ledger is Json { is_saved = true }
 
 pub fn Ledger.new(agreement: Agreement, now: Instant) -> Ledger {
+  proved require shares.has_distinct_names(agreement.divisions)
+
   Ledger { agreement, recorded: now }
 }
 
@@ -167,6 +169,7 @@ pub fn Ledger.finish(edit self, ticket: Ticket) {
 
 // Use has faded by the old half-life up to the recorded moment, so record first.
 pub fn Ledger.agree(edit self, agreement: Agreement) {
+  proved require shares.has_distinct_names(agreement.divisions)
   claim identical(self, Ledger { ..old self, agreement })
 
   @agreement = agreement

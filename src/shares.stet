@@ -19,6 +19,20 @@ pub data Agreement { slots: Slot, half_life: HalfLife, divisions: List<Division>
 
 pub Agreement is Json
 
+// No two divisions have the same name, and no two titles do. A title that was listed twice would
+// have two shares, and the ranking tells divisions apart by name.
+pub spec fn has_distinct_names(divisions: [Division]) -> Bool {
+  every at, one in divisions {
+    every other_at, other in divisions {
+      (one.name != other.name or at == other_at) and every place, title in one.titles {
+        every other_place, other_title in other.titles {
+          title.name != other_title.name or (at == other_at and place == other_place)
+        }
+      }
+    }
+  }
+}
+
 pub fn Agreement.find_title(self, name: Str) -> (Division, Title)? {
   for division in @divisions {
     if division.titles.first_where(title => title.name == name) is some(title) {
@@ -61,8 +75,12 @@ BadShares is Shown {
 data Draft { slots: Slot? = none, half_life: HalfLife? = none, divisions: List<Division> = [] }
 
 pub fn parse(text: Str) -> Agreement {
+  claim if succeeds { has_distinct_names(result.divisions) }
+
   var draft = Draft {}
   for index, line in text.trim_prefix("\u{feff}").lines() {
+    invariant has_distinct_names(draft.divisions)
+
     words = line.words().list()
     if words.is_empty() or words[0].starts_with("#") { continue }
     draft.add_line(words) catch mistake { fail BadShares { mistake, line_number: index + 1 } }
@@ -78,6 +96,9 @@ pub fn parse(text: Str) -> Agreement {
 }
 
 fn Draft.add_line(edit self, words: [Str]) {
+  proved require has_distinct_names(@divisions)
+  claim has_distinct_names(@divisions)
+
   match words {
     ["slots", ..] => {
       if @slots is not none { fail Mistake.repeated_setting }
