@@ -155,7 +155,7 @@ fn Office.offer(edit self, shared: SharedFolder) {
   expect survey.silent == @suspended.map(place => place.ticket).sorted()
   expect survey.held_count == @running.size
 
-  next = ranking.next_turn(ranking.standings(survey.book), survey.awake)
+  next = ranking.next_turn(survey.book, survey.awake)
   for index in reverse 0..@awake.size {
     ticket = copy @awake[index].ticket
     is_due = ticket == next and @running.size < @slots

@@ -1,5 +1,7 @@
 // Whose turn is next. Nothing here reads the clock or knows who's asking, so everyone who has the
 // same ledger and the same waiters gets the same answer.
+part fairness
+
 import ./ledger { Ledger, Ticket }
 import ./shares { Division, Title }
 import ./usage { Micros }
@@ -14,25 +16,51 @@ pub Standing is Ordered
 // barely ahead would take every slot that's free, before any of them showed in its use.
 pub fn advance(book: Ledger) -> Micros { book.agreement.half_life.micros() / 60 }
 
+// A load as README.md defines it, apart from the code that works it out.
+spec fn due_load(book: Ledger, title: Title) -> Int {
+  recent = if book.accounts.get(title.name) is some(account) { account.recent } else { 0 }
+  running = book.runs.count(run => run.ticket.title == title.name)
+  recent + running * (book.agreement.half_life.micros() / 60)
+}
+
+spec fn due_title_score(book: Ledger, title: Title) -> Int { due_load(book, title) / title.share }
+
+// It counts all of the division's titles, idle ones included.
+spec fn due_division_score(book: Ledger, division: Division) -> Int {
+  division.titles.sum(title => due_load(book, title)) / division.share
+}
+
+spec fn is_standing_of(one: Standing, book: Ledger, division: Division, title: Title) -> Bool {
+  one.division == division.name
+    and one.division_score == due_division_score(book, division)
+    and one.title == title.name
+    and one.title_score == due_title_score(book, title)
+}
+
 pub fn title_load(book: Ledger, title: Title) -> Int {
+  claim result == due_load(book, title)
+
   book.account(title.name).recent + book.slots_held_by(title.name) * advance(book)
 }
 
 pub fn division_load(book: Ledger, division: Division) -> Int {
+  claim result == division.titles.sum(title => due_load(book, title))
+
   division.titles.sum(title => title_load(book, title))
 }
 
 // Returns the standing of every title, waiting or not.
 pub fn standings(book: Ledger) -> List<Standing> {
-  // Every title has one, and it has its whole division's score, idle sisters included.
+  // Every agreed title has its standing, and there are no others.
   claim every division in book.agreement.divisions {
     every title in division.titles {
-      any one in result {
-        one.title == title.name
-          and one.title_score == title_load(book, title) / title.share
-          and one.division == division.name
-          and one.division_score == division_load(book, division) / division.share
-      }
+      any one in result { is_standing_of(one, book, division, title) }
+    }
+  }
+
+  claim every one in result {
+    any division in book.agreement.divisions {
+      any title in division.titles { is_standing_of(one, book, division, title) }
     }
   }
 
@@ -62,46 +90,20 @@ pub fn rank(all: [Standing], waiting: [Ticket]) -> List<Standing> {
 }
 
 // Returns the export that gets the next free slot.
-pub fn next_turn(all: [Standing], waiting: [Ticket]) -> Ticket? {
-  claim (result is none) == rank(all, waiting).is_empty()
+pub fn next_turn(book: Ledger, waiting: [Ticket]) -> Ticket? {
+  claim (result is none) == rank(standings(book), waiting).is_empty()
   claim if result is some(next) {
-    waiting.has(next) and next.title == rank(all, waiting)[0].title
+    waiting.has(next) and next.title == rank(standings(book), waiting)[0].title
   }
 
+  // It's that title's oldest export, and pids settle a tie.
   claim if result is some(next) {
     every other in waiting {
-      if other.title == next.title { next.arrived <= other.arrived }
+      if other.title == next.title { next.arrived <= other.arrived and next <= other }
     }
   }
 
-  ranked = rank(all, waiting)
+  ranked = rank(standings(book), waiting)
   first = try ranked.first()
   waiting.filter(ticket => ticket.title == first.title).min()
-}
-
-// Only which titles are waiting matters, and not how many exports they have or when those came.
-pub proof fn more_exports_gain_nothing(all: [Standing], few: [Ticket], many: [Ticket]) {
-  require every ticket in few { is_waiting(ticket.title, many) }
-  require every ticket in many { is_waiting(ticket.title, few) }
-
-  claim (next_turn(all, few) is none) == (next_turn(all, many) is none)
-  claim if next_turn(all, few) is some(one) and next_turn(all, many) is some(other) {
-    one.title == other.title
-  }
-}
-
-// If a title would have been next and goes idle, its turn goes to a sister that's waiting.
-pub proof fn idle_share_stays_in_its_division(
-  all: [Standing],
-  before: [Ticket],
-  after: [Ticket],
-  sister: Standing,
-) {
-  require every ticket in after { before.has(ticket) }
-  require all.has(sister) and is_waiting(sister.title, after)
-
-  claim if rank(all, before).first() is some(idle)
-      and (sister.division, sister.division_score) == (idle.division, idle.division_score) {
-    rank(all, after).first() is some(next) and next.division == idle.division
-  }
 }

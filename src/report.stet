@@ -37,8 +37,7 @@ fn Survey.usage_cells(self, titles: [shares.Title]) -> List<Text> {
 }
 
 pub fn Survey.status(self) -> Text {
-  all = ranking.standings(@book)
-  ranked = ranking.rank(all, @awake)
+  ranked = ranking.rank(ranking.standings(@book), @awake)
   var rows: List<List<Text>> = [
     ["NAME", "SHARE", "RUNNING", "WAITING", "TOTAL", "RECENT", "SCORE", "TURN"],
   ]
@@ -79,7 +78,7 @@ pub fn Survey.status(self) -> Text {
     notes.add("slot {run.slot}: {label(run.ticket)}, {@charge_text(run)}\n")
   }
 
-  if ranking.next_turn(all, @awake) is some(next) { notes.add("next: {label(next)}\n") }
+  if ranking.next_turn(@book, @awake) is some(next) { notes.add("next: {label(next)}\n") }
   for ticket in @silent { notes.add("suspended: {label(ticket)}\n") }
   if notes.is_empty() { text } else { "{text}\n{notes}" }
 }
@@ -101,12 +100,11 @@ pub fn Survey.explain(self, pid: Int) -> Text? {
 }
 
 fn Survey.explain_wait(self, ticket: Ticket) -> Text {
-  all = ranking.standings(@book)
-  ranked = ranking.rank(all, @awake)
+  ranked = ranking.rank(ranking.standings(@book), @awake)
   (division, title) = @book.agreement.find_title(ticket.title)
     else return "{label(ticket)} is about to give up, since its title has no agreed share.\n"
   own = ranked.first_where(one => one.title == title.name) else panic("its title is waiting")
-  next = ranking.next_turn(all, @awake) else panic("this export is waiting")
+  next = ranking.next_turn(@book, @awake) else panic("this export is waiting")
 
   var divisions_ahead = List<(Text, Int)>(), titles_ahead = List<(Text, Int)>()
   for other in ranked.filter(other => other < own) {

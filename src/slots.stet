@@ -36,7 +36,7 @@ pub fn SharedFolder.take_turn(self, place: Place) -> Turn? {
   view = @look()
   slot = try view.book.free_slot(view.held)
   line = @line()
-  if ranking.next_turn(ranking.standings(view.book), line.fronts) != place.ticket { return none }
+  if ranking.next_turn(view.book, line.fronts) != place.ticket { return none }
 
   // The ledger comes first. If this slot's last export was killed, it has to be off the ledger
   // before the slot is locked again, or it would look alive and be charged for the gap.

@@ -1,0 +1,71 @@
+// What's proved of the next turn, for any ledger and any waiters.
+part of ranking
+
+spec fn is_in(division: Division, name: Text) -> Bool {
+  any title in division.titles { title.name == name }
+}
+
+// Someone gets the turn whenever an agreed title is waiting, and nobody else ever does.
+pub proof fn an_agreed_title_gets_the_turn(book: Ledger, waiting: [Ticket]) {
+  claim if next_turn(book, waiting) is some(next) {
+    any division in book.agreement.divisions { is_in(division, next.title) }
+  } else {
+    every division in book.agreement.divisions {
+      every ticket in waiting { not is_in(division, ticket.title) }
+    }
+  }
+}
+
+// No waiting division has a lower score than the one whose turn it is, and no waiting sister has a
+// lower score than the title. Names break ties.
+pub proof fn the_lowest_score_goes_first(
+  book: Ledger,
+  waiting: [Ticket],
+  division: Division,
+  title: Title,
+) {
+  require shares.has_distinct_names(book.agreement.divisions)
+  require book.agreement.divisions.has(division) and division.titles.has(title)
+  require next_turn(book, waiting) is some(next) and next.title == title.name
+
+  claim every rival in book.agreement.divisions {
+    if any ticket in waiting { is_in(rival, ticket.title) } {
+      (due_division_score(book, division), division.name)
+        <= (due_division_score(book, rival), rival.name)
+    }
+  }
+
+  claim every sister in division.titles {
+    if is_waiting(sister.name, waiting) {
+      (due_title_score(book, title), title.name) <= (due_title_score(book, sister), sister.name)
+    }
+  }
+}
+
+// Only which titles are waiting matters, and not how many exports they have or when those came.
+pub proof fn more_exports_gain_nothing(book: Ledger, few: [Ticket], many: [Ticket]) {
+  require every ticket in few { is_waiting(ticket.title, many) }
+  require every ticket in many { is_waiting(ticket.title, few) }
+
+  claim (next_turn(book, few) is none) == (next_turn(book, many) is none)
+  claim if next_turn(book, few) is some(one) and next_turn(book, many) is some(other) {
+    one.title == other.title
+  }
+}
+
+// If it would have been a division's turn and any titles go idle, it's still that division's turn
+// so long as one of its titles is waiting.
+pub proof fn idle_share_stays_in_its_division(
+  book: Ledger,
+  before: [Ticket],
+  after: [Ticket],
+  division: Division,
+) {
+  require shares.has_distinct_names(book.agreement.divisions)
+  require book.agreement.divisions.has(division)
+  require every ticket in after { before.has(ticket) }
+  require next_turn(book, before) is some(idle) and is_in(division, idle.title)
+  require any sister in after { is_in(division, sister.title) }
+
+  claim next_turn(book, after) is some(next) and is_in(division, next.title)
+}
