@@ -42,6 +42,21 @@ pub proof fn the_lowest_score_goes_first(
   }
 }
 
+// The order in which the tickets were found makes no difference.
+pub proof fn any_order_gives_the_same_turn(book: Ledger, listed: [Ticket], relisted: [Ticket]) {
+  require is_permutation(listed, relisted)
+
+  claim next_turn(book, listed) == next_turn(book, relisted)
+}
+
+// `take_turn` ranks each title's oldest waiter alone, and `status` and `why` rank them all.
+pub proof fn the_fronts_give_the_same_turn(book: Ledger, waiting: [Ticket], fronts: [Ticket]) {
+  require every front in fronts { waiting.has(front) }
+  require every ticket in waiting { is_behind_a_front(ticket, fronts) }
+
+  claim next_turn(book, fronts) == next_turn(book, waiting)
+}
+
 // Only which titles are waiting matters, and not how many exports they have or when those came.
 pub proof fn more_exports_gain_nothing(book: Ledger, few: [Ticket], many: [Ticket]) {
   require every ticket in few { is_waiting(ticket.title, many) }

@@ -79,6 +79,11 @@ spec fn is_waiting(title: Text, waiting: [Ticket]) -> Bool {
   any ticket in waiting { ticket.title == title }
 }
 
+// A front counts as being behind itself.
+pub spec fn is_behind_a_front(ticket: Ticket, fronts: [Ticket]) -> Bool {
+  any front in fronts { front.title == ticket.title and front <= ticket }
+}
+
 // Returns the titles that are waiting, with the next one first.
 pub fn rank(all: [Standing], waiting: [Ticket]) -> List<Standing> {
   claim every one in result { all.has(one) and is_waiting(one.title, waiting) }

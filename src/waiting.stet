@@ -67,6 +67,8 @@ pub fn SharedFolder.clear_away(self, ticket: Ticket) {
 
 // Returns every ticket that has a file, oldest first, whether or not its waiter is alive.
 pub fn SharedFolder.tickets(self) -> List<Ticket> {
+  claim if succeeds { result.is_sorted() }
+
   @top.list_names("waiting").filter_map(name => parse_ticket(name)).sorted()
 }
 
@@ -93,9 +95,35 @@ fn is_locked(file: io.File) -> Bool {
 // has the dead tickets that were passed on the way to those.
 pub data Line { fronts: List<Ticket> = [], gone: List<Ticket> = [] }
 
+spec fn is_covered(ticket: Ticket, fronts: [Ticket]) -> Bool {
+  ranking.is_behind_a_front(ticket, fronts)
+    or SharedFolder.presence(ticket: ticket) returned :silent | :gone
+}
+
 pub fn SharedFolder.line(self) -> Line {
+  // These are the fronts that `the_fronts_give_the_same_turn` asks for, of the waiters that weren't
+  // found to be silent or gone.
+  claim if succeeds {
+    every front in result.fronts { SharedFolder.presence(ticket: front) returned :awake }
+  }
+
+  claim if succeeds {
+    any SharedFolder.tickets(_) returned found {
+      every ticket in found { is_covered(ticket, result.fronts) }
+    }
+  }
+
+  // A living waiter's ticket is never given to be cleared away.
+  claim if succeeds {
+    every ticket in result.gone { SharedFolder.presence(ticket: ticket) returned :gone }
+  }
+
   var line = Line {}
-  for ticket in @tickets() {
+  listed = @tickets()
+  for at, ticket in listed {
+    invariant every front in line.fronts { listed[..at].has(front) }
+    invariant every passed in listed[..at] { is_covered(passed, line.fronts) }
+
     if line.fronts.any(front => front.title == ticket.title) { continue }
     match @presence(ticket) {
       :awake => line.fronts.push(ticket)
@@ -109,6 +137,11 @@ pub fn SharedFolder.line(self) -> Line {
 
 // Looks at every waiter, for a report. It locks nothing, and changes nothing.
 pub fn SharedFolder.survey(self) -> report.Survey {
+  // If anyone is waiting, a report ranks by the very ledger that `take_turn` would.
+  claim if succeeds and not result.awake.is_empty() {
+    last SharedFolder.look returned seen and identical(result.book, seen.book)
+  }
+
   view = @look()
   var survey = report.Survey { book: view.book, now: view.now, held_count: view.held.size }
   for ticket in @tickets() {
