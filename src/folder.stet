@@ -55,18 +55,41 @@ pub fn SharedFolder.open_or_create(path: Path) -> SharedFolder {
 // A missing folder is no different from one whose first `agree` was cut short.
 fn not_set_up(name: Str) -> error.Error { error.other("no shares have been agreed in {name}") }
 
+spec fn is_listed_unless_free(slot: Slot, held: [Slot]) -> Bool {
+  held.has(slot) or SharedFolder.is_held(slot: slot) returned false
+}
+
 // This needs no lock, but without one the view may be out of date by the time it's returned.
 pub fn SharedFolder.look(self) -> View {
-  var book = @read_ledger()
-
   // The clock is read first, so a slot that's found locked was still held at `now`.
+  claim before machine.now(_) { not slot_lock.is_held called }
+  claim if succeeds { last machine.now returned read and result.now == read }
+
+  // `held` is just the slots that were found locked, out of all that are agreed or in use.
+  claim if succeeds {
+    every slot in result.held { SharedFolder.is_held(slot: slot) returned true }
+  }
+
+  claim if succeeds {
+    every slot in 1..=result.book.agreement.slots { is_listed_unless_free(slot, result.held) }
+  }
+
+  claim if succeeds {
+    last SharedFolder.read_ledger returned saved
+      and every run in saved.runs { is_listed_unless_free(run.slot, result.held) }
+  }
+
+  var book = @read_ledger()
   now = machine.now(@boot)
   var held = List<Slot>()
   for slot in 1..=book.agreement.slots {
     if @is_held(slot) { held.push(slot) }
   }
 
-  for run in book.runs {
+  for at, run in book.runs {
+    invariant every slot in 1..=book.agreement.slots { is_listed_unless_free(slot, held) }
+    invariant every earlier in book.runs[..at] { is_listed_unless_free(earlier.slot, held) }
+
     if run.slot > book.agreement.slots and @is_held(run.slot) { held.push(run.slot) }
   }
 
@@ -91,6 +114,12 @@ fn SharedFolder.is_held(self, slot: Slot) -> Bool { slot_lock.is_held(@top.open(
 // Records what has been used up to the view's moment, makes the change and saves the ledger. The
 // view has to have been read under the lock.
 fn SharedFolder.commit(self, _lock: io.Lock, view: View, change: fn(edit Ledger)) {
+  claim before Ledger.record(book, now, held) {
+    identical(book, view.book) and now == view.now and held == view.held
+  }
+
+  claim before io.Folder.save(_, _, _) { Ledger.record returned _ }
+
   var book = copy view.book
   book.record(view.now, view.held)
   change(edit book)
@@ -100,6 +129,13 @@ fn SharedFolder.commit(self, _lock: io.Lock, view: View, change: fn(edit Ledger)
 // Puts these shares in force, and keeps all past use.
 pub fn SharedFolder.agree(self, agreement: Agreement) {
   proved require shares.has_distinct_names(agreement.divisions)
+
+  // A ledger is only started afresh if there's none, going by a look that was made under the lock.
+  claim before Ledger.new(_, _) {
+    last io.Folder.exists(_, name) returned false and name == ledger_file
+  }
+
+  claim before io.Folder.exists(_, _) { io.Folder.lock returned _ }
 
   lock = @top.lock()
   @make_folder("waiting")

@@ -1,13 +1,16 @@
 // turns: shares a few export slots among divisions and titles, with no scheduler.
 import cli
 import error
+import exec
 import io
 import sockets { Signals }
 import system
 import unix
 import ./export
 import ./folder { SharedFolder }
+import ./ledger { Ledger }
 import ./shares
+import ./slot_lock
 import ./waiter
 
 // Shares a few export slots among divisions and titles, by their fading history of use.
@@ -26,6 +29,21 @@ data RunOptions {
 
 Command is cli.Cli
 RunOptions is cli.Cli
+
+// The ledger is only changed from a view that was read after the folder was locked, so nobody's
+// record is undone or made again.
+claim before SharedFolder.commit(_, _, view, _) {
+  last io.Folder.lock(_, _, is_shared) returned _
+    and not is_shared
+    and (after io.Folder.lock returned _ { SharedFolder.look called })
+    and last SharedFolder.look returned seen
+    and identical(view, seen)
+}
+
+claim never uses io.Folder.save except [SharedFolder.commit, SharedFolder.agree]
+claim never uses slot_lock.acquire except [SharedFolder.take_turn]
+claim never uses Ledger.start except [SharedFolder.take_turn]
+claim never uses exec.start except [export.run]
 
 // `run` exits as its export does, so its own failures have the codes that env and timeout use.
 const run_failed: u8 = 125

@@ -32,6 +32,35 @@ pub fn SharedFolder.prospect(self, title: Str) -> Prospect {
 
 // Takes a slot if one is free and this export is next.
 pub fn SharedFolder.take_turn(self, place: Place) -> Turn? {
+  // Only the export that's next gets a slot, going by a line that was read under the lock.
+  claim before Ledger.start(_, slot, ticket) {
+    ticket == place.ticket
+      and last SharedFolder.look returned view
+      and last SharedFolder.line returned line
+      and ranking.next_turn(view.book, line.fronts) == ticket
+      and view.book.free_slot(view.held) == slot
+  }
+
+  claim before SharedFolder.line(_) { io.Folder.lock returned _ }
+
+  // The slot that's locked is the one that was recorded, and only once that has been saved.
+  claim before slot_lock.acquire(_, name, _) {
+    io.Folder.save returned _
+      and any Ledger.start(_, slot, _) returned _ { name == slot_file(slot) }
+  }
+
+  claim if succeeds and result is some(turn) {
+    turn.ticket == place.ticket and slot_lock.acquire returned some(_)
+  }
+
+  // The export that's next is only refused if there's no free slot or a lock was busy.
+  claim if succeeds and result is none {
+    SharedFolder.try_lock returned none
+      or Ledger.free_slot returned none
+      or any ranking.next_turn(_, _) returned next { next != place.ticket }
+      or slot_lock.acquire returned none
+  }
+
   lock = try @try_lock(short_wait)
   view = @look()
   slot = try view.book.free_slot(view.held)
@@ -66,6 +95,8 @@ pub fn SharedFolder.record_progress(self) {
 // Charges the export to its end, and frees its slot. After a failure the slot is free too, and the
 // export is charged as one that was killed.
 pub fn SharedFolder.end_turn(self, take turn: Turn) {
+  claim before SlotLock.release(_) { io.Folder.save returned _ }
+
   lock = @top.lock(last_wait)
   @commit(lock, @look(), (edit book) => book.finish(turn.ticket))
   (take turn.lock).release()
