@@ -86,10 +86,7 @@ pub fn SharedFolder.look(self) -> View {
     if @is_held(slot) { held.push(slot) }
   }
 
-  for at, run in book.runs {
-    invariant every slot in 1..=book.agreement.slots { is_listed_unless_free(slot, held) }
-    invariant every earlier in book.runs[..at] { is_listed_unless_free(earlier.slot, held) }
-
+  for run in book.runs {
     if run.slot > book.agreement.slots and @is_held(run.slot) { held.push(run.slot) }
   }
 

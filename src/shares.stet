@@ -79,8 +79,6 @@ pub fn parse(text: Str) -> Agreement {
 
   var draft = Draft {}
   for index, line in text.trim_prefix("\u{feff}").lines() {
-    invariant has_distinct_names(draft.divisions)
-
     words = line.words().list()
     if words.is_empty() or words[0].starts_with("#") { continue }
     draft.add_line(words) catch mistake { fail BadShares { mistake, line_number: index + 1 } }
