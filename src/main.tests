@@ -465,14 +465,14 @@ test "three exports share a slot through kills and power cuts" {
   share_a_slot(["daily", "daily", "gardens"], only: [:crash, :power_loss])
 }
 
-test "three exports share a slot on a failing disk" {
+test "three exports share a slot on a failing or slow disk" {
   set_time_limit(120s)
-  share_a_slot(["daily", "daily", "gardens"], only: [:error])
+  share_a_slot(["daily", "daily", "gardens"], only: [:error, :slow])
 }
 
 test "three exports share a slot through every other fault" {
   set_time_limit(120s)
-  share_a_slot(["daily", "daily", "gardens"], except: [:crash, :power_loss, :error])
+  share_a_slot(["daily", "daily", "gardens"], except: [:crash, :power_loss, :error, :slow])
 }
 
 test "two exports share a slot through faults of all kinds together" {
