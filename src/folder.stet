@@ -79,6 +79,16 @@ pub fn SharedFolder.look(self) -> View {
       and every run in saved.runs { is_listed_unless_free(run.slot, result.held) }
   }
 
+  // The book is the saved one, less the exports that weren't found alive.
+  claim if succeeds {
+    last SharedFolder.read_ledger returned saved
+      and result.book.agreement == saved.agreement
+      and result.book.recorded == saved.recorded
+      and identical(result.book.accounts, saved.accounts)
+      and result.book.runs
+        == saved.runs.filter(run => @boot == saved.recorded.boot and result.held.has(run.slot))
+  }
+
   var book = @read_ledger()
   now = machine.now(@boot)
   var held = List<Slot>()

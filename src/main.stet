@@ -40,6 +40,7 @@ claim before SharedFolder.commit(_, _, view, _) {
     and identical(view, seen)
 }
 
+// No other code saves, takes a slot or starts an export, so it can't get round those steps' claims.
 claim never uses io.Folder.save except [SharedFolder.commit, SharedFolder.agree]
 claim never uses slot_lock.acquire except [SharedFolder.take_turn]
 claim never uses Ledger.start except [SharedFolder.take_turn]

@@ -45,7 +45,7 @@ pub fn SharedFolder.take_turn(self, place: Place) -> Turn? {
 
   // The slot that's locked is the one that was recorded, and only once that has been saved.
   claim before slot_lock.acquire(_, name, _) {
-    io.Folder.save returned _
+    (after Ledger.start returned _ { io.Folder.save returned _ })
       and any Ledger.start(_, slot, _) returned _ { name == slot_file(slot) }
   }
 
@@ -56,9 +56,11 @@ pub fn SharedFolder.take_turn(self, place: Place) -> Turn? {
   // The export that's next is only refused if there's no free slot or a lock was busy.
   claim if succeeds and result is none {
     SharedFolder.try_lock returned none
-      or Ledger.free_slot returned none
-      or any ranking.next_turn(_, _) returned next { next != place.ticket }
       or slot_lock.acquire returned none
+      or (last SharedFolder.look returned view and view.book.free_slot(view.held) is none)
+      or (last SharedFolder.look returned view
+        and last SharedFolder.line returned line
+        and ranking.next_turn(view.book, line.fronts) != place.ticket)
   }
 
   lock = try @try_lock(short_wait)
