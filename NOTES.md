@@ -46,6 +46,8 @@
   that doesn't free the slot or stop the charge.
 - An export that asks a question on the terminal is killed. Processes that an export leaves behind
   keep its slot for up to 5 seconds, and are then killed. Both get a warning.
+- An export that was started by a `turns` from before slots had byte locks counts as killed, so it's
+  charged no further. Nothing else starts in its slot, and waiters may stall until it ends.
 - If the ledger can't be saved, a running export goes on with a warning, and the next record makes
   up for it. A waiter that can't record its start fails without running.
 - A damaged ledger is reported and never replaced. To start afresh, remove ledger.json and agree

@@ -57,23 +57,52 @@ whole export is killed, and is charged through the last moment that was recorded
 
 ## How sure it is
 
-**Proved,** of the ranking and the ledger's arithmetic:
-- The next turn goes to the lowest-scoring division and title that are waiting, and to that title's
-  oldest export. Someone gets it whenever an agreed title is waiting.
+**Proved of the ranking,** for any ledger and any waiters (src/fairness.stet):
+- The next turn goes to the lowest-scoring division and title that are waiting, by the formula
+  above, and to that title's oldest export. Someone gets it whenever an agreed title is waiting.
+- It's the same export in whatever order the waiters are found, and whether all of them are ranked,
+  as in `status` and `why`, or only each title's oldest, as when a slot is taken.
 - Submitting more exports for a title that's already waiting never changes which title is next.
 - If the title that would be next goes idle while a sister is waiting, the turn stays in their
   division.
+
+The first and last of these need the names to be distinct. That's proved of all shares that `agree`
+accepts, but isn't checked in a ledger.json that's been edited by hand. All four are about one turn.
+That slot time comes out in the agreed proportions over hours is only tested.
+
+**Proved of the ledger's arithmetic:**
 - Each record charges a title exactly the time since the last record, for each of its exports whose
-  slot is still locked, and nothing for one that was killed or ran before a restart.
+  slot was found locked, and nothing for the others or for one that ran before a restart.
 - No second is charged twice: until the machine restarts, the recorded moment never goes back, and
   no record charges more time than the held slots had. Recent use never grows by more than that.
-- A slot is only offered if it isn't held and fewer than the agreed number are.
+- A slot is only offered if it wasn't found locked, and fewer than the agreed number were.
+
+**Proved of the order in which each `turns` works:**
+- It only changes a ledger that it read after locking the folder, and only starts one afresh if it
+  found none.
+- It reads the clock before it looks at the slots, and looks at every slot that's agreed or in use.
+- It only takes a slot for the export that's next, among the waiters that it found awake after
+  locking the folder. Once that export asks, it's only refused if no slot is free, a lock is busy or
+  a file operation fails.
+- It saves an export's start before it locks the slot, so a killed export can't seem to be alive
+  again. When an export ends, it saves before it unlocks the slot.
+
+These proofs stop at the system: they take its word for the time, the locks and the files' contents.
+They're about one process at a time, and say nothing of one that panics.
 
 **Checked at run time:** the ledger never lists two exports in a slot. That's checked whenever it's
 read, and whenever an export starts.
 
-**Only tested:** all that involves the system, which is finding out who's alive, the locks, signals,
-and saving through kills, power cuts and a full disk. So are the scores' formula and the rate of
-fading, that slot time comes out in the agreed proportions over hours, reading the shares, and the
-reports. The tests run on a simulated machine, and with a thousand real waiters. Sharing a folder
-between users is only tested by checking the files' permissions.
+**Only tested:**
+- That the locks keep processes apart and show who's alive, even if an export unlocks or closes its
+  descriptor 3. One that removes the byte lock there too, with fcntl, and whose `turns` is then
+  killed, can overlap the next export for the moment that it takes to die.
+- That the waiter that's next does ask for its slot, and that a running export is recorded each
+  second.
+- Signals, and saving through kills, power cuts and a failing disk. `stet test --thorough` tries
+  every single fault that the simulation has for three exports that share a slot.
+- The rate of fading, the rest of reading the shares, and what the reports print.
+
+The tests run on a simulated machine, and with a thousand real waiters. The simulation leaves out
+Ctrl-Z and the lock that an export inherits, so the scripts in test/ try those on real processes.
+Sharing a folder between users is only tested by checking the files' permissions.

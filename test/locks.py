@@ -26,7 +26,8 @@ agree(1, {("news", 1): {title: 1 for title in [*MEDDLING, "killed", "next"]}})
 
 # It keeps its slot to the end, and is charged for all of its time.
 for title, meddling in MEDDLING.items():
-    meddler = submit(title, f"{meddling} && touch {title}.began && sleep 1.2 && touch {title}.ended")
+    meddler = submit(title,
+                     f"{meddling} && touch {title}.began && sleep 1.2 && touch {title}.ended")
     until(lambda: os.path.exists(f"{title}.began"))
     assert submit("next", f"test -e {title}.ended").wait(30) == 0, title
     assert meddler.wait(30) == 0
@@ -48,7 +49,8 @@ assert heir.wait(30) == 0
 
 # A copy that gets out of the export doesn't keep the slot once the export has ended.
 ours, theirs = socket.socketpair()
-sender = submit("next", python("socket.send_fds(socket.socket(fileno=1), [b'x'], [3])"), stdout=theirs)
+sender = submit("next", python("socket.send_fds(socket.socket(fileno=1), [b'x'], [3])"),
+                stdout=theirs)
 assert sender.wait(30) == 0
 _, [escaped], _, _ = socket.recv_fds(ours, 1, 1)
 assert submit("next", "true").wait(30) == 0
