@@ -109,6 +109,14 @@ test "an export gets its arguments, is charged as it goes, and passes on its exi
   })
 }
 
+test "a command that follows the title with no -- keeps its own options" {
+  with_slots(1, () => {
+    expect run_command("run f daily export -h 600") == CommandResult {}
+    expect run_command("run f daily export --why -- -page") == CommandResult {}
+    expect Exec.calls == [["export", "-h", "600"], ["export", "--why", "--", "-page"]]
+  })
+}
+
 test "a late sister doesn't wait behind a title's whole line" {
   with_slots(1, () => {
     var all = List<HostProcess>()
