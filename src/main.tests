@@ -2,6 +2,7 @@
 import exec { Exec, Script }
 import io
 import json
+import shlex
 import sim
 import tasks
 import server/scenarios {
@@ -114,6 +115,27 @@ test "a command that follows the title with no -- keeps its own options" {
     expect run_command("run f daily export -h 600") == CommandResult {}
     expect run_command("run f daily export --why -- -page") == CommandResult {}
     expect Exec.calls == [["export", "-h", "600"], ["export", "--why", "--", "-page"]]
+  })
+}
+
+type Picks = List<u8> where it.size <= 5
+
+test "however the line begins, an export gets all that follows its program" (picks: Picks) {
+  words: [Text] = ["page", "", "-", "--", "--why", "-h", "--help", "--version", "-o", "-3", "daily"]
+  command: List<Text> = ["export"] + picks.map(pick => words[Int(pick) % words.size])
+  beginning = each(
+    "f daily",
+    "f daily --",
+    "f -- daily",
+    "-- f daily",
+    "--why f daily",
+    "f --why daily --",
+    "f daily --why --",
+  )
+
+  with_slots(1, () => {
+    expect run_command("run {beginning} {shlex.join(command)}") == CommandResult {}
+    expect Exec.calls == [command]
   })
 }
 
