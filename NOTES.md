@@ -28,6 +28,8 @@
 - A title's history follows its name, even to another division, or if it's dropped and comes back.
 - New shares are refused if they drop a title that has exports waiting or running.
 - With fewer slots, running exports finish, and none starts until there's room under the new number.
+- The `--` in `turns run` can be left out, unless the title or the program starts with a dash. All
+  that follows the program is the export's own.
 - An unknown title or a missing program is refused at once, without waiting.
 - A waiter looks for a slot every 25 ms if it's next, and less often further back, down to once a
   second. So a free slot can stay empty for up to a second when the order has just changed.

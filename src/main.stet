@@ -8,6 +8,7 @@ import system
 import unix
 import ./export
 import ./folder { SharedFolder }
+import ./job { Job }
 import ./ledger { Ledger }
 import ./shares
 import ./slot_lock
@@ -16,19 +17,18 @@ import ./waiter
 // Shares a few export slots among divisions and titles, by their fading history of use.
 type Command =
   | agree(folder: cli.File, shares: cli.File)  // set up a shared folder, or change its shares
-  // wait for a slot, and run what follows --
-  | run(folder: cli.File, title: Text, command: Words, RunOptions)
-  | status(folder: cli.File)         // print each title's use, and whose turn is next
-  | why(folder: cli.File, pid: Int)  // explain where the `turns run` with this pid stands
+  | run(RunLine)                               // wait for a slot, and run the command in it
+  | status(folder: cli.File)                   // print each title's use, and whose turn is next
+  | why(folder: cli.File, pid: Int)            // explain where the `turns run` with this pid stands
 
-type Words = List<Text> where it.size > 0
-
-data RunOptions {
+data RunLine {
+  folder: cli.File,
+  job: cli.Rest,
   why: Bool,  // if the export has to wait, print why
 }
 
 Command is cli.Cli
-RunOptions is cli.Cli
+RunLine is cli.Cli { folder as "FOLDER", job as "TITLE COMMAND" }
 
 // The ledger is only changed from a view that was read after the folder was locked, so nobody's
 // record is undone or made again.
@@ -59,12 +59,16 @@ fn agree(path: Path, shares_file: Path) {
   SharedFolder.open_or_create(path).agree(agreement)
 }
 
-fn run(path: Path, title: Str, program: Str, arguments: [Text], explains: Bool) -> u8 {
-  shared = SharedFolder.open_to_edit(path)
+fn run(line: RunLine) -> u8 {
+  Job { title, program, arguments, explains } = job.parse(line.job.texts()) catch e {
+    return cli.report(e)
+  }
+
+  shared = SharedFolder.open_to_edit(line.folder.path())
   shared.look().check_title(title)
   export.check_program(program)
   sockets.receive_signals([:term, :int, :hup, :quit, :tstp, :usr1], signals => {
-    turn = match take waiter.wait_for_turn(shared, title, explains, signals) {
+    turn = match take waiter.wait_for_turn(shared, title, line.why or explains, signals) {
       :turn(granted) => granted
       :interrupted(signal) => return end_by(signal)
     }
@@ -93,8 +97,7 @@ fn print(text: Str) { io.with_stdout(add => add(text)) }
 fn perform(command: Command) -> u8 {
   match command {
     :agree(path, shares_file) => agree(path.path(), shares_file.path())
-    :run(path, title, words, options) =>
-      return run(path.path(), title, words[0], words[1..], options.why)
+    :run(line) => return run(line)
     :status(path) => print(SharedFolder.open_to_read(path.path()).survey().status())
     :why(path, pid) => why(path.path(), pid)
   }

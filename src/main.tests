@@ -139,6 +139,13 @@ test "however the line begins, an export gets all that follows its program" (pic
   })
 }
 
+test "a line with no program, or with an unknown option before it, runs nothing" {
+  with_slots(1, () => {
+    rest = each("", "daily", "daily --", "daily --why", "--wyh daily export", "daily -o -- export")
+    expect run_command("run f {rest}").exit_code == 2 and Exec.calls.is_empty()
+  })
+}
+
 test "a late sister doesn't wait behind a title's whole line" {
   with_slots(1, () => {
     var all = List<HostProcess>()
@@ -347,7 +354,7 @@ test "a waiter explains itself with --why or at SIGUSR1, and goes on waiting" {
     running = start_command("run --why f gardens export")
     wait(100ms)
     first = submit("daily")
-    second = start_command("run --why f weekly export")
+    second = start_command("run {each("--why f weekly", "f weekly --why --")} export")
     wait(1s)
     expect running.stderr() == "" and first.stderr() == ""
     expect second.stderr().contains("behind daily (a tie, settled by name)")
