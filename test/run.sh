@@ -32,8 +32,12 @@ echo in | PAGE=7 "$PROGRAM" run f daily -- sh -c 'cat; echo "$PAGE $1" >&4' sh "
 test "$(cat out)" = in
 printf '7 \377 -x\n' | cmp - extra
 
-# Descriptor 3 is the slot's lock, and mustn't swallow output.
-expect_exit 1 "$PROGRAM" run f daily -- sh -c 'echo lost >&3 || exit 1'
+# The slot's lock doesn't take the place of a descriptor 3 that the caller has.
+expect_exit 0 "$PROGRAM" run f daily -- cat /dev/fd/3 3< shares
+cmp shares out
+
+# Otherwise descriptor 3 is the slot's lock, and mustn't swallow output.
+expect_exit 1 "$PROGRAM" run f daily -- sh -c 'echo lost >&3 || exit 1' 3<&-
 
 expect_exit 9 "$PROGRAM" run f daily -- sh -c 'exit 9'
 expect_exit 137 "$PROGRAM" run f daily -- sh -c 'kill -9 $$'
