@@ -43,9 +43,11 @@
   silent for 5 seconds. Ctrl-Z doesn't suspend an export that holds a slot.
 - A `turns` that's frozen by SIGSTOP keeps its locks: its slot, or the folder if it was changing the
   ledger. Others wait for those until it's continued or killed.
-- An export has its caller's streams and descriptors, with two exceptions. If the input is a
-  terminal, it gets an empty one, and descriptor 3 is one of its slot's locks. Closing or unlocking
-  that doesn't free the slot or stop the charge.
+- An export has its caller's streams and descriptors, but if the input is a terminal, it gets an
+  empty one.
+- It also gets one of its slot's locks, at the first descriptor from 3 that its caller isn't using.
+  Closing or unlocking that doesn't free the slot or stop the charge. The lock can't go past
+  descriptor 19, or past one such as /dev/null or a folder, so it replaces that one, with a warning.
 - An export that asks a question on the terminal is killed. Processes that an export leaves behind
   keep its slot for up to 5 seconds, and are then killed. Both get a warning.
 - An export that was started by a `turns` from before slots had byte locks counts as killed, so it's

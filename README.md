@@ -94,8 +94,8 @@ They're about one process at a time, and say nothing of one that panics.
 read, and whenever an export starts.
 
 **Only tested:**
-- That the locks keep processes apart and show who's alive, even if an export unlocks or closes its
-  descriptor 3. One that removes the byte lock there too, with fcntl, and whose `turns` is then
+- That the locks keep processes apart and show who's alive, even if an export unlocks or closes the
+  one that it's lent. One that removes its byte lock too, with fcntl, and whose `turns` is then
   killed, can overlap the next export for the moment that it takes to die.
 - That the waiter that's next does ask for its slot, and that a running export is recorded each
   second.

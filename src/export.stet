@@ -1,5 +1,6 @@
 // Running an export in its slot.
 import exec { Exec }
+import net
 import sockets
 import system
 import tasks
@@ -9,10 +10,35 @@ import ./folder { SharedFolder, Turn }
 // How long the processes that an export leaves behind have to finish. They keep its slot meanwhile.
 const leftover_grace = 5s
 
+// Where an export's lock may go. `Exec.inherited` only takes numbers that are written out.
+const lock_numbers: [Setting] = [
+  "3", "4", "5", "6", "7", "8", "9", "10", "11", "12", "13", "14", "15", "16", "17", "18", "19",
+]
+
 // `:interrupted` is a death by a signal that was sent to this process, and passed on.
 pub type Ending = exited(u8) | killed(signal_number: Int) | interrupted(SignalKind)
 
 pub data NotStarted { program: Text, reason: system.FsError }
+
+// The descriptors that this process was started with. A simulated machine calls every one of them
+// uncopyable, so tests provide this themselves.
+pub port Caller {
+  descriptor(number: Setting) -> unused | copied(net.Conn) | uncopyable
+}
+
+type Inherited {}
+
+default Caller = Inherited {}
+
+Inherited is Caller {
+  fn descriptor(self, number: Setting) -> Caller.descriptor {
+    match take Exec.inherited(number) {
+      :ok(descriptor) => :copied(descriptor)
+      :failed(:closed) => :unused
+      :failed(_) => :uncopyable
+    }
+  }
+}
 
 // Finds a mistyped program before it has waited for hours.
 pub fn check_program(program: Str) {
@@ -32,19 +58,19 @@ pub fn run(
 }
 
 // The export is a tree that's lent a lock on the slot. So if this process is killed, all of the
-// export is killed too, and the slot isn't free until it has gone. The lock is its descriptor 3,
-// since a higher one would close those that it inherits below it, such as a shell's <(command).
+// export is killed too, and the slot isn't free until it has gone.
 fn start(turn: Turn, program: Str, arguments: [Text]) -> exec.Child {
   slot_lock = match Exec.from_file(turn.lock.lent.handle, 0) {
     :ok(copy_of_lock) => copy_of_lock
     :failed(reason) => fail turn.lock.lent.error(reason)
   }
 
+  below_lock = descriptors_below_lock()
   options = exec.Start {
     input: if Terminal.is_terminal(:input) { :discard } else { :inherit },
     output: :inherit,
     error: :inherit,
-    extra_fds: [slot_lock.id()],
+    extra_fds: below_lock.map(descriptor => descriptor.id()) + [slot_lock.id()],
     passes_inherited_fds: true,
     group: :tree(leftover_grace),
   }
@@ -54,6 +80,24 @@ fn start(turn: Turn, program: Str, arguments: [Text]) -> exec.Child {
     :not_runnable => fail NotStarted { program, reason: :invalid }
     :failed(reason) => fail NotStarted { program, reason }
   }
+}
+
+// The lock goes at the first number from 3 that the caller isn't using. A child only keeps the
+// descriptors below that one if they're passed along with it, so this returns copies of them.
+fn descriptors_below_lock() -> List<net.Conn> {
+  var copies = List<net.Conn>()
+  for at, number in lock_numbers {
+    match Caller.descriptor(number) {
+      :unused => break
+      :copied(descriptor) if at < lock_numbers.size - 1 => copies.push(descriptor)
+      else => {
+        warn("the export doesn't get your descriptor {number}, since its slot's lock is there")
+        break
+      }
+    }
+  }
+
+  copies
 }
 
 fn supervise(shared: SharedFolder, child: exec.Child, signals: sockets.SignalQueue) -> Ending {

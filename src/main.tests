@@ -8,9 +8,17 @@ import tasks
 import server/scenarios {
   CommandResult, HostProcess, read_file, run_command, start_command, wait, write_file,
 }
+import ./export { Caller }
 import ./ledger { Ledger }
 
 with scenarios
+with Caller = NoDescriptors {}
+
+type NoDescriptors {}
+
+NoDescriptors is Caller {
+  fn descriptor(self, _number: Setting) -> Caller.descriptor { :unused }
+}
 
 const boot_file = "/proc/sys/kernel/random/boot_id"
 
@@ -143,6 +151,15 @@ test "a line with no program, or with an unknown option before it, runs nothing"
   with_slots(1, () => {
     rest = each("", "daily", "daily --", "daily --why", "--wyh daily export", "daily -o -- export")
     expect run_command("run f {rest}").exit_code == 2 and Exec.calls.is_empty()
+  })
+}
+
+test "an export runs with a warning if its lock has to replace a descriptor" {
+  with_slots(1, () => {
+    Caller.descriptor.answer_next(:uncopyable)
+    expect run_command("run f daily export") == CommandResult {
+      stderr: "turns: the export doesn't get your descriptor 3, since its slot's lock is there\n",
+    }
   })
 }
 

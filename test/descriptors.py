@@ -62,3 +62,11 @@ for numbers in layouts + [[3]] * 5 + [range(3, 19)]:
     given, got, warnings = pass_on({number: next(KINDS) for number in numbers})
     del got[lock_in(got)]
     assert got == given and warnings == "", (given, got, warnings)
+
+# Where the lock has to replace one, it says so, and the rest are kept.
+for kinds, replaced in [({3: "file", 4: "null", 5: "pipe"}, 4),
+                        ({number: "pipe" for number in range(3, 21)}, 19)]:
+    given, got, warnings = pass_on(kinds)
+    assert lock_in(got) == replaced and f"your descriptor {replaced}," in warnings, warnings
+    del given[replaced], got[replaced]
+    assert got == given, (given, got)

@@ -1,5 +1,5 @@
 #!/usr/bin/env python3
-"""An export inherits one of its slot's locks as descriptor 3, and may do anything to it."""
+"""An export inherits one of its slot's locks, here as descriptor 3, and may do anything to it."""
 import os
 import shlex
 import signal
