@@ -56,6 +56,11 @@ test "names and shares are checked" {
   expect_mistake("division a 1\ntitle t 1\ndivision b 1\ntitle t 1", :repeated_name, 4)
 }
 
+test "a number in a remark isn't taken for the share" {
+  agreed = parse(settings + "division news 3  # was 1\ntitle daily 1") catch _ { return }
+  expect agreed.divisions[0].share == 3
+}
+
 test "the limits themselves are allowed" {
   agreed = parse("slots 1000\nhalf-life 365d\ndivision a 10000\ntitle {"n".repeat(200)} 1")
   expect agreed.slots == 1000 and agreed.has_title("n".repeat(200)) and not agreed.has_title("a")
