@@ -61,6 +61,14 @@ test "a number in a remark isn't taken for the share" {
   expect agreed.divisions[0].share == 3
 }
 
+test "a remark at the end of any line never changes what's agreed" (remark: Text, number: u8) {
+  var lines: List<Text> = ["slots 2", "half-life 1h", "division top 10 3", "title issue #1 2"]
+  plain = parse(lines.join("\n"))
+  words = remark.replace("\n", " ")
+  lines[each(0..4)].add("{each("#", " #", "\t# ")}{each("", words[..])}{each("", " {number}")}")
+  expect (parse(lines.join("\n")) catch _ { return }) == plain
+}
+
 test "the limits themselves are allowed" {
   agreed = parse("slots 1000\nhalf-life 365d\ndivision a 10000\ntitle {"n".repeat(200)} 1")
   expect agreed.slots == 1000 and agreed.has_title("n".repeat(200)) and not agreed.has_title("a")
