@@ -23,6 +23,7 @@
 - In the shares, a line that starts with `#` is a comment, and indents mean nothing. A name may have
   several words, and is matched exactly. No two divisions have the same name, and no two titles do,
   even in different divisions.
+- A name may have a `#`, but not after a number, so a comment at the end of a line is refused.
 - There are 1 to 1000 slots, a share is from 1 to 10000, the half-life is from 1s to 365d, and a
   name has at most 200 bytes, with no slash or control character.
 - A title's history follows its name, even to another division, or if it's dropped and comes back.

@@ -54,6 +54,7 @@ pub table Mistake   | message: Str {
   repeated_setting  | "this is set twice"
   bad_share         | "expected a name, and then a share from 1 to 10000"
   bad_name          | "a name can't have a slash or a control character, or be over 200 bytes"
+  late_comment      | "a comment has to be on a line of its own"
   repeated_name     | "this name is used twice"
   title_comes_first | "a title has to come after its division"
   no_slots          | "there's no line for the slots, such as: slots 4"
@@ -129,6 +130,7 @@ fn Draft.add_line(edit self, words: [Str]) {
 
 // The last word is the share, so a name may have several.
 fn name_and_share(words: [Str]) -> (Text, Share) {
+  if has_comment(words.join(" ")) { fail Mistake.late_comment }
   if words.size < 2 { fail Mistake.bad_share }
   number = words[words.size - 1].to_int() else fail Mistake.bad_share
   share = Share.of(number) else fail Mistake.bad_share
@@ -138,4 +140,10 @@ fn name_and_share(words: [Str]) -> (Text, Share) {
   }
 
   (name, share)
+}
+
+// A name may have a #, but one that follows a number would seem to begin a comment after the share.
+fn has_comment(text: Str) -> Bool {
+  parts = text.split('#').list()
+  parts[..parts.size - 1].any(part => part.words().last()?.to_int() is not none)
 }

@@ -57,8 +57,7 @@ test "names and shares are checked" {
 }
 
 test "a number in a remark isn't taken for the share" {
-  agreed = parse(settings + "division news 3  # was 1\ntitle daily 1") catch _ { return }
-  expect agreed.divisions[0].share == 3
+  expect_mistake(settings + "division news 3  # was 1\ntitle daily 1", :late_comment, 3)
 }
 
 test "a remark at the end of any line never changes what's agreed" (remark: Text, number: u8) {
@@ -66,7 +65,8 @@ test "a remark at the end of any line never changes what's agreed" (remark: Text
   plain = parse(lines.join("\n"))
   words = remark.replace("\n", " ")
   lines[each(0..4)].add("{each("#", " #", "\t# ")}{each("", words[..])}{each("", " {number}")}")
-  expect (parse(lines.join("\n")) catch _ { return }) == plain
+  unless_refused = parse(lines.join("\n")) catch _ { copy plain }
+  expect unless_refused == plain
 }
 
 test "the limits themselves are allowed" {
