@@ -485,6 +485,21 @@ test "an export that's held up at any point doesn't undo what another recorded" 
   })
 }
 
+test "a frozen report doesn't keep a new ticket from being locked" {
+  with_slots(1, () => {
+    write_file("f/waiting/1-2-daily", "")
+    operation = each(1..=30)
+    (_, interruption) = sim.pause_at_file_operation(
+      operation,
+      4s,
+      () => run_command("status f"),
+      _ => scenarios.main_host().run_function(() => _ = io.lock("f/waiting/1-2-daily", 0s)),
+    )
+
+    if operation == 30 { expect interruption is none }
+  })
+}
+
 fn total_charged() -> Duration {
   1us * saved().accounts.values().sum(account => account.total)
 }
