@@ -27,6 +27,9 @@ pub fn SharedFolder.join(self, title: Str) -> Place {
 }
 
 fn SharedFolder.hold(self, take ticket: Ticket) -> Place {
+  // A stamp shows that the waiter has its lock, and will never wait for it again.
+  claim before stamp(_) { io.File.lock returned _ }
+
   file = @top.open_to_write(ticket_file(ticket), durable: false)
   @open_up(file)
   stamped = stamp(file)
@@ -73,6 +76,9 @@ pub fn SharedFolder.tickets(self) -> List<Ticket> {
 }
 
 pub fn SharedFolder.presence(self, ticket: Ticket) -> Presence {
+  // So that being suspended here holds nobody up, it only tries the lock of a stamped ticket.
+  claim before io.File.lock(_, _, _) { io.File.read_exact returned some(_) }
+
   file = @top.open(ticket_file(ticket)) catch e {
     if e.reason is :missing { return :gone }
     if e.reason is :denied { return :silent }  // Its owner hasn't opened it up yet.
@@ -135,8 +141,12 @@ pub fn SharedFolder.line(self) -> Line {
   line
 }
 
-// Looks at every waiter, for a report. It locks nothing, and changes nothing.
+// Looks at every waiter, for a report. It changes nothing.
 pub fn SharedFolder.survey(self) -> report.Survey {
+  // It takes no lock that anyone could be waiting for.
+  claim never uses io.File.lock except [SharedFolder.presence]
+  claim io.Folder.lock never called and slot_lock.acquire never called
+
   // If anyone is waiting, a report ranks by the very ledger that `take_turn` would.
   claim if succeeds and not result.awake.is_empty() {
     last SharedFolder.look returned seen and identical(result.book, seen.book)
