@@ -32,8 +32,8 @@ fn SharedFolder.hold(self, take ticket: Ticket) -> Place {
 
   file = @top.open_to_write(ticket_file(ticket), durable: false)
   @open_up(file)
-  stamped = stamp(file)
   file.lock()
+  stamped = stamp(file)
   Place { ticket, file, stamped }
 }
 
@@ -52,7 +52,7 @@ pub fn SharedFolder.stay_awake(self, edit place: Place) {
   if @top.exists(ticket_file(place.ticket)) {
     place.stamped = stamp(place.file)
   } else {
-    // It may have been cleared away in the instant before it was locked.
+    // It may have been cleared away in the instant before its first stamp.
     place = @hold(copy place.ticket)
   }
 }
@@ -85,8 +85,9 @@ pub fn SharedFolder.presence(self, ticket: Ticket) -> Presence {
     fail e
   }
 
+  written = file.read_exact(0, stamp_bytes) else return :gone
   if not is_locked(file) { return :gone }
-  stamped = file.read_exact(0, stamp_bytes)?.to_int() else return :silent
+  stamped = written.to_int() else return :silent
   if stamped > machine.uptime() - silence_limit.micros() { :awake } else { :silent }
 }
 
@@ -119,7 +120,7 @@ pub fn SharedFolder.line(self) -> Line {
     }
   }
 
-  // A living waiter's ticket is never given to be cleared away.
+  // Only a ticket that was found to be gone is given to be cleared away.
   claim if succeeds {
     every ticket in result.gone { SharedFolder.presence(ticket: ticket) returned :gone }
   }
