@@ -48,6 +48,18 @@ sleeper.send_signal(signal.SIGCONT)
 assert sleeper.wait(30) == 0
 assert read("order").split() == ["later", "sleeper"]
 
+# A waiter that's continued before it has got round to Ctrl-Z doesn't stay suspended.
+folder = os.open("f", os.O_RDONLY)
+fcntl.flock(folder, fcntl.LOCK_EX)
+hurried = submit("monthly", "true")
+until(lambda: waiting_count() == 1)
+for sent in [signal.SIGTSTP, signal.SIGCONT]:
+    time.sleep(0.1)
+    hurried.send_signal(sent)
+time.sleep(1)
+os.close(folder)
+assert hurried.wait(10) == 0
+
 # An export may handle a signal and choose its own exit code.
 careful = submit("daily", "trap 'exit 7' TERM; touch trapped; while :; do sleep 0.1; done",
                  stderr=subprocess.DEVNULL)
