@@ -1,6 +1,7 @@
 #!/usr/bin/env python3
 """Kills and suspends real processes, to test what the simulated machine leaves out."""
 import fcntl
+import itertools
 import os
 import signal
 import subprocess
@@ -48,17 +49,23 @@ sleeper.send_signal(signal.SIGCONT)
 assert sleeper.wait(30) == 0
 assert read("order").split() == ["later", "sleeper"]
 
-# A waiter that's continued before it has got round to Ctrl-Z doesn't stay suspended.
+# Whatever comes while a waiter is busy with the folder, it's awake after a last SIGCONT, and Ctrl-Z
+# alone still suspends it.
 folder = os.open("f", os.O_RDONLY)
 fcntl.flock(folder, fcntl.LOCK_EX)
 hurried = submit("monthly", "true")
 until(lambda: waiting_count() == 1)
-for sent in [signal.SIGTSTP, signal.SIGCONT]:
-    time.sleep(0.1)
-    hurried.send_signal(sent)
-time.sleep(1)
+for first_two in itertools.product([signal.SIGTSTP, signal.SIGCONT], repeat=2):
+    for sent in [*first_two, signal.SIGCONT]:
+        time.sleep(0.05)
+        hurried.send_signal(sent)
+    time.sleep(1)
+    assert state(hurried.pid) != "T", first_two
+hurried.send_signal(signal.SIGTSTP)
+until(lambda: state(hurried.pid) == "T")
+hurried.send_signal(signal.SIGCONT)
 os.close(folder)
-assert hurried.wait(10) == 0
+assert hurried.wait(30) == 0
 
 # An export may handle a signal and choose its own exit code.
 careful = submit("daily", "trap 'exit 7' TERM; touch trapped; while :; do sleep 0.1; done",
