@@ -42,6 +42,8 @@
   passed on to it, and it keeps its slot until it ends.
 - Ctrl-Z suspends a waiter, which is passed over and keeps its place. So is any waiter that has been
   silent for 5 seconds. Ctrl-Z doesn't suspend an export that holds a slot.
+- Ctrl-Z takes up to half a second if the folder is busy, and a SIGCONT just before or after it
+  cancels it. One that comes in the very instant that the waiter stops has to be sent again.
 - A `turns` that's frozen by SIGSTOP keeps its locks: its slot, or the folder if it was changing the
   ledger. Others wait for those until it's continued or killed.
 - An export has its caller's streams and descriptors, but if the input is a terminal, it gets an

@@ -130,7 +130,7 @@ fn supervise(shared: SharedFolder, child: exec.Child, signals: sockets.SignalQue
     }
 
     match received {
-      none => {}
+      none | some(:cont) => {}
       some(:usr1) => shared.explain_self()
       some(:tstp) => warn("an export can't be suspended while it holds a slot")
       some(signal) => {

@@ -67,7 +67,7 @@ fn run(line: RunLine) -> u8 {
   shared = SharedFolder.open_to_edit(line.folder.path())
   shared.look().check_title(title)
   export.check_program(program)
-  sockets.receive_signals([:term, :int, :hup, :quit, :tstp, :usr1], signals => {
+  sockets.receive_signals([:term, :int, :hup, :quit, :tstp, :cont, :usr1], signals => {
     turn = match take waiter.wait_for_turn(shared, title, line.why or explains, signals) {
       :turn(granted) => granted
       :interrupted(signal) => return end_by(signal)

@@ -32,15 +32,22 @@ pub fn wait_for_turn(
 
     if replace(edit owes_explanation, false) { shared.explain_self() }
 
-    match signals.next(wait: min(look_interval * distance, folder.stamp_interval)) {
-      none => {}
-      some(:usr1) => shared.explain_self()
-      some(:tstp) => suspend(edit place)
-      some(signal) => {
-        shared.clear_away(place.ticket)
-        return :interrupted(signal)
+    var pause = min(look_interval * distance, folder.stamp_interval)
+    var was_suspended = false, was_continued = false
+    while signals.next(wait: replace(edit pause, 0s)) is some(signal) {
+      match signal {
+        :usr1 => shared.explain_self()
+        :tstp => was_suspended = true
+        :cont => was_continued = true
+        else => {
+          shared.clear_away(place.ticket)
+          return :interrupted(signal)
+        }
       }
     }
+
+    // The queue drops repeats, so it can't say which came last. A Ctrl-Z can be typed again.
+    if was_suspended and not was_continued { suspend(edit place) }
   }
 }
 
