@@ -418,6 +418,31 @@ test "a title can't be dropped while its waiter is suspended, but can once that'
   })
 }
 
+test "a slot isn't left idle while many divisions take turns" {
+  set_time_limit(120s)
+  with_slots(1, () => {
+    Exec.register("quick", Script {})
+    var text = shares_text(1), titles = List<Text>()
+    for division in 0..4 {
+      text.add("\ndivision d{division} 1")
+      for title in 0..12 {
+        titles.push("t{division}-{title}")
+        text.add("\ntitle t{division}-{title} 1")
+      }
+    }
+
+    expect agree_on(text).exit_code == 0
+    first = submit("daily")
+    all = titles.map(title => start_command("run f {title} quick"))
+    expect_success([first])
+    began = Clock.monotonic()
+    expect_success(all)
+
+    // A turn takes two saves of 16ms, and the next waiter looks within 25ms.
+    expect Clock.monotonic() - began < 57ms * titles.size
+  })
+}
+
 test "waiters follow a change in the number of slots" {
   with_slots(1, () => {
     first = submit("daily")
