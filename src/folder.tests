@@ -207,3 +207,36 @@ test "the waiters and the reports agree on who's next" (steps: Steps) with scena
     }
   })
 }
+
+// Each is a title, and the seconds that its export takes.
+type Crowd = List<(u8, u8)> where it.size <= 9
+
+test "no waiter expects more turns before its own than there are" (crowd: Crowd) with scenarios {
+  var text = "slots 1\nhalf-life 1m"
+  for number in 0..9 {
+    if number % 3 == 0 { text.add("\ndivision d{number} {number + 1}") }
+    text.add("\ntitle t{number} {number % 2 + 1}")
+  }
+
+  with_folder(shared => {
+    shared.agree(shares.parse(text))
+    var waiting = crowd.map(((number, _)) => arrive(shared, "t{number % 9}"))
+
+    // For each waiter, the most that any of its looks has told it to sit out.
+    var not_before = Map<Ticket, Int>()
+    for turn_number, (_, seconds) in crowd {
+      for edit place in waiting { shared.stay_awake(edit place) }
+      for place in waiting {
+        edit expected = not_before.get_or_insert(place.ticket, 0)
+        expected = max(expected, turn_number + shared.prospect(place.ticket.title).titles_ahead)
+      }
+
+      next = ranking.next_turn(shared.look().book, shared.line().fronts) else panic("some wait")
+      expect not_before[next] <= turn_number
+      place = waiting.remove(waiting.find_where(one => one.ticket == next) else panic("it waits"))
+      turn = shared.take_turn(place) else panic("it's next")
+      _ = tasks.sleep(1s * Int(seconds % 10))
+      shared.end_turn(turn)
+    }
+  })
+}
