@@ -228,7 +228,7 @@ test "no waiter expects more turns before its own than there are" (crowd: Crowd)
       for edit place in waiting { shared.stay_awake(edit place) }
       for place in waiting {
         edit expected = not_before.get_or_insert(place.ticket, 0)
-        expected = max(expected, turn_number + shared.prospect(place.ticket.title).titles_ahead)
+        expected = max(expected, turn_number + shared.prospect(place.ticket.title).turns_ahead)
       }
 
       next = ranking.next_turn(shared.look().book, shared.line().fronts) else panic("some wait")

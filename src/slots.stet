@@ -10,8 +10,9 @@ pub const record_interval = 1s
 // The right to run one export.
 pub type Turn { ticket: Ticket, pub readonly lock: SlotLock }
 
-// `titles_ahead` may count a title whose waiters have all died.
-pub data Prospect { titles_ahead: Size, may_be_next: Bool }
+// `turns_ahead` is the fewest turns that can come first, going by the present ranking. It may count
+// a title whose waiters have all died.
+pub data Prospect { turns_ahead: Size, may_be_next: Bool }
 
 // A cheap look with no lock, so that only the waiter that's next goes on to `take_turn`. Fails if
 // the title is no longer agreed.
@@ -19,15 +20,23 @@ pub fn SharedFolder.prospect(self, title: Str) -> Prospect {
   view = @look()
   view.check_title(title)
   tickets = @tickets()
-  var ahead = Set<Text>()
+  (division, _) = view.book.agreement.find_title(title) else panic("it was just checked")
+  var ahead = Set<Text>(), divisions_ahead = Set<Text>(), sisters_ahead = 0
   for standing in ranking.rank(ranking.standings(view.book), tickets) {
     if standing.title == title { break }
     ahead.add(standing.title)
+
+    // One turn can send another division to the back, with all of its titles.
+    if standing.division == division.name {
+      sisters_ahead += 1
+    } else {
+      divisions_ahead.add(standing.division)
+    }
   }
 
   may_be_next = view.book.free_slot(view.held) is not none
     and not tickets.any(ticket => ahead.has(ticket.title) and @presence(ticket) is :awake)
-  Prospect { titles_ahead: ahead.size, may_be_next }
+  Prospect { turns_ahead: divisions_ahead.size + sisters_ahead, may_be_next }
 }
 
 // Takes a slot if one is free and this export is next.

@@ -27,7 +27,7 @@ pub fn wait_for_turn(
     } else {
       prospect = shared.prospect(title)
       if prospect.may_be_next and shared.take_turn(place) is some(turn) { return :turn(turn) }
-      prospect.titles_ahead + 1
+      prospect.turns_ahead + 1
     }
 
     if replace(edit owes_explanation, false) { shared.explain_self() }
