@@ -240,3 +240,23 @@ test "no waiter expects more turns before its own than there are" (crowd: Crowd)
     }
   })
 }
+
+test "a waiter ranks again after a record, or as soon as a slot is free" with scenarios {
+  with_folder(shared => {
+    turn = take_slot(shared, "a")
+    rival = arrive(shared, "f")
+    _own = arrive(shared, "a")
+    known = shared.prospect("a")
+    shared.clear_away(rival.ticket)
+    expect known.turns_ahead == 1 and shared.prospect("a", known) == known
+
+    if each(true, false) {
+      _ = tasks.sleep(1s)
+      shared.record_progress()
+      expect shared.prospect("a", known).turns_ahead == 0
+    } else {
+      _ = take turn  // A kill frees the slot, and records nothing.
+      expect shared.prospect("a", known).may_be_next
+    }
+  })
+}

@@ -91,7 +91,8 @@ pub fn rank(all: [Standing], waiting: [Ticket]) -> List<Standing> {
     if is_waiting(one.title, waiting) { result.has(one) and result[0] <= one }
   }
 
-  all.filter(one => waiting.any(ticket => ticket.title == one.title)).sorted()
+  titles = Set.of(waiting.map(ticket => ticket.title))
+  all.filter(one => titles.has(one.title)).sorted()
 }
 
 // Returns the export that gets the next free slot.

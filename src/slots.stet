@@ -12,13 +12,20 @@ pub type Turn { ticket: Ticket, pub readonly lock: SlotLock }
 
 // `turns_ahead` is the fewest turns that can come first, going by the present ranking. It may count
 // a title whose waiters have all died.
-pub data Prospect { turns_ahead: Size, may_be_next: Bool }
+pub data Prospect { turns_ahead: Size, may_be_next: Bool, recorded: Instant }
 
 // A cheap look with no lock, so that only the waiter that's next goes on to `take_turn`. Fails if
 // the title is no longer agreed.
-pub fn SharedFolder.prospect(self, title: Str) -> Prospect {
+pub fn SharedFolder.prospect(self, title: Str, previous: Prospect? = none) -> Prospect {
   view = @look()
   view.check_title(title)
+  has_room = view.book.free_slot(view.held) is not none
+
+  // Listing and ranking a long line is the costly part, so with no slot free, it's once a record.
+  if not has_room and previous is some(known) and known.recorded == view.book.recorded {
+    return Prospect { ..known, may_be_next: false }
+  }
+
   tickets = @tickets()
   (division, _) = view.book.agreement.find_title(title) else panic("it was just checked")
   var ahead = Set<Text>(), divisions_ahead = Set<Text>(), sisters_ahead = 0
@@ -34,9 +41,10 @@ pub fn SharedFolder.prospect(self, title: Str) -> Prospect {
     }
   }
 
-  may_be_next = view.book.free_slot(view.held) is not none
-    and not tickets.any(ticket => ahead.has(ticket.title) and @presence(ticket) is :awake)
-  Prospect { turns_ahead: divisions_ahead.size + sisters_ahead, may_be_next }
+  may_be_next =
+    has_room and not tickets.any(ticket => ahead.has(ticket.title) and @presence(ticket) is :awake)
+  turns_ahead = divisions_ahead.size + sisters_ahead
+  Prospect { turns_ahead, may_be_next, recorded: view.book.recorded }
 }
 
 // Takes a slot if one is free and this export is next.

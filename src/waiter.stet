@@ -1,7 +1,7 @@
 // Waiting for a turn.
 import sockets
 import unix { Process, ProcessControl, SignalKind }
-import ./folder { Place, SharedFolder, Turn }
+import ./folder { Place, Prospect, SharedFolder, Turn }
 import ./ledger { Ticket }
 
 // How often the waiter that's next looks for a slot. The further back a waiter is, the less often
@@ -19,14 +19,15 @@ pub fn wait_for_turn(
 ) -> Outcome {
   var place = shared.join(title)
   var ahead = shared.tickets().filter(ticket => ticket.title == title and ticket < place.ticket)
-  var owes_explanation = explains
+  var owes_explanation = explains, previous: Prospect? = none
   loop {
     shared.stay_awake(edit place)
     distance = if is_any_awake(shared, edit ahead) {
       ahead.size
     } else {
-      prospect = shared.prospect(title)
+      prospect = shared.prospect(title, previous)
       if prospect.may_be_next and shared.take_turn(place) is some(turn) { return :turn(turn) }
+      previous = copy prospect
       prospect.turns_ahead + 1
     }
 
