@@ -443,6 +443,19 @@ test "a slot isn't left idle while many divisions take turns" {
   })
 }
 
+test "each running export costs the same few file operations, however many slots there are" {
+  slots = each(1, 4, 16, 48)
+  with_slots(slots, () => {
+    Exec.register("long", Script { steps: [:sleep(1h)] })
+    for _ in 0..slots { _ = start_command("run f daily long") }
+    wait(10s)
+    expect saved().runs.size == slots
+    before = sim.file_operations()
+    wait(5s)
+    expect (sim.file_operations() - before) / (5 * slots) <= 40
+  })
+}
+
 test "waiters follow a change in the number of slots" {
   with_slots(1, () => {
     first = submit("daily")
