@@ -104,11 +104,12 @@ pub fn SharedFolder.look(self) -> View {
   View { book, now, held }
 }
 
-fn SharedFolder.read_ledger(self) -> Ledger {
-  saved = @top.read(ledger_file) catch io.Error { reason: :missing, .. } {
-    fail not_set_up(@top.name)
-  }
+fn SharedFolder.ledger_bytes(self) -> List<u8> {
+  @top.read(ledger_file) catch io.Error { reason: :missing, .. } { fail not_set_up(@top.name) }
+}
 
+fn SharedFolder.read_ledger(self) -> Ledger {
+  saved = @ledger_bytes()
   json.decode_saved<Ledger>(saved) catch e {
     fail error.other("{@top.name_of(ledger_file)} is damaged: {e}")
   }

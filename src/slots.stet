@@ -7,6 +7,11 @@ const last_wait = 10s
 
 pub const record_interval = 1s
 
+// The part of a saved Ledger that says when it was recorded.
+data LastRecord { recorded: Instant }
+
+LastRecord is json.Json
+
 // The right to run one export.
 pub type Turn { ticket: Ticket, pub readonly lock: SlotLock }
 
@@ -105,10 +110,18 @@ fn SharedFolder.try_lock(self, wait: Duration) -> io.Lock? {
 
 // Charges all running exports, unless another has just done so or has the folder locked.
 pub fn SharedFolder.record_progress(self) {
+  if not @is_record_due() { return }
   lock = @try_lock(short_wait) else return
-  view = @look()
-  if view.now.since(view.book.recorded) < record_interval.micros() / 2 { return }
-  @commit(lock, view, (edit _book) => {})
+  if @is_record_due() {
+    @commit(lock, @look(), (edit _book) => {})
+  }
+}
+
+// Every running export asks this each second, so it doesn't look at the slots or decode the runs.
+fn SharedFolder.is_record_due(self) -> Bool {
+  // If the ledger is damaged, `look` says how.
+  saved = json.decode<LastRecord>(@ledger_bytes()) catch json.Error(_) { return true }
+  machine.now(@boot).since(saved.recorded) >= record_interval.micros() / 2
 }
 
 // Charges the export to its end, and frees its slot. After a failure the slot is free too, and the
