@@ -83,4 +83,7 @@ pub proof fn idle_share_stays_in_its_division(
   require any sister in after { is_in(division, sister.title) }
 
   claim next_turn(book, after) is some(next) and is_in(division, next.title)
+
+  // The sister is an agreed title, so someone gets the turn.
+  proof an_agreed_title_gets_the_turn(book, after)
 }
