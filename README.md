@@ -53,7 +53,8 @@ For several users, first make a folder that their group can write, with `mkdir -
   lowest score, and to that title's oldest export. Names break ties between scores.
 
 Running exports are charged about once a second, and when they end. If `turns run` is killed, its
-whole export is killed, and is charged through the last moment that was recorded.
+whole export is killed, and is charged through the last moment that was recorded. That's done by a
+helper process called `stet-exec`, so don't kill that.
 
 ## How sure it is
 
@@ -85,10 +86,13 @@ That slot time comes out in the agreed proportions over hours is only tested.
   locking the folder. Once that export asks, it's only refused if no slot is free, a lock is busy or
   a file operation fails.
 - It saves an export's start before it locks the slot, so a killed export can't seem to be alive
-  again. When an export ends, it saves before it unlocks the slot.
+  again. When an export ends, it saves before it unlocks the slot, unless saving fails.
+- `status` and `why` never lock the folder or a slot, and nobody tries a waiter's lock before that
+  waiter has it. So a suspended report can't keep an export from joining.
 
 These proofs stop at the system: they take its word for the time, the locks and the files' contents.
-They're about one process at a time, and say nothing of one that panics.
+They're about one process at a time, and say nothing of one that panics. They show when it saves,
+but that it saves the right ledger is only tested.
 
 **Checked at run time:** the ledger never lists two exports in a slot. That's checked whenever it's
 read, and whenever an export starts.
@@ -97,12 +101,15 @@ read, and whenever an export starts.
 - That the locks keep processes apart and show who's alive, even if an export unlocks or closes the
   one that it's lent. One that removes its byte lock too, with fcntl, and whose `turns` is then
   killed, can overlap the next export for the moment that it takes to die.
-- That the waiter that's next does ask for its slot, and that a running export is recorded each
+- That the waiter that's next does ask for its slot soon, and that a running export is recorded each
   second.
+- That an export gets its arguments and its caller's descriptors unchanged.
 - Signals, and saving through kills, power cuts and a failing disk. `stet test --thorough` tries
   every single fault that the simulation has for three exports that share a slot.
-- The rate of fading, the rest of reading the shares, and what the reports print.
+- That a charge is added to recent use, which the ranking goes by, and the rate at which that fades.
+- The rest of reading the shares, and what the reports print.
 
 The tests run on a simulated machine, and with a thousand real waiters. The simulation leaves out
 Ctrl-Z and the lock that an export inherits, so the scripts in test/ try those on real processes.
-Sharing a folder between users is only tested by checking the files' permissions.
+slow/slots.py fills a thousand slots, and is run by hand. Sharing a folder between users is only tested
+by checking the files' permissions.
