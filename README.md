@@ -87,8 +87,8 @@ That slot time comes out in the agreed proportions over hours is only tested.
   a file operation fails.
 - It saves an export's start before it locks the slot, so a killed export can't seem to be alive
   again. When an export ends, it saves before it unlocks the slot, unless saving fails.
-- `status` and `why` never lock the folder or a slot, and nobody tries a waiter's lock before that
-  waiter has it. So a suspended report can't keep an export from joining.
+- Gathering a report never locks the folder or a slot, and nobody tries a waiter's lock before that
+  waiter has it. So a suspended `status` or `why` can't keep an export from joining.
 
 These proofs stop at the system: they take its word for the time, the locks and the files' contents.
 They're about one process at a time, and say nothing of one that panics. They show when it saves,
@@ -111,5 +111,5 @@ read, and whenever an export starts.
 
 The tests run on a simulated machine, and with a thousand real waiters. The simulation leaves out
 Ctrl-Z and the lock that an export inherits, so the scripts in test/ try those on real processes.
-slow/slots.py fills a thousand slots, and is run by hand. Sharing a folder between users is only tested
-by checking the files' permissions.
+slow/slots.py fills a thousand slots, and is run by hand. Sharing a folder between users is only
+tested by checking the files' permissions.
