@@ -1,25 +1,7 @@
 # Notes
 
 ## Open questions
-- **Is the folder shared between machines?** Taken as no. All exports that share a folder run on one
-  machine, whose locks and clock they rely on.
-- **Do the people who share it trust each other?** Taken as yes. Anyone who may write the folder may
-  agree new shares, or submit under any title.
-- **Is a title owed a slot that it isn't asking for?** Taken as no. A free slot goes to whoever is
-  waiting, and no export is ever interrupted to make room. So a title that submits one export at a
-  time can get less than its share.
-- **Should waiters outlast a full disk?** Taken as no. Each fails when its turn comes and its start
-  can't be saved, so a short spell can empty a long line. They could instead warn and keep waiting.
-- **Has an export failed if processes that it left behind were killed?** Taken as no. It keeps its
-  own exit code, though their work is unfinished. It could instead exit with 125.
-- **Should a ledger.json that's been edited by hand be checked like the shares?** Taken as no. A
-  title that's listed twice there gets both shares. It could instead be reported as damaged.
-- **Will exports be running during an upgrade from before slots had byte locks?** Taken as no. One
-  that is can keep every free slot empty until it ends. Waiters could instead try the next slot.
-- **Does an export have to be confined?** Taken as no, so it can outlast its slot in two ways. If
-  its `stet-exec` helper is killed, as by `kill -9 $(pidof turns)`, the processes that it started
-  run on. And if it removes both of the locks that it's lent, and its `turns` is killed, it can
-  overlap the next export as it dies. Ruling those out would take a control group for each export.
+None.
 
 ## Rules that must always hold
 1. No more exports start than there are slots, and no slot holds two.
@@ -30,8 +12,16 @@
 5. A running export is charged as it goes, and a killed one through its last recorded moment.
 6. No second of slot time is charged twice.
 7. No slot stays empty for an export that was killed or suspended while it waited.
+8. A spell with no room on the disk loses no export that's in the line, and each still runs just
+   once.
+9. No slot stays empty for a waiter that can't save, while another can.
+10. No title gets two shares, however the ledger was written.
 
 ## Other rules
+- The people who share a folder trust each other. Anyone who may write it may agree new shares, or
+  submit under any title.
+- A title isn't owed a slot that it isn't asking for. A free slot goes to whoever is waiting, and no
+  export is interrupted, so a title that submits one export at a time can get less than its share.
 - In the shares, a line that starts with `#` is a comment, and indents mean nothing. A name may have
   several words, and is matched exactly. No two divisions have the same name, and no two titles do,
   even in different divisions.
@@ -68,11 +58,21 @@
   Closing or unlocking that doesn't free the slot or stop the charge. The lock can't go past
   descriptor 19, or past one such as /dev/null or a folder, so it replaces that one, with a warning.
 - An export that asks a question on the terminal is killed. Processes that an export leaves behind
-  keep its slot for up to 5 seconds, and are then killed. Both get a warning. But under a wrapper
-  that the terminal can't stop, such as `timeout`, a question just waits, and keeps the slot.
-- An export that was started by a `turns` from before slots had byte locks counts as killed, so it's
-  charged no further. Nothing else starts in its slot, and waiters may stall until it ends.
+  keep its slot for up to 5 seconds, and are then killed, though it keeps its own exit code. Both
+  get a warning. But under a wrapper that the terminal can't stop, such as `timeout`, a question
+  just waits, and keeps the slot.
 - If the ledger can't be saved, a running export goes on with a warning, and the next record makes
-  up for it. A waiter that can't record its start fails without running.
+  up for it.
+- Once an export has joined the line, a full disk or a quota never makes it give up, whichever write
+  fails. It keeps its place and keeps trying, and isn't charged. It says so on standard error, just
+  once however many spells it waits through.
+- A waiter that has no room is passed over, as a suspended one is. `status` lists it as `no room`,
+  after any suspended ones, and `why` says so too. If it can't write to its ticket either, it may
+  show as suspended.
+- Within 5 seconds of there being room, exports start again. They may be out of order until then.
+- An export that can't join the line fails at once. So does a waiter that can't save its start for
+  any reason but a lack of room. Neither runs.
 - A damaged ledger is reported and never replaced. To start afresh, remove ledger.json and agree
   again.
+- A ledger in which two titles or two divisions have the same name is damaged, and the message gives
+  that name. A division and a title may share one.
