@@ -68,8 +68,9 @@ helper process called `stet-exec`, so don't kill that.
   division.
 
 The first and last of these need the names to be distinct. That's proved of all shares that `agree`
-accepts, but isn't checked in a ledger.json that's been edited by hand. All four are about one turn.
-That slot time comes out in the agreed proportions over hours is only tested.
+accepts, and of every ledger that's read, since one that repeats a name is refused as damaged. All
+four are about one turn. That slot time comes out in the agreed proportions over hours is only
+tested.
 
 **Proved of the ledger's arithmetic:**
 - Each record charges a title exactly the time since the last record, for each of its exports whose

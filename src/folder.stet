@@ -31,6 +31,8 @@ pub type View {
   pub readonly now: Instant,
   pub readonly held: List<Slot>,
 }
+  // No title has two shares, however the ledger was written. The proofs of fairness need this.
+  claim shares.has_distinct_names(@book.agreement.divisions)
 
 pub fn SharedFolder.open_to_read(path: Path) -> SharedFolder {
   top = io.Folder.open_to_read(path) catch io.Error { reason: :missing, .. } {
@@ -109,10 +111,18 @@ fn SharedFolder.ledger_bytes(self) -> List<u8> {
 }
 
 fn SharedFolder.read_ledger(self) -> Ledger {
+  claim if succeeds { shares.has_distinct_names(result.agreement.divisions) }
+
   saved = @ledger_bytes()
-  json.decode_saved<Ledger>(saved) catch e {
+  book = json.decode_saved<Ledger>(saved) catch e {
     fail error.other("{@top.name_of(ledger_file)} is damaged: {e}")
   }
+
+  if book.agreement.repeated_name() is some(name) {
+    fail error.other("{@top.name_of(ledger_file)} is damaged: {name} is listed twice")
+  }
+
+  book
 }
 
 fn slot_file(slot: Slot) -> Text { "slots/{slot}" }

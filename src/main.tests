@@ -91,6 +91,67 @@ test "a damaged ledger is reported, and not replaced" {
   })
 }
 
+// Writes a ledger as a person might. Each division is a name and its titles.
+fn edit_ledger(divisions: [(Text, List<Text>)]) {
+  listed = divisions.map(((name, titles)) => shares.Division {
+    name,
+    share: 3,
+    titles: titles.map(title => shares.Title {
+      name: title,
+      share: if title == "weekly" { 1 } else { 2 },
+    }),
+  })
+
+  agreement = json.encode(shares.Agreement { slots: 1, half_life: 1h, divisions: listed })
+  recorded = `{"boot":"an earlier boot","uptime":1000000,"date":"2027-01-01T00:00:00Z"}`
+  write_file(
+    "f/ledger.json",
+    `{"agreement":` + agreement + `,"recorded":` + recorded + `,"runs":[],"accounts":{}}`,
+  )
+}
+
+fn expect_repeat(name: Str) {
+  before = read_file("f/ledger.json")
+  stderr = "turns: \"f/ledger.json\" is damaged: {name} is listed twice\n"
+  for command in ["status f", "why f 1", "agree f shares"] {
+    expect run_command(command) == CommandResult { exit_code: 1, stderr }
+  }
+
+  expect run_command("run f weekly -- export") == CommandResult { exit_code: 125, stderr }
+  expect Exec.calls.is_empty() and read_file("f/ledger.json") == before
+}
+
+test "a ledger that lists a title or a division twice is damaged" {
+  with_slots(1, () => {
+    edit_ledger([("news", ["daily", "weekly"]), ("home", ["daily"])])
+    expect_repeat("daily")
+    edit_ledger([("news", ["daily", "weekly", "daily"])])
+    expect_repeat("daily")
+    edit_ledger([("news", ["daily"]), ("news", ["weekly"])])
+    expect_repeat("news")
+  })
+}
+
+test "a division and a title may share a name" {
+  with_slots(1, () => {
+    edit_ledger([("news", ["news", "weekly"])])
+    expect run_command("status f") == CommandResult {
+      stdout: """
+        slots: 0 of 1 held
+        half-life: 1h0m0s
+
+        NAME      SHARE  RUNNING  WAITING  TOTAL  RECENT   SCORE  TURN
+        news          3        0        0   0.0s    0.0s  0.000s
+          news        2        0        0   0.0s    0.0s  0.000s
+          weekly      1        0        0   0.0s    0.0s  0.000s
+
+        """,
+    }
+
+    expect run_command("run f news -- export") == CommandResult {} and Exec.calls.size == 1
+  })
+}
+
 // Starts an export that takes ten seconds, and gives it time to join.
 fn submit(title: Str, label: Str = "page") -> HostProcess {
   process = start_command("run f {title} export {label}")

@@ -33,6 +33,47 @@ pub spec fn has_distinct_names(divisions: [Division]) -> Bool {
   }
 }
 
+// Returns a name that two divisions have, or two titles.
+pub fn Agreement.repeated_name(self) -> Text? {
+  claim (result is none) == has_distinct_names(@divisions)
+
+  var divisions = Set<Text>(), titles = Set<Text>()
+  for at, division in @divisions {
+    invariant has_distinct_names(@divisions[..at])
+    invariant every name: Text {
+      divisions.has(name) == any one in @divisions[..at] { one.name == name }
+    }
+
+    invariant every name: Text { titles.has(name) == is_title_in(@divisions[..at], name) }
+
+    if divisions.has(division.name) { return division.name }
+    divisions.add(division.name)
+    for place, title in division.titles {
+      invariant every name: Text {
+        titles.has(name)
+          == (is_title_in(@divisions[..at], name)
+            or any one in division.titles[..place] { one.name == name })
+      }
+
+      invariant every index, one in division.titles[..place] {
+        not is_title_in(@divisions[..at], one.name)
+          and every other in division.titles[..index] { other.name != one.name }
+      }
+
+      if titles.has(title.name) { return title.name }
+      titles.add(title.name)
+    }
+  }
+
+  none
+}
+
+spec fn is_title_in(divisions: [Division], name: Text) -> Bool {
+  any division in divisions {
+    any title in division.titles { title.name == name }
+  }
+}
+
 pub fn Agreement.find_title(self, name: Str) -> (Division, Title)? {
   for division in @divisions {
     if division.titles.first_where(title => title.name == name) is some(title) {
