@@ -13,6 +13,7 @@ import file_details
 import io
 import json
 import unix { Process }
+import ./durable
 import ./ledger { Ledger, Ticket }
 import ./machine
 import ./ranking
@@ -136,12 +137,12 @@ fn SharedFolder.commit(self, _lock: io.Lock, view: View, change: fn(edit Ledger)
     identical(book, view.book) and now == view.now and held == view.held
   }
 
-  claim before io.Folder.save(_, _, _) { Ledger.record returned _ }
+  claim before durable.save(_, _, _) { Ledger.record returned _ }
 
   var book = copy view.book
   book.record(view.now, view.held)
   change(edit book)
-  @top.save(ledger_file, json.encode(book))
+  durable.save(@top, ledger_file, json.encode(book))
 }
 
 // Puts these shares in force, and keeps all past use.

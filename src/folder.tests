@@ -111,6 +111,24 @@ test "a start clears away its own ticket, and the dead ones that it passed" with
   })
 }
 
+test "a start that fails at its last step says why, and is never charged" with scenarios {
+  with_folder(shared => {
+    place = arrive(shared, "a")
+    reason = each(system.FsError.full, :other)
+    Disk.sync_yielding.answer_next(:done)
+    Disk.sync_yielding.answer_next(:failed(reason))
+    expect (shared.take_turn(place) catch io.Error(e) {
+      expect e.reason == reason
+      none
+    }) is none
+
+    expect shared.read_ledger().runs.size == 1
+
+    _ = tasks.sleep(2s)
+    expect shared.take_turn(place) is not none and shared.read_ledger().account("a").total == 0
+  })
+}
+
 test "after a long quiet time, status names the export that does go next" with scenarios {
   with_folder(shared => {
     turn = take_slot(shared, "a")

@@ -2,10 +2,12 @@
 import cli
 import error
 import exec
+import file_changes
 import io
 import sockets { Signals }
 import system
 import unix
+import ./durable
 import ./export
 import ./folder { SharedFolder }
 import ./job { Job }
@@ -41,7 +43,9 @@ claim before SharedFolder.commit(_, _, view, _) {
 }
 
 // No other code saves, takes a slot or starts an export, so it can't get round those steps' claims.
-claim never uses io.Folder.save except [SharedFolder.commit, SharedFolder.agree]
+claim never uses io.Folder.save except [SharedFolder.agree]
+claim never uses durable.save except [SharedFolder.commit]
+claim never uses file_changes.with_uncommitted_file_in except [durable.save]
 claim never uses slot_lock.acquire except [SharedFolder.take_turn]
 claim never uses Ledger.start except [SharedFolder.take_turn]
 claim never uses exec.start except [export.run]

@@ -549,7 +549,7 @@ test "an export that's killed in the middle of a record isn't charged past its d
   // With a second slot, the record can be held up just after it has found the first one locked.
   with_slots(2, () => {
     victim = submit("daily")
-    interrupt("agree f shares", each(1..=60), 60, () => {
+    interrupt("agree f shares", each(1..=70), 70, () => {
       victim.signal(:kill)
       wait(3s)
     })
@@ -575,7 +575,7 @@ test "a killed export never looks alive while its slot is taken again" {
 test "an export that's held up at any point doesn't undo what another recorded" {
   with_slots(2, () => {
     Exec.register("brief", Script { steps: [:sleep(1500ms)] })
-    interrupt("run f daily brief", each(1..=120), 120, () => {
+    interrupt("run f daily brief", each(1..=130), 130, () => {
       expect run_command("run f weekly brief") == CommandResult {}
     })
 

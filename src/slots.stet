@@ -67,7 +67,7 @@ pub fn SharedFolder.take_turn(self, place: Place) -> Turn? {
 
   // The slot that's locked is the one that was recorded, and only once that has been saved.
   claim before slot_lock.acquire(_, name, _) {
-    (after Ledger.start returned _ { io.Folder.save returned _ })
+    (after Ledger.start returned _ { durable.save returned _ })
       and any Ledger.start(_, slot, _) returned _ { name == slot_file(slot) }
   }
 
@@ -127,7 +127,7 @@ fn SharedFolder.is_record_due(self) -> Bool {
 // Charges the export to its end, and frees its slot. After a failure the slot is free too, and the
 // export is charged as one that was killed.
 pub fn SharedFolder.end_turn(self, take turn: Turn) {
-  claim before SlotLock.release(_) { io.Folder.save returned _ }
+  claim before SlotLock.release(_) { durable.save returned _ }
 
   lock = @top.lock(last_wait)
   @commit(lock, @look(), (edit book) => book.finish(turn.ticket))
