@@ -13,6 +13,7 @@ import file_details
 import io
 import json
 import unix { Process }
+import ./byte_lock
 import ./durable
 import ./ledger { Ledger, Ticket }
 import ./machine
@@ -65,7 +66,7 @@ spec fn is_listed_unless_free(slot: Slot, held: [Slot]) -> Bool {
 // This needs no lock, but without one the view may be out of date by the time it's returned.
 pub fn SharedFolder.look(self) -> View {
   // The clock is read first, so a slot that's found locked was still held at `now`.
-  claim before machine.now(_) { not slot_lock.is_held called }
+  claim before machine.now(_) { not byte_lock.is_held called }
   claim if succeeds { last machine.now returned read and result.now == read }
 
   // `held` is just the slots that were found locked, out of all that are agreed or in use.
@@ -128,7 +129,7 @@ fn SharedFolder.read_ledger(self) -> Ledger {
 
 fn slot_file(slot: Slot) -> Text { "slots/{slot}" }
 
-fn SharedFolder.is_held(self, slot: Slot) -> Bool { slot_lock.is_held(@top.open(slot_file(slot))) }
+fn SharedFolder.is_held(self, slot: Slot) -> Bool { byte_lock.is_held(@top.open(slot_file(slot))) }
 
 // Records what has been used up to the view's moment, makes the change and saves the ledger. The
 // view has to have been read under the lock.

@@ -52,6 +52,23 @@ test "a silent waiter is passed over, and keeps its place" with scenarios {
   })
 }
 
+test "a waiter that has no room is passed over, and is listed after suspended ones" with scenarios {
+  with_folder(shared => {
+    var first = arrive(shared, "a"), suspended = arrive(shared, "f")
+    second = arrive(shared, "a")
+    first.note_room(false)
+    suspended.fall_silent()
+    expect shared.line() == Line { fronts: [second.ticket] }
+
+    pid = first.ticket.pid
+    expect shared.survey().status().ends_with("suspended: pid {pid} (f)\nno room: pid {pid} (a)\n")
+    expect (shared.survey().explain(pid) else "").contains("(a) is waiting for room on the disk.")
+
+    first.note_room(true)
+    expect shared.line() == Line { fronts: [first.ticket] }
+  })
+}
+
 test "a living waiter puts back a ticket that was cleared away" with scenarios {
   with_folder(shared => {
     var place = arrive(shared, "a")
@@ -150,6 +167,8 @@ type Step =
   | kill_waiter(u8)
   | suspend(u8)
   | resume(u8)
+  | lose_room(u8)
+  | find_room(u8)
   | finish(u8)
   | kill_export(u8)
   | set_slots(u8)
@@ -159,10 +178,21 @@ type Step =
 type Steps = List<(Step, Bool)> where it.size <= 30
 
 // What a test knows without reading the folder.
-type Office { slots: Int, awake: List<Place>, suspended: List<Place>, running: List<Turn> }
+type Office {
+  slots: Int,
+  awake: List<Place>,
+  suspended: List<Place>,
+  no_room: List<Place>,
+  running: List<Turn>,
+}
 
 fn pick<T>(edit items: List<T>, number: u8) -> T? {
   if items.is_empty() { none } else { items.remove(Int(number) % items.size) }
+}
+
+fn SharedFolder.carry_on(self, edit place: Place, has_room: Bool) {
+  @stay_awake(edit place)
+  place.note_room(has_room)
 }
 
 // Has every waiter ask for a slot, the newest first, and checks that only the next one gets it.
@@ -171,7 +201,10 @@ fn Office.offer(edit self, shared: SharedFolder) {
   survey = shared.survey()
   expect survey.awake == @awake.map(place => place.ticket)
   expect survey.silent == @suspended.map(place => place.ticket).sorted()
+  expect survey.no_room == @no_room.map(place => place.ticket).sorted()
   expect survey.held_count == @running.size
+
+  for place in @no_room { expect shared.take_turn(place) is none }
 
   next = ranking.next_turn(survey.book, survey.awake)
   for index in reverse 0..@awake.size {
@@ -191,7 +224,7 @@ fn Office.offer(edit self, shared: SharedFolder) {
 test "the waiters and the reports agree on who's next" (steps: Steps) with scenarios {
   titles: [Str] = ["a", "b-c", "f"]
   with_folder(shared => {
-    var office = Office { slots: 1, awake: [], suspended: [], running: [] }
+    var office = Office { slots: 1, awake: [], suspended: [], no_room: [], running: [] }
     for title in titles + titles { office.awake.push(arrive(shared, title)) }
     for (step, waiters_look) in steps {
       match step {
@@ -201,6 +234,12 @@ test "the waiters and the reports agree on who's next" (steps: Steps) with scena
           office.suspended.push(place)
         }
         :resume(number) => if pick(edit office.suspended, number) is some(place) {
+          office.awake.push(place)
+        }
+        :lose_room(number) => if pick(edit office.awake, number) is some(place) {
+          office.no_room.push(place)
+        }
+        :find_room(number) => if pick(edit office.no_room, number) is some(place) {
           office.awake.push(place)
         }
         :finish(number) => if pick(edit office.running, number) is some(turn) {
@@ -217,7 +256,8 @@ test "the waiters and the reports agree on who's next" (steps: Steps) with scena
         }
       }
 
-      for edit place in office.awake { shared.stay_awake(edit place) }
+      for edit place in office.awake { shared.carry_on(edit place, has_room: true) }
+      for edit place in office.no_room { shared.carry_on(edit place, has_room: false) }
       for edit place in office.suspended { place.fall_silent() }
       if waiters_look { office.offer(shared) }
       expect shared.look().book.runs.map(run => run.ticket)

@@ -6,13 +6,14 @@ import ./ranking
 import ./shares
 import ./usage { Instant }
 
-// `awake` and `silent` are the living waiters, oldest first.
+// `awake`, `silent` and `no_room` are the living waiters, oldest first.
 pub data Survey {
   book: Ledger,
   now: Instant,
   held_count: Size,
   awake: List<Ticket> = [],
   silent: List<Ticket> = [],
+  no_room: List<Ticket> = [],
 }
 
 fn seconds(micros: Int, places: Int = 1) -> Text { "{(F64(micros) / 1e6).to_fixed(places)}s" }
@@ -80,6 +81,7 @@ pub fn Survey.status(self) -> Text {
 
   if ranking.next_turn(@book, @awake) is some(next) { notes.add("next: {label(next)}\n") }
   for ticket in @silent { notes.add("suspended: {label(ticket)}\n") }
+  for ticket in @no_room { notes.add("no room: {label(ticket)}\n") }
   if notes.is_empty() { text } else { "{text}\n{notes}" }
 }
 
@@ -91,8 +93,13 @@ pub fn Survey.explain(self, pid: Int) -> Text? {
     parts.push("{label(run.ticket)} is running in slot {run.slot}, {@charge_text(run)}.\n")
   }
 
+  passed_over = "It keeps its place, but is passed over for now."
   for ticket in @silent.filter(ticket => ticket.pid == pid) {
-    parts.push("{label(ticket)} is suspended. It keeps its place, but is passed over for now.\n")
+    parts.push("{label(ticket)} is suspended. {passed_over}\n")
+  }
+
+  for ticket in @no_room.filter(ticket => ticket.pid == pid) {
+    parts.push("{label(ticket)} is waiting for room on the disk. {passed_over}\n")
   }
 
   for ticket in @awake.filter(ticket => ticket.pid == pid) { parts.push(@explain_wait(ticket)) }

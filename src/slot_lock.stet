@@ -1,10 +1,9 @@
 // How a slot shows that it's held: by a lock on the first byte of its file.
 //
 // An export inherits a handle on that file, and can release whatever the handle has locked. So a
-// second handle, which it never gets, locks the byte too. Asking about a byte takes no lock, so a
-// process that's suspended as it asks is in nobody's way.
+// second handle, which it never gets, locks the byte too.
 import io
-import system { Disk }
+import ./byte_lock
 
 // `lent` is for the export's processes. It keeps the slot while they outlive this one.
 pub type SlotLock { kept: io.File, pub readonly lent: io.File }
@@ -16,25 +15,13 @@ pub fn acquire(folder: io.Folder, name: Str, wait: Duration) -> SlotLock? {
   // The byte's locks are shared, so it takes this to keep out a second owner. It's also all that
   // earlier versions of turns take or look for.
   lock.lent.lock(wait) catch io.Error { reason: :busy, .. } { return none }
-  lock_byte(lock.kept, :shared)
-  lock_byte(lock.lent, :shared)
+  byte_lock.set(lock.kept, :shared)
+  byte_lock.set(lock.lent, :shared)
   lock
 }
 
 // Dropping a lock frees its slot too, but not while an unkillable process has a copy of `lent`.
 pub fn SlotLock.release(take self) {
   @lent.unlock()
-  lock_byte(@lent, :unlock)
-}
-
-pub fn is_held(file: io.File) -> Bool {
-  match Disk.is_locked(file.handle, 0, 1) {
-    :locked => true
-    :unlocked => false
-    :failed(reason) => fail file.error(reason)
-  }
-}
-
-fn lock_byte(file: io.File, mode: system.Lock) {
-  if Disk.lock(file.handle, 0, 1, mode) is :failed(reason) { fail file.error(reason) }
+  byte_lock.set(@lent, :unlock)
 }

@@ -65,7 +65,7 @@ fn is_any_awake(shared: SharedFolder, edit tickets: List<Ticket>) -> Bool {
   while index < tickets.size {
     match shared.presence(tickets[index]) {
       :awake => return true
-      :silent => index += 1
+      :no_room | :silent => index += 1
       :gone => _ = tickets.remove(index)
     }
   }

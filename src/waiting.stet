@@ -9,10 +9,15 @@ pub const stamp_interval = 1s
 // A waiter that's suspended keeps its lock, so only its silence shows that it can't take a slot.
 const silence_limit = 5s
 
-pub type Presence = awake | silent | gone
+pub type Presence = awake | no_room | silent | gone
 
 // A waiter's own hold on its ticket. Dropping it leaves a file that others will clear away.
-pub type Place { pub readonly ticket: Ticket, file: io.File, stamped: Micros? }
+pub type Place {
+  pub readonly ticket: Ticket,
+  file: io.File,
+  stamped: Micros?,
+  pub readonly has_room: Bool = true,
+}
 
 fn ticket_file(ticket: Ticket) -> Text { "waiting/{ticket.arrived}-{ticket.pid}-{ticket.title}" }
 
@@ -63,6 +68,12 @@ pub fn Place.fall_silent(edit self) {
   @stamped = none
 }
 
+// Others pass over a waiter that has no room. A lock tells them, since a write might fail.
+fn Place.note_room(edit self, has_room: Bool) {
+  byte_lock.set(@file, if has_room { :unlock } else { :shared })
+  @has_room = has_room
+}
+
 // If the file can't be removed, no harm is done: it counts for nothing once it's unlocked.
 pub fn SharedFolder.clear_away(self, ticket: Ticket) {
   @top.remove(ticket_file(ticket), durable: false) catch _ {}
@@ -88,7 +99,8 @@ pub fn SharedFolder.presence(self, ticket: Ticket) -> Presence {
   written = file.read_exact(0, stamp_bytes) else return :gone
   if not is_locked(file) { return :gone }
   stamped = written.to_int() else return :silent
-  if stamped > machine.uptime() - silence_limit.micros() { :awake } else { :silent }
+  if stamped <= machine.uptime() - silence_limit.micros() { return :silent }
+  if byte_lock.is_held(file) { :no_room } else { :awake }
 }
 
 // Owners lock exclusively and this tries a shared lock, so those who ask don't fool each other.
@@ -104,12 +116,12 @@ pub data Line { fronts: List<Ticket> = [], gone: List<Ticket> = [] }
 
 spec fn is_covered(ticket: Ticket, fronts: [Ticket]) -> Bool {
   ranking.is_behind_a_front(ticket, fronts)
-    or SharedFolder.presence(ticket: ticket) returned :silent | :gone
+    or SharedFolder.presence(ticket: ticket) returned :no_room | :silent | :gone
 }
 
 pub fn SharedFolder.line(self) -> Line {
   // These are the fronts that `the_fronts_give_the_same_turn` asks for, of the waiters that weren't
-  // found to be silent or gone.
+  // found to be out of room, silent or gone.
   claim if succeeds {
     every front in result.fronts { SharedFolder.presence(ticket: front) returned :awake }
   }
@@ -135,7 +147,7 @@ pub fn SharedFolder.line(self) -> Line {
     match @presence(ticket) {
       :awake => line.fronts.push(ticket)
       :gone => line.gone.push(ticket)
-      :silent => {}
+      :no_room | :silent => {}
     }
   }
 
@@ -159,6 +171,7 @@ pub fn SharedFolder.survey(self) -> report.Survey {
     if view.book.runs.any(run => run.ticket == ticket) { continue }
     match @presence(ticket) {
       :awake => survey.awake.push(ticket)
+      :no_room => survey.no_room.push(ticket)
       :silent => survey.silent.push(ticket)
       :gone => {}
     }
