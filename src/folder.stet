@@ -4,9 +4,10 @@
 //                whole, by a process that has locked the folder.
 //   slots/N      locked for as long as an export has slot N (see slot_lock.stet).
 //   waiting/     a locked file for each export that's waiting.
+//   .trial       there for an instant, as a waiter finds out whether it has room (see room.stet).
 //
 // The kernel drops a dead process's locks, so the locks say who's alive, and no pid is trusted.
-part slots, waiting
+part room, slots, waiting
 
 import error
 import file_details

@@ -79,6 +79,19 @@ test "a living waiter puts back a ticket that was cleared away" with scenarios {
   })
 }
 
+test "a ticket that can't be put back for lack of room is put back later" with scenarios {
+  with_folder(shared => {
+    var place = arrive(shared, "a")
+    shared.clear_away(place.ticket)
+    _ = tasks.sleep(1s)
+    Disk.write_at.answer_next(:failed(:full))
+    if each(false, true) { system.Fs.remove.answer_next(:failed(:full)) }
+    expect shared.stay_awake(edit place) fails io.Error { reason: :full, .. }
+    shared.stay_awake(edit place)
+    expect shared.presence(place.ticket) is :awake
+  })
+}
+
 fn take_slot(shared: SharedFolder, title: Str) -> Turn {
   shared.take_turn(arrive(shared, title)) else panic("a slot is free, and nobody else waits")
 }

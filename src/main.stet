@@ -44,7 +44,7 @@ claim before SharedFolder.commit(_, _, view, _) {
 
 // No other code saves, takes a slot or starts an export, so it can't get round those steps' claims.
 claim never uses io.Folder.save except [SharedFolder.agree]
-claim never uses durable.save except [SharedFolder.commit]
+claim never uses durable.save except [SharedFolder.commit, SharedFolder.has_room_to_save]
 claim never uses file_changes.with_uncommitted_file_in except [durable.save]
 claim never uses slot_lock.acquire except [SharedFolder.take_turn]
 claim never uses Ledger.start except [SharedFolder.take_turn]

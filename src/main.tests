@@ -603,8 +603,14 @@ fn total_charged() -> Duration {
   1us * saved().accounts.values().sum(account => account.total)
 }
 
-fn run_together(titles: [Str]) -> List<Int> {
-  tasks.map(titles, title => run_command("run f {title} lone").exit_code)
+// A disk that the simulation fills would stay full for ever, so this makes room after a while.
+fn run_together(titles: [Str]) -> List<CommandResult> {
+  (results, _) = tasks.race(
+    () => tasks.map(titles, title => run_command("run f {title} lone")),
+    () => while tasks.sleep(10s) is :woke { make_room() },
+  )
+
+  results
 }
 
 // Whatever fails, one slot runs one export, and isn't charged for more time than has passed. A test
@@ -616,8 +622,8 @@ fn share_a_slot(
 ) {
   with_slots(1, () => {
     began = Clock.monotonic()
-    codes = simulate(only: only, except: except, () => run_together(titles))
-    expect not codes.has(99)
+    results = simulate(only: only, except: except, () => run_together(titles))
+    expect not results.any(one => one.exit_code == 99)
     spent = Clock.monotonic() - began
 
     // Whatever was left behind holds nobody up, and is charged for none of the time since.
@@ -651,8 +657,20 @@ test "two exports share a slot through faults of all kinds together" {
 test "in any order, exports that arrive together all run, one at a time, and are all charged" {
   with_slots(1, () => {
     titles: [Str] = ["daily", "weekly", "gardens"]
-    expect simulate(only: [], () => run_together(titles)) == [0, 0, 0]
+    expect simulate(only: [], () => run_together(titles)) == List.filled(3, CommandResult {})
     for title in titles { expect saved().account(title).total >= 1_500_000 }
+  })
+}
+
+test "wherever the disk fills, every export that has joined runs just once" {
+  with_slots(1, () => {
+    results = simulate(only: [:disk_full], () => run_together(["daily", "daily", "gardens"]))
+    joined = results.filter(one => not one.stderr.starts_with(`turns: "f/waiting/`))
+    for one in joined {
+      expect one.exit_code == 0 and one.stderr.count(still_waiting) <= 1
+    }
+
+    expect Exec.calls.size == joined.size and names_in("f/waiting") == []
   })
 }
 
@@ -673,5 +691,110 @@ test "a full disk doesn't stop an export, and its time is charged once there's r
     scenarios.set_disk_fault(:ok)
     expect process.wait_for_exit(1m) == 0 and charged_seconds("daily") == 10
     expect process.stderr().count("can't be charged for now") == 1
+  })
+}
+
+const still_waiting = "turns: the disk is full, so the export is still waiting\n"
+
+// On a disk that copies on write, even a stamp fails. On others, only a file that grows does.
+fn fill_disk(copies_on_write: Bool) {
+  scenarios.main_host().edit_disk(disk => {
+    if copies_on_write { disk.fullness = :full } else { disk.free_bytes = 0 }
+  })
+}
+
+fn make_room() {
+  scenarios.main_host().edit_disk(disk => {
+    disk.fullness = :not_full
+    disk.free_bytes = 1_000_000
+  })
+}
+
+fn names_in(folder: Path) -> List<Text> {
+  scenarios.main_host().run_function(() => io.list_names(folder))
+}
+
+test "waiters outlast a full disk, and then each runs once" {
+  with_slots(1, () => {
+    running = submit("weekly", "w")
+    waiters = ["d1", "d2", "d3"].map(label => submit("daily", label))
+    fill_disk(copies_on_write: each(false, true))
+    expect_success([running])
+    wait(10s)
+    expect started() == ["w"] and saved().account("daily").total == 0
+    for waiter in waiters {
+      expect waiter.exit_code() is none and waiter.stderr() == still_waiting
+    }
+
+    make_room()
+    wait(5s)
+    expect started().size == 2
+    expect_success(waiters)
+    expect started().sorted() == ["d1", "d2", "d3", "w"] and charged_seconds("daily") == 30
+    for waiter in waiters { expect waiter.stderr() == still_waiting }
+    expect names_in("f") == ["ledger.json", "slots", "waiting"] and names_in("f/waiting") == []
+  })
+}
+
+test "five seconds after there's room, the order is the usual one" {
+  with_slots(1, () => {
+    var all: List<HostProcess> = [submit("daily", "d1")]
+    for label in ["d2", "d3", "d4"] { all.push(submit("daily", label)) }
+    all.push(submit("weekly", "w1"))
+    all.push(submit("gardens", "g1"))
+    wait(1s)
+    fill_disk(copies_on_write: true)
+    wait(each(2s, 3s))
+    make_room()
+    wait(5s)
+    status = run_command("status f").stdout
+    expect not status.contains("no room") and not status.contains("suspended")
+    expect_success(all)
+    expect started() == ["d1", "g1", "w1", "d2", "d3", "d4"]
+  })
+}
+
+test "a waiter that has no room is reported, and answers signals" {
+  with_slots(1, () => {
+    running = submit("weekly", "running")
+    waiter = submit("daily")
+    fill_disk(copies_on_write: false)
+    expect_success([running])
+    wait(1m)
+    expect run_command("status f").stdout.ends_with("\n\nno room: pid 4000003 (daily)\n")
+    why = ask_why(3)
+    expect why.starts_with("pid 4000003 (daily) is waiting for room on the disk.")
+
+    waiter.signal(:usr1)
+    wait(100ms)
+    signal = each(unix.SignalKind.term, :int, :hup)
+    waiter.signal(signal)
+    expect waiter.wait_for_exit(100ms) == signal.exit_code()
+    expect waiter.stderr() == still_waiting + why and started() == ["running"]
+  })
+}
+
+test "an export that has no room to join fails at once, and leaves nothing" {
+  with_slots(1, () => {
+    fill_disk(copies_on_write: false)
+    refused = run_command("run f daily export")
+    expect refused.exit_code == 125 and refused.stderr.ends_with("the disk is full\n")
+    expect Exec.calls.is_empty() and names_in("f/waiting") == []
+  })
+}
+
+test "a waiter still fails on a failing disk, even after a full one" {
+  with_slots(1, () => {
+    running = submit("weekly", "running")
+    waiter = submit("daily")
+    if each(false, true) {
+      fill_disk(copies_on_write: false)
+      wait(15s)
+      make_room()
+    }
+
+    scenarios.set_disk_fault(:error)
+    expect_success([running])
+    expect waiter.wait_for_exit(5s) == 125 and started() == ["running"]
   })
 }

@@ -1,6 +1,8 @@
 // Waiting for a turn.
+import io
 import sockets
 import unix { Process, ProcessControl, SignalKind }
+import ./byte_lock
 import ./folder { Place, Prospect, SharedFolder, Turn }
 import ./ledger { Ticket }
 
@@ -17,23 +19,48 @@ pub fn wait_for_turn(
   explains: Bool,
   signals: sockets.SignalQueue,
 ) -> Outcome {
-  var place = shared.join(title)
-  var ahead = shared.tickets().filter(ticket => ticket.title == title and ticket < place.ticket)
-  var owes_explanation = explains, previous: Prospect? = none
+  place = shared.join(title)
+  ahead = shared.tickets().filter(ticket => ticket.title == title and ticket < place.ticket)
+  wait_in_line(shared, place, ahead, explains, signals)
+}
+
+fn wait_in_line(
+  shared: SharedFolder,
+  take place: Place,
+  take ahead: List<Ticket>,
+  explains: Bool,
+  signals: sockets.SignalQueue,
+) -> Outcome {
+  // No lack of room makes it give up, unless the system says that of a mere lock.
+  claim if fails io.Error { reason: :full, .. } { byte_lock.set failed _ }
+
+  var owes_explanation = explains, has_warned = false, previous: Prospect? = none
   loop {
-    shared.stay_awake(edit place)
-    distance = if is_any_awake(shared, edit ahead) {
-      ahead.size
-    } else {
-      prospect = shared.prospect(title, previous)
-      if prospect.may_be_next and shared.take_turn(place) is some(turn) { return :turn(turn) }
-      previous = copy prospect
-      prospect.turns_ahead + 1
+    var pause = folder.stamp_interval
+    {
+      shared.keep_place(edit place)
+      if place.has_room {
+        distance = if is_any_awake(shared, edit ahead) {
+          ahead.size
+        } else {
+          prospect = shared.prospect(place.ticket.title, previous)
+          if prospect.may_be_next and shared.take_turn(place) is some(turn) { return :turn(turn) }
+          previous = copy prospect
+          prospect.turns_ahead + 1
+        }
+
+        pause = min(look_interval * distance, pause)
+      }
+    } catch io.Error { reason: :full, .. } {
+      place.run_short()
+    }
+
+    if not place.has_room and not replace(edit has_warned, true) {
+      Log.line("turns: the disk is full, so the export is still waiting")
     }
 
     if replace(edit owes_explanation, false) { shared.explain_self() }
 
-    var pause = min(look_interval * distance, folder.stamp_interval)
     var was_suspended = false, was_continued = false
     while signals.next(wait: replace(edit pause, 0s)) is some(signal) {
       match signal {

@@ -16,7 +16,9 @@ pub type Place {
   pub readonly ticket: Ticket,
   file: io.File,
   stamped: Micros?,
+  is_listed: Bool = true,  // false once `file` is known to have been cleared away
   pub readonly has_room: Bool = true,
+  room_checked: Micros = 0,
 }
 
 fn ticket_file(ticket: Ticket) -> Text { "waiting/{ticket.arrived}-{ticket.pid}-{ticket.title}" }
@@ -36,9 +38,15 @@ fn SharedFolder.hold(self, take ticket: Ticket) -> Place {
   claim before stamp(_) { io.File.lock returned _ }
 
   file = @top.open_to_write(ticket_file(ticket), durable: false)
-  @open_up(file)
-  file.lock()
-  stamped = stamp(file)
+  stamped = {
+    @open_up(file)
+    file.lock()
+    stamp(file)
+  } catch e {
+    @clear_away(ticket)
+    fail e
+  }
+
   Place { ticket, file, stamped }
 }
 
@@ -48,30 +56,27 @@ fn stamp(file: io.File) -> Micros {
   now
 }
 
-// Call this at least once in each `stamp_interval`.
-pub fn SharedFolder.stay_awake(self, edit place: Place) {
+fn SharedFolder.stay_awake(self, edit place: Place) {
   if place.stamped is some(last) and machine.uptime() - last < stamp_interval.micros() / 2 {
     return
   }
 
-  if @top.exists(ticket_file(place.ticket)) {
+  if place.is_listed and @top.exists(ticket_file(place.ticket)) {
     place.stamped = stamp(place.file)
   } else {
     // It may have been cleared away in the instant before its first stamp.
+    place.is_listed = false
     place = @hold(copy place.ticket)
   }
 }
 
 // Has others pass this waiter over from now until its next `stay_awake`.
 pub fn Place.fall_silent(edit self) {
-  @file.write_at(0, " ".repeat(stamp_bytes))
-  @stamped = none
-}
+  @file.write_at(0, " ".repeat(stamp_bytes)) catch io.Error { reason: :full, .. } {
+    @note_room(false)
+  }
 
-// Others pass over a waiter that has no room. A lock tells them, since a write might fail.
-fn Place.note_room(edit self, has_room: Bool) {
-  byte_lock.set(@file, if has_room { :unlock } else { :shared })
-  @has_room = has_room
+  @stamped = none
 }
 
 // If the file can't be removed, no harm is done: it counts for nothing once it's unlocked.
