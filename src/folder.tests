@@ -92,6 +92,29 @@ test "a ticket that can't be put back for lack of room is put back later" with s
   })
 }
 
+test "waiters that have room only try a save while another has just run short" with scenarios {
+  with_folder(shared => {
+    var short = arrive(shared, "a"), other = arrive(shared, "f")
+    _ = tasks.sleep(room_interval)
+    shared.run_short(edit short)
+    before = Disk.publish.calls.size
+    for _ in 0..2 { shared.keep_place(edit other) }
+    expect Disk.publish.calls.size == before + 1 and other.has_room
+
+    _ = tasks.sleep(room_interval)
+    if each(false, true) {
+      short.fall_silent()
+    } else {
+      Disk.write_at.answer_next(:failed(:full))
+      expect shared.keep_place(edit short) fails io.Error { reason: :full, .. }
+      shared.run_short(edit short)
+    }
+
+    shared.keep_place(edit other)
+    expect Disk.publish.calls.size == before + 1
+  })
+}
+
 fn take_slot(shared: SharedFolder, title: Str) -> Turn {
   shared.take_turn(arrive(shared, title)) else panic("a slot is free, and nobody else waits")
 }

@@ -754,6 +754,33 @@ test "five seconds after there's room, the order is the usual one" {
   })
 }
 
+test "a long line finds out all together that it has no room" {
+  set_time_limit(120s)
+  with_slots(1, () => {
+    Exec.register("long", Script { steps: [:sleep(1h)] })
+    var text = shares_text(1)
+    for number in 0..20 { text.add("\ntitle t{number} 1") }
+    expect agree_on(text).exit_code == 0
+    running = start_command("run f daily long")
+    wait(1s)
+    is_one_title = each(true, false)
+    waiters = List.filled_by(60, number => {
+      start_command("run f t{if is_one_title { 0 } else { number % 20 }} export")
+    })
+
+    wait(3s)
+    fill_disk(copies_on_write: false)
+    running.signal(:kill)
+    wait(2s)
+    for waiter in waiters { expect waiter.stderr() == still_waiting }
+
+    // Nor does each of them then keep looking at all the others.
+    before = sim.file_operations()
+    wait(4s)
+    expect (sim.file_operations() - before) / (4 * waiters.size) <= 25
+  })
+}
+
 test "a waiter that has no room is reported, and answers signals" {
   with_slots(1, () => {
     running = submit("weekly", "running")

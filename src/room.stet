@@ -5,11 +5,21 @@ part of folder
 const room_interval = 2s
 const trial_file = ".trial"
 
-// Call this when a write has failed for lack of room.
-pub fn Place.run_short(edit self) {
-  if not @has_room { return }
-  @note_room(false)
-  @room_checked = machine.uptime()
+// Call this when a write has failed for lack of room. Those behind this waiter may have none
+// either, and the slot would stay empty while each found that out in its turn. So this raises an
+// alarm for one `room_interval`, at which they all find out together.
+pub fn SharedFolder.run_short(self, edit place: Place) {
+  if not place.has_room { return }
+  place.note_room(false)
+  place.room_checked = machine.uptime()
+  alarm = @alarm_file()
+  byte_lock.set(alarm, :shared)
+  place.alarm = alarm
+}
+
+// No file can be made on a full disk, so the alarm is a lock on the folder of waiters.
+fn SharedFolder.alarm_file(self) -> io.File {
+  io.File.of(@top.subfolder("waiting").into_handle(), @top.name_of("waiting"))
 }
 
 // A lock tells the others, since a write might fail.
@@ -18,12 +28,13 @@ fn Place.note_room(edit self, has_room: Bool) {
   @has_room = has_room
 }
 
-// Keeps the waiter awake, and finds out when it has room again. Call this at least once in each
-// `stamp_interval`.
+// Keeps the waiter awake, and finds out whether it has room if that's in doubt. Call this at least
+// once in each `stamp_interval`.
 pub fn SharedFolder.keep_place(self, edit place: Place) {
   is_due = machine.uptime() - place.room_checked >= room_interval.micros()
+  if is_due { place.alarm = none }
   @stay_awake(edit place)
-  if is_due and not place.has_room {
+  if is_due and (not place.has_room or byte_lock.is_held(@alarm_file())) {
     place.room_checked = machine.uptime()
     place.note_room(@has_room_to_save())
   }

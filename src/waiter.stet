@@ -52,7 +52,7 @@ fn wait_in_line(
         pause = min(look_interval * distance, pause)
       }
     } catch io.Error { reason: :full, .. } {
-      place.run_short()
+      shared.run_short(edit place)
     }
 
     if not place.has_room and not replace(edit has_warned, true) {

@@ -19,6 +19,7 @@ pub type Place {
   is_listed: Bool = true,  // false once `file` is known to have been cleared away
   pub readonly has_room: Bool = true,
   room_checked: Micros = 0,
+  alarm: io.File? = none,
 }
 
 fn ticket_file(ticket: Ticket) -> Text { "waiting/{ticket.arrived}-{ticket.pid}-{ticket.title}" }
@@ -77,6 +78,7 @@ pub fn Place.fall_silent(edit self) {
   }
 
   @stamped = none
+  @alarm = none
 }
 
 // If the file can't be removed, no harm is done: it counts for nothing once it's unlocked.
