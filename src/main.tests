@@ -281,6 +281,29 @@ test "a waiter that's far back in the line isn't taken for a suspended one" {
   })
 }
 
+test "a slot isn't left idle for a long line of waiters that are passed over" {
+  with_slots(1, () => {
+    Exec.register("quick", Script {})
+    first = submit("daily")
+    scenarios.main_host().run_function(() => {
+      shared = SharedFolder.open_to_edit("f")
+      var passed_over = List<folder.Place>()
+      for _ in 0..50 {
+        _ = tasks.sleep(1ms)
+        var place = shared.join("daily")
+        place.fall_silent()
+        passed_over.push(place)
+      }
+
+      all = List.filled_by(10, _ => start_command("run f daily quick"))
+      expect_success([first])
+      began = Clock.monotonic()
+      expect_success(all)
+      expect Clock.monotonic() - began < 100ms * all.size
+    })
+  })
+}
+
 test "while a frozen process has the folder, nothing starts and signals still work" {
   with_slots(2, () => {
     running = submit("daily", "running")

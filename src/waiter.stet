@@ -20,14 +20,14 @@ pub fn wait_for_turn(
   signals: sockets.SignalQueue,
 ) -> Outcome {
   place = shared.join(title)
-  ahead = shared.tickets().filter(ticket => ticket.title == title and ticket < place.ticket)
-  wait_in_line(shared, place, ahead, explains, signals)
+  tickets = shared.tickets().filter(ticket => ticket.title == title and ticket < place.ticket)
+  wait_in_line(shared, place, Ahead { tickets }, explains, signals)
 }
 
 fn wait_in_line(
   shared: SharedFolder,
   take place: Place,
-  take ahead: List<Ticket>,
+  take ahead: Ahead,
   explains: Bool,
   signals: sockets.SignalQueue,
 ) -> Outcome {
@@ -40,8 +40,8 @@ fn wait_in_line(
     {
       shared.keep_place(edit place)
       if place.has_room {
-        distance = if is_any_awake(shared, edit ahead) {
-          ahead.size
+        distance = if ahead.distance(shared) is some(count) {
+          count
         } else {
           prospect = shared.prospect(place.ticket.title, previous)
           if prospect.may_be_next and shared.take_turn(place) is some(turn) { return :turn(turn) }
@@ -86,14 +86,27 @@ fn suspend(edit place: Place) {
   if pid > 1 { _ = ProcessControl.signal(pid, :stop) }  // A container's first process can't stop.
 }
 
-// Stops at the first that's awake, and forgets those before it that have gone.
-fn is_any_awake(shared: SharedFolder, edit tickets: List<Ticket>) -> Bool {
-  var index = 0
-  while index < tickets.size {
-    match shared.presence(tickets[index]) {
+// The exports of a waiter's own title that came before it. The first `passed_over` weren't awake.
+type Ahead { tickets: List<Ticket>, passed_over: Size = 0 }
+
+// Counts them from the first that's awake. A thousand may have been passed over, so those are only
+// looked at again when none of the rest is awake.
+fn Ahead.distance(edit self, shared: SharedFolder) -> Size? {
+  if not @find_awake(shared) {
+    @passed_over = 0
+    if not @find_awake(shared) { return none }
+  }
+
+  @tickets.size - @passed_over
+}
+
+// Goes on to the first that's awake, and forgets those before it that have gone.
+fn Ahead.find_awake(edit self, shared: SharedFolder) -> Bool {
+  while @passed_over < @tickets.size {
+    match shared.presence(@tickets[@passed_over]) {
       :awake => return true
-      :no_room | :silent => index += 1
-      :gone => _ = tickets.remove(index)
+      :no_room | :silent => @passed_over += 1
+      :gone => _ = @tickets.remove(@passed_over)
     }
   }
 
