@@ -69,6 +69,9 @@ None.
 - A waiter that has no room is passed over, as a suspended one is. `status` lists it as `no room`,
   after any suspended ones, and `why` says so too. If it can't write to its ticket either, it may
   show as suspended.
+- Such a waiter tries every 2 seconds to save a copy of the ledger, as .trial, and removes it. When
+  one first runs short, all the others try too, so a slot can stay empty for about 2 seconds. One
+  that's killed as it tries leaves a hidden file, whose name later tries use again.
 - Within 5 seconds of there being room, exports start again. They may be out of order until then.
 - An export that can't join the line fails at once. So does a waiter that can't save its start for
   any reason but a lack of room. Neither runs.

@@ -54,7 +54,15 @@ For several users, first make a folder that their group can write, with `mkdir -
 
 Running exports are charged about once a second, and when they end. If `turns run` is killed, its
 whole export is killed, and is charged through the last moment that was recorded. That's done by a
-helper process called `stet-exec`, so don't kill that.
+helper process called `stet-exec`, so don't kill that. Exports aren't confined, so the processes
+that one had started would then run on after its slot was freed.
+
+## If the disk fills
+
+An export that has joined the line outlasts a full disk or a quota. It says so once, keeps its place
+and keeps trying. Meanwhile it's passed over, so that an export that has room gets the slot, and
+`status` lists it as `no room`. Exports start again within 5 seconds of there being room. One that
+can't join the line at all fails at once, with 125.
 
 ## How sure it is
 
@@ -83,9 +91,11 @@ tested.
 - It only changes a ledger that it read after locking the folder, and only starts one afresh if it
   found none.
 - It reads the clock before it looks at the slots, and looks at every slot that's agreed or in use.
-- It only takes a slot for the export that's next, among the waiters that it found awake after
-  locking the folder. Once that export asks, it's only refused if no slot is free, a lock is busy or
-  a file operation fails.
+- It only takes a slot for the export that's next, among the waiters that it found awake and not
+  short of room after locking the folder. Once that export asks, it's only refused if no slot is
+  free, a lock is busy or a file operation fails.
+- Once a waiter has joined the line and listed it, no write that fails for lack of room makes it
+  give up. Trying whether there's room again never locks the folder or saves over the ledger.
 - It saves an export's start before it locks the slot, so a killed export can't seem to be alive
   again. When an export ends, it saves before it unlocks the slot, unless saving fails.
 - Gathering a report never locks the folder or a slot, and nobody tries a waiter's lock before that
@@ -104,6 +114,7 @@ read, and whenever an export starts.
   killed, can overlap the next export for the moment that it takes to die.
 - That the waiter that's next does ask for its slot soon, and that a running export is recorded each
   second.
+- That a waiter with no room is passed over, isn't charged, and runs just once when there's room.
 - That an export gets its arguments and its caller's descriptors unchanged.
 - Signals, and saving through kills, power cuts and a failing disk. `stet test --thorough` tries
   every single fault that the simulation has for three exports that share a slot.
@@ -111,6 +122,7 @@ read, and whenever an export starts.
 - The rest of reading the shares, and what the reports print.
 
 The tests run on a simulated machine, and with a thousand real waiters. The simulation leaves out
-Ctrl-Z and the lock that an export inherits, so the scripts in test/ try those on real processes.
-slow/slots.py fills a thousand slots, and is run by hand. Sharing a folder between users is only
-tested by checking the files' permissions.
+Ctrl-Z, the lock that an export inherits and a quota for one user, so the scripts in test/ try those
+on real processes. They play a quota by failing those processes' system calls, and no real disk is
+filled. slow/slots.py fills a thousand slots, and is run by hand. Sharing a folder between users is
+only tested by checking the files' permissions.

@@ -12,7 +12,7 @@ pub fn SharedFolder.run_short(self, edit place: Place) {
   if not place.has_room { return }
   place.note_room(false)
   place.room_checked = machine.uptime()
-  alarm = @alarm_file()
+  alarm = @alarm_file() catch io.Error { reason: :full, .. } { return }
   byte_lock.set(alarm, :shared)
   place.alarm = alarm
 }
