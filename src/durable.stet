@@ -2,9 +2,9 @@
 // gives `:other` if its last step fails, so a lack of room there would look like a failing disk.
 import file_changes { PendingFile, SaveOptions }
 import io
-import system { Disk, FsError }
+import system { Disk, FsError, Overwrite }
 
-pub fn save(folder: io.Folder, name: Str, contents: [u8]) {
+pub fn save(folder: io.Folder, name: Str, contents: [u8], overwrite: Overwrite = :writable) {
   // The contents are synced before they get the name, and the name is before this returns.
   claim before PendingFile.commit_unsynced(_) {
     Disk.write_at returned :done
@@ -18,7 +18,8 @@ pub fn save(folder: io.Folder, name: Str, contents: [u8]) {
       })
   }
 
-  file_changes.with_uncommitted_file_in(folder, name, SaveOptions { mode: 0o666 }, draft => {
+  options = SaveOptions { mode: 0o666, overwrite }
+  file_changes.with_uncommitted_file_in(folder, name, options, draft => {
     if Disk.write_at(draft.file, 0, contents) is :failed(reason) { fail folder.error(name, reason) }
     if sync(draft.file) is :failed(reason) { fail folder.error(name, reason) }
     draft.commit_unsynced()

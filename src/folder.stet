@@ -139,7 +139,7 @@ fn SharedFolder.commit(self, _lock: io.Lock, view: View, change: fn(edit Ledger)
     identical(book, view.book) and now == view.now and held == view.held
   }
 
-  claim before durable.save(_, _, _) { Ledger.record returned _ }
+  claim before durable.save(_, _, _, _) { Ledger.record returned _ }
 
   var book = copy view.book
   book.record(view.now, view.held)

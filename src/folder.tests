@@ -115,6 +115,14 @@ test "waiters that have room only try a save while another has just run short" w
   })
 }
 
+test "another user's trial doesn't pass for room" with scenarios {
+  with_folder(shared => {
+    shared.top.save(trial_file, "", mode: 0o444)
+    main_host().edit_disk(disk => disk.free_bytes = 0)
+    expect not shared.has_room_to_save()
+  })
+}
+
 fn take_slot(shared: SharedFolder, title: Str) -> Turn {
   shared.take_turn(arrive(shared, title)) else panic("a slot is free, and nobody else waits")
 }

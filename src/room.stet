@@ -44,10 +44,11 @@ pub fn SharedFolder.keep_place(self, edit place: Place) {
 // export could be waiting for. Any other failure is left for a real save to report.
 fn SharedFolder.has_room_to_save(self) -> Bool {
   claim io.Folder.lock never called
-  claim before durable.save(_, name, _) { name != ledger_file }
+  claim before durable.save(_, name, _, _) { name != ledger_file }
 
+  // Another user's trial may be there, which this one can replace but not write.
   var has_room = true
-  durable.save(@top, trial_file, @ledger_bytes()) catch e {
+  durable.save(@top, trial_file, @ledger_bytes(), overwrite: :any_file) catch e {
     has_room = e is not io.Error { reason: :full, .. }
   }
 
