@@ -39,6 +39,7 @@ pub fn Agreement.repeated_name(self) -> Text? {
 
   var divisions = Set<Text>(), titles = Set<Text>()
   for at, division in @divisions {
+    // The sets hold just the names so far, and none of those has been repeated.
     invariant has_distinct_names(@divisions[..at])
     invariant every name: Text {
       divisions.has(name) == any one in @divisions[..at] { one.name == name }
