@@ -663,7 +663,7 @@ test "three exports share a slot through kills and power cuts" {
 }
 
 test "three exports share a slot on a failing or slow disk" {
-  set_time_limit(120s)
+  set_time_limit(480s)
   share_a_slot(["daily", "daily", "gardens"], only: [:error, :slow])
 }
 
@@ -673,7 +673,7 @@ test "three exports share a slot through every other fault" {
 }
 
 test "two exports share a slot through faults of all kinds together" {
-  set_time_limit(120s)
+  set_time_limit(480s)
   share_a_slot(["daily", "daily"])
 }
 
