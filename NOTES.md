@@ -62,7 +62,7 @@ None.
   get a warning. But under a wrapper that the terminal can't stop, such as `timeout`, a question
   just waits, and keeps the slot.
 - If the ledger can't be saved, a running export goes on with a warning, and the next record makes
-  up for it.
+  up for it. One that ends before then is charged as if it had been killed.
 - Once an export has joined the line, a full disk or a quota never makes it give up, whichever write
   fails. It keeps its place and keeps trying, and isn't charged. It says so on standard error, just
   once however many spells it waits through.

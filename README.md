@@ -94,8 +94,8 @@ tested.
 - It only takes a slot for the export that's next, among the waiters that it found awake and not
   short of room after locking the folder. Once that export asks, it's only refused if no slot is
   free, a lock is busy or a file operation fails.
-- Once a waiter has joined the line and listed it, no write that fails for lack of room makes it
-  give up. Trying whether there's room again never locks the folder or saves over the ledger.
+- A waiter that's in the line never gives up because a write reports a full disk. Trying whether
+  there's room again never locks the folder or saves over the ledger.
 - It saves an export's start before it locks the slot, so a killed export can't seem to be alive
   again. When an export ends, it saves before it unlocks the slot, unless saving fails.
 - Gathering a report never locks the folder or a slot, and nobody tries a waiter's lock before that
@@ -114,7 +114,8 @@ read, and whenever an export starts.
   killed, can overlap the next export for the moment that it takes to die.
 - That the waiter that's next does ask for its slot soon, and that a running export is recorded each
   second.
-- That a waiter with no room is passed over, isn't charged, and runs just once when there's room.
+- That every write reports a lack of room as a full disk, and that a waiter with no room is passed
+  over, isn't charged, and runs just once when there's room.
 - That an export gets its arguments and its caller's descriptors unchanged.
 - Signals, and saving through kills, power cuts and a failing disk. `stet test --thorough` tries
   every single fault that the simulation has for three exports that share a slot.
