@@ -5,10 +5,11 @@ None.
 
 ## Rules that must always hold
 1. No more exports start than there are slots, and no slot holds two.
-2. Everyone who reads the same files picks the same next export: from the division that has used
-   least for its share, the title that has used least for its share, and its oldest export.
+2. Everyone who reads the same files picks the same next export. Of the titles that aren't held
+   back, it's from the division that has used least for its share, the title that has used least
+   for its share, and its oldest export.
 3. Submitting more exports never increases a title's share.
-4. An idle title's share goes to its own division first.
+4. An idle title's share goes to its own division first, as far as the limits let its sisters start.
 5. A running export is charged as it goes, and a killed one through its last recorded moment.
 6. No second of slot time is charged twice.
 7. No slot stays empty for an export that was killed or suspended while it waited.
@@ -16,18 +17,30 @@ None.
    once.
 9. No slot stays empty for a waiter that can't save, while another can.
 10. No title gets two shares, however the ledger was written.
+11. No export starts beyond its title's cap or its division's.
+12. Once the exports that began before the limits have ended, a title that holds fewer slots than it
+    keeps never waits for an export to end.
+13. No slot stays empty while the limits allow it to a waiter that's awake and has room on the disk.
 
 ## Other rules
 - The people who share a folder trust each other. Anyone who may write it may agree new shares, or
   submit under any title.
-- A title isn't owed a slot that it isn't asking for. A free slot goes to whoever is waiting, and no
-  export is interrupted, so a title that submits one export at a time can get less than its share.
+- Without `keep`, a title isn't owed a slot that it isn't asking for. A free slot goes to whoever is
+  waiting, and no export is interrupted, so a title that submits one export at a time can get less
+  than its share.
+- A slot is kept for a title or a division, and not for an export. So it stays empty even if their
+  waiters are suspended or have no room, or the division has no titles.
 - In the shares, a line that starts with `#` is a comment, and indents mean nothing. A name may have
   several words, and is matched exactly. No two divisions have the same name, and no two titles do,
   even in different divisions.
 - A name may have a `#`, but not after a number, so a comment at the end of a line is refused.
 - There are 1 to 1000 slots, a share is from 1 to 10000, the half-life is from 1s to 365d, and a
   name has at most 200 bytes, with no slash or control character.
+- If the limits have several faults, `agree` reports one: a bad line, or else a keep above a cap, or
+  else too many kept, or else a title that couldn't start.
+- If several limits hold an export back, `why` gives the first of: its title's cap, its division's
+  cap, what's kept for its sisters under that cap, and all that's kept empty. For other exports, it
+  leaves held-back titles out of those that are ahead.
 - A title's history follows its name, even to another division, or if it's dropped and comes back.
 - New shares are refused if they drop a title that has exports waiting or running.
 - With fewer slots, running exports finish, and none starts until there's room under the new number.
