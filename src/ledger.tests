@@ -99,3 +99,9 @@ test "the charges match a diary of every second" (events: List<Event>) {
     expect (F64(book.account(title).recent) / 1e6 - recent).abs() < 0.001
   }
 }
+
+test "shares with no limits are read and saved as they were before there were limits" {
+  earlier = `{"slots":1,"half_life":100,"divisions":[{"name":"d","share":1,"titles":[`
+    + `{"name":"a","share":1},{"name":"b","share":1}]}]}`
+  expect json.decode<Agreement>(earlier) == agreed(1) and json.encode(agreed(1)) == earlier
+}

@@ -848,3 +848,43 @@ test "a waiter still fails on a failing disk, even after a full one" {
     expect waiter.wait_for_exit(5s) == 125 and started() == ["running"]
   })
 }
+
+const limited_shares = """
+  slots 4
+  half-life 1h
+  division news 3
+    at-most 3
+    keep 2
+    title daily 2
+      at-most 2
+    title weekly 1
+      keep 1
+  division home 1
+    title gardens 1
+      keep 2
+      at-most 9
+  """
+
+test "status lists the limits in the order of the shares" {
+  with_slots(1, () => {
+    expect agree_on(limited_shares) == CommandResult {}
+    expect run_command("status f").stdout == """
+      slots: 0 of 4 held
+      half-life: 1h0m0s
+      division news: keep 2, at-most 3
+      title daily: at-most 2
+      title weekly: keep 1
+      title gardens: keep 2, at-most 9
+
+      NAME       SHARE  RUNNING  WAITING  TOTAL  RECENT   SCORE  TURN
+      news           3        0        0   0.0s    0.0s  0.000s
+        daily        2        0        0   0.0s    0.0s  0.000s
+        weekly       1        0        0   0.0s    0.0s  0.000s
+      home           1        0        0   0.0s    0.0s  0.000s
+        gardens      1        0        0   0.0s    0.0s  0.000s
+
+      """
+
+    expect run_command("run f daily -- export") == CommandResult {} and Exec.calls.size == 1
+  })
+}

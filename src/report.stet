@@ -37,6 +37,13 @@ fn Survey.usage_cells(self, titles: [shares.Title]) -> List<Text> {
   ["{running}", "{waiting}", seconds(total), seconds(recent)]
 }
 
+fn limits_line(owner: Str, keep: shares.Limit?, at_most: shares.Limit?) -> Text {
+  var parts = List<Text>()
+  if keep is some(count) { parts.push("keep {count}") }
+  if at_most is some(count) { parts.push("at-most {count}") }
+  if parts.is_empty() { "" } else { "{owner}: {parts.join(", ")}\n" }
+}
+
 pub fn Survey.status(self) -> Text {
   ranked = ranking.rank(ranking.standings(@book), @awake)
   var rows: List<List<Text>> = [
@@ -62,7 +69,15 @@ pub fn Survey.status(self) -> Text {
   }
 
   var text = "slots: {@slots_text()}\n"
-  text.add("half-life: {time.format_duration(@book.agreement.half_life)}\n\n")
+  text.add("half-life: {time.format_duration(@book.agreement.half_life)}\n")
+  for division in @book.agreement.divisions {
+    text.add(limits_line("division {division.name}", division.keep, division.at_most))
+    for title in division.titles {
+      text.add(limits_line("title {title.name}", title.keep, title.at_most))
+    }
+  }
+
+  text.add("\n")
   text.add(unicode.format_table(rows, [
     :left,
     :right,

@@ -9,10 +9,18 @@ const max_name_bytes = 200  // A title has to fit in the name of a ticket's file
 
 pub type Slot = Int where 1 <= it <= max_slots
 pub type Share = Int where 1 <= it <= max_share
+pub type Limit = Int where 1 <= it <= max_slots
 pub type HalfLife = time.Seconds where 1s <= it <= 8760h
 
-pub data Title { name: Text, share: Share }
-pub data Division { name: Text, share: Share, titles: List<Title> = [] }
+pub data Title { name: Text, share: Share, keep: Limit? = none, at_most: Limit? = none }
+
+pub data Division {
+  name: Text,
+  share: Share,
+  keep: Limit? = none,
+  at_most: Limit? = none,
+  titles: List<Title> = [],
+}
 
 // `slots` is how many there are, and they're numbered from 1.
 pub data Agreement { slots: Slot, half_life: HalfLife, divisions: List<Division> }
@@ -90,7 +98,7 @@ pub fn Agreement.has_title(self, name: Str) -> Bool {
 }
 
 pub table Mistake   | message: Str {
-  unknown_line      | "expected slots, half-life, division or title"
+  unknown_line      | "expected slots, half-life, division, title, keep or at-most"
   bad_slots         | "the slots have to be a whole number from 1 to 1000"
   bad_half_life     | "the half-life has to be from 1s to 365d, such as 90m or 2h"
   repeated_setting  | "this is set twice"
@@ -99,6 +107,8 @@ pub table Mistake   | message: Str {
   late_comment      | "a comment has to be on a line of its own"
   repeated_name     | "this name is used twice"
   title_comes_first | "a title has to come after its division"
+  bad_limit         | "a limit has to be a whole number from 1 to 1000"
+  limit_comes_first | "a limit has to come after its division or title"
   no_slots          | "there's no line for the slots, such as: slots 4"
   no_half_life      | "there's no line for the half-life, such as: half-life 2h"
   no_titles         | "there are no titles"
@@ -166,8 +176,23 @@ fn Draft.add_line(edit self, words: [Str]) {
       edit division = @divisions.last() else fail Mistake.title_comes_first
       division.titles.push(Title { name, share })
     }
+    ["keep" | "at-most", ..] => {
+      edit division = @divisions.last() else fail Mistake.limit_comes_first
+      if edit division.titles.last() is some(title) {
+        set_limit(words, edit title.keep, edit title.at_most)
+      } else {
+        set_limit(words, edit division.keep, edit division.at_most)
+      }
+    }
     else => fail Mistake.unknown_line
   }
+}
+
+fn set_limit(words: [Str], edit keep: Limit?, edit at_most: Limit?) {
+  [kind, count] = words else fail Mistake.bad_limit
+  edit limit = if kind == "keep" { keep } else { at_most }
+  if limit is not none { fail Mistake.repeated_setting }
+  limit = Limit.of(count.to_int() else fail Mistake.bad_limit) else fail Mistake.bad_limit
 }
 
 // The last word is the share, so a name may have several.

@@ -56,6 +56,44 @@ test "names and shares are checked" {
   expect_mistake("division a 1\ntitle t 1\ndivision b 1\ntitle t 1", :repeated_name, 4)
 }
 
+test "a limit applies to the nearest division or title above it" {
+  text = """
+    division news 3
+      at-most 1000
+      title daily 2
+      title weekly 1
+    slots 4
+    keep 1
+        at-most 2
+    division home 1
+    half-life 1h
+      keep 2
+    """
+
+  expect parse(text).divisions == [
+    Division {
+      name: "news",
+      share: 3,
+      at_most: 1000,
+      titles: [
+        Title { name: "daily", share: 2 },
+        Title { name: "weekly", share: 1, keep: 1, at_most: 2 },
+      ],
+    },
+    Division { name: "home", share: 1, keep: 2 },
+  ]
+}
+
+test "a limit that's bad, early or repeated is reported with its line" {
+  kind = each("keep", "at-most")
+  expect_mistake(settings + "{kind} 1", :limit_comes_first, 3)
+
+  above = each("\ndivision a 1", "division a 1\ntitle b 1")
+  expect_mistake("{above}\n{kind} 1\n{kind} 1", :repeated_setting, 4)
+  number = each("0", "-1", "1001", "1.5", "two", "", "1 2", "1 # was 2")
+  expect_mistake("{above}\n{kind} {number}", :bad_limit, 3)
+}
+
 test "a number in a remark isn't taken for the share" {
   expect_mistake(settings + "division news 3  # was 1\ntitle daily 1", :late_comment, 3)
 }
