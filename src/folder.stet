@@ -17,6 +17,7 @@ import unix { Process }
 import ./byte_lock
 import ./durable
 import ./ledger { Ledger, Ticket }
+import ./limits
 import ./machine
 import ./ranking
 import ./report
@@ -123,6 +124,10 @@ fn SharedFolder.read_ledger(self) -> Ledger {
 
   if book.agreement.repeated_name() is some(name) {
     fail error.other("{@top.name_of(ledger_file)} is damaged: {name} is listed twice")
+  }
+
+  if limits.fault(book.agreement) is some(fault) {
+    fail error.other("{@top.name_of(ledger_file)} is damaged: {fault}")
   }
 
   book

@@ -12,6 +12,7 @@ import ./export
 import ./folder { SharedFolder }
 import ./job { Job }
 import ./ledger { Ledger }
+import ./limits
 import ./shares
 import ./slot_lock
 import ./waiter
@@ -60,6 +61,7 @@ fn agree(path: Path, shares_file: Path) {
     fail error.other("{shares_file.display()}: {e}")
   }
 
+  if limits.fault(agreement) is some(fault) { fail error.other("{shares_file.display()}: {fault}") }
   SharedFolder.open_or_create(path).agree(agreement)
 }
 

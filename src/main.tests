@@ -110,9 +110,11 @@ fn edit_ledger(divisions: [(Text, List<Text>)]) {
   )
 }
 
-fn expect_repeat(name: Str) {
+fn expect_repeat(name: Str) { expect_damage("{name} is listed twice") }
+
+fn expect_damage(reason: Str) {
   before = read_file("f/ledger.json")
-  stderr = "turns: \"f/ledger.json\" is damaged: {name} is listed twice\n"
+  stderr = "turns: \"f/ledger.json\" is damaged: {reason}\n"
   for command in ["status f", "why f 1", "agree f shares"] {
     expect run_command(command) == CommandResult { exit_code: 1, stderr }
   }
@@ -886,5 +888,77 @@ test "status lists the limits in the order of the shares" {
       """
 
     expect run_command("run f daily -- export") == CommandResult {} and Exec.calls.size == 1
+  })
+}
+
+// Every share is 1. The arguments are the lines under each division and title.
+fn shares_with(
+  slots: Int,
+  news: Str = "",
+  daily: Str = "",
+  weekly: Str = "",
+  gardens: Str = "",
+) -> Text {
+  """
+    slots {slots}
+    half-life 1h
+    division news 1\n{news}
+    title daily 1\n{daily}
+    title weekly 1\n{weekly}
+    division home 1
+    title gardens 1\n{gardens}
+    """
+}
+
+fn expect_refusal(text: Str, reason: Str) {
+  before = read_file("f/ledger.json")
+  refused = CommandResult { exit_code: 1, stderr: "turns: \"shares\": {reason}\n" }
+  expect agree_on(text) == refused and run_command("agree new shares") == refused
+  expect read_file("f/ledger.json") == before and not names_in(".").has("new")
+}
+
+test "limits that make no sense are refused, and change nothing" {
+  with_slots(1, () => {
+    expect_refusal(
+      shares_with(3, news: "keep 2", gardens: "keep 2"),
+      "4 slots are kept, out of only 3",
+    )
+    expect_refusal(
+      shares_with(2, daily: "keep 1", weekly: "keep 1"),
+      `"gardens" couldn't start, even with nothing running`,
+    )
+    expect_refusal(
+      shares_with(5, news: "at-most 2", daily: "keep 2", weekly: "keep 1"),
+      "the titles of news keep 3 slots, but it has a cap of 2",
+    )
+    expect_refusal(
+      shares_with(5, news: "at-most 2", daily: "keep 2"),
+      `"weekly" couldn't start, even with nothing running`,
+    )
+    expect_refusal(
+      shares_with(5, daily: "keep 3\nat-most 2"),
+      `"daily" keeps 3 slots, but has a cap of 2`,
+    )
+    expect_refusal(
+      shares_with(4, news: "at-most 3", daily: "at-most 2\nkeep 1\nat-most 2"),
+      "line 8: this is set twice",
+    )
+  })
+}
+
+test "a ledger with limits that would be refused is damaged" {
+  with_slots(1, () => {
+    expect agree_on(shares_with(3, daily: "keep 1", gardens: "keep 1\nat-most 1")).exit_code == 0
+    sound = read_file("f/ledger.json") else panic("it was just saved")
+    write_file("f/ledger.json", sound.replace(`"keep":1`, `"keep":2`))
+    expect_damage(`"gardens" keeps 2 slots, but has a cap of 1`)
+    write_file("f/ledger.json", sound.replace(`"slots":3`, `"slots":1`))
+    expect_damage("2 slots are kept, out of only 1")
+    write_file("f/ledger.json", sound.replace(`"slots":3`, `"slots":2`))
+    expect_damage(`"weekly" couldn't start, even with nothing running`)
+
+    bad_cap = each("0", "1001", `1,"at_most":2`)
+    write_file("f/ledger.json", sound.replace(`"at_most":1`, `"at_most":` + bad_cap))
+    expect run_command("status f").stderr.starts_with(`turns: "f/ledger.json" is damaged`)
   })
 }
