@@ -6,8 +6,8 @@ spec fn is_in(division: Division, name: Text) -> Bool {
 }
 
 // Someone gets the turn whenever an agreed title is waiting, and nobody else ever does.
-pub proof fn an_agreed_title_gets_the_turn(book: Ledger, waiting: [Ticket]) {
-  claim if next_turn(book, waiting) is some(next) {
+pub proof fn an_agreed_title_gets_the_turn(book: Ledger, held_count: Size, waiting: [Ticket]) {
+  claim if next_turn(book, held_count, waiting) is some(next) {
     any division in book.agreement.divisions { is_in(division, next.title) }
   } else {
     every division in book.agreement.divisions {
@@ -20,13 +20,14 @@ pub proof fn an_agreed_title_gets_the_turn(book: Ledger, waiting: [Ticket]) {
 // lower score than the title. Names break ties.
 pub proof fn the_lowest_score_goes_first(
   book: Ledger,
+  held_count: Size,
   waiting: [Ticket],
   division: Division,
   title: Title,
 ) {
   require shares.has_distinct_names(book.agreement.divisions)
   require book.agreement.divisions.has(division) and division.titles.has(title)
-  require next_turn(book, waiting) is some(next) and next.title == title.name
+  require next_turn(book, held_count, waiting) is some(next) and next.title == title.name
 
   claim every rival in book.agreement.divisions {
     if any ticket in waiting { is_in(rival, ticket.title) } {
@@ -43,27 +44,43 @@ pub proof fn the_lowest_score_goes_first(
 }
 
 // The order in which the tickets were found makes no difference.
-pub proof fn any_order_gives_the_same_turn(book: Ledger, listed: [Ticket], relisted: [Ticket]) {
+pub proof fn any_order_gives_the_same_turn(
+  book: Ledger,
+  held_count: Size,
+  listed: [Ticket],
+  relisted: [Ticket],
+) {
   require is_permutation(listed, relisted)
 
-  claim next_turn(book, listed) == next_turn(book, relisted)
+  claim next_turn(book, held_count, listed) == next_turn(book, held_count, relisted)
 }
 
 // `take_turn` ranks each title's oldest waiter alone, and `status` and `why` rank them all.
-pub proof fn the_fronts_give_the_same_turn(book: Ledger, waiting: [Ticket], fronts: [Ticket]) {
+pub proof fn the_fronts_give_the_same_turn(
+  book: Ledger,
+  held_count: Size,
+  waiting: [Ticket],
+  fronts: [Ticket],
+) {
   require every front in fronts { waiting.has(front) }
   require every ticket in waiting { is_behind_a_front(ticket, fronts) }
 
-  claim next_turn(book, fronts) == next_turn(book, waiting)
+  claim next_turn(book, held_count, fronts) == next_turn(book, held_count, waiting)
 }
 
 // Only which titles are waiting matters, and not how many exports they have or when those came.
-pub proof fn more_exports_gain_nothing(book: Ledger, few: [Ticket], many: [Ticket]) {
+pub proof fn more_exports_gain_nothing(
+  book: Ledger,
+  held_count: Size,
+  few: [Ticket],
+  many: [Ticket],
+) {
   require every ticket in few { is_waiting(ticket.title, many) }
   require every ticket in many { is_waiting(ticket.title, few) }
 
-  claim (next_turn(book, few) is none) == (next_turn(book, many) is none)
-  claim if next_turn(book, few) is some(one) and next_turn(book, many) is some(other) {
+  claim (next_turn(book, held_count, few) is none) == (next_turn(book, held_count, many) is none)
+  claim if next_turn(book, held_count, few) is some(one)
+      and next_turn(book, held_count, many) is some(other) {
     one.title == other.title
   }
 }
@@ -72,6 +89,7 @@ pub proof fn more_exports_gain_nothing(book: Ledger, few: [Ticket], many: [Ticke
 // so long as one of its titles is waiting.
 pub proof fn idle_share_stays_in_its_division(
   book: Ledger,
+  held_count: Size,
   before: [Ticket],
   after: [Ticket],
   division: Division,
@@ -79,11 +97,11 @@ pub proof fn idle_share_stays_in_its_division(
   require shares.has_distinct_names(book.agreement.divisions)
   require book.agreement.divisions.has(division)
   require every ticket in after { before.has(ticket) }
-  require next_turn(book, before) is some(idle) and is_in(division, idle.title)
+  require next_turn(book, held_count, before) is some(idle) and is_in(division, idle.title)
   require any sister in after { is_in(division, sister.title) }
 
-  claim next_turn(book, after) is some(next) and is_in(division, next.title)
+  claim next_turn(book, held_count, after) is some(next) and is_in(division, next.title)
 
   // The sister is an agreed title, so someone gets the turn.
-  proof an_agreed_title_gets_the_turn(book, after)
+  proof an_agreed_title_gets_the_turn(book, held_count, after)
 }

@@ -250,7 +250,7 @@ fn Office.offer(edit self, shared: SharedFolder) {
 
   for place in @no_room { expect shared.take_turn(place) is none }
 
-  next = ranking.next_turn(survey.book, survey.awake)
+  next = ranking.next_turn(survey.book, survey.held_count, survey.awake)
   for index in reverse 0..@awake.size {
     ticket = copy @awake[index].ticket
     is_due = ticket == next and @running.size < @slots
@@ -333,7 +333,7 @@ test "no waiter expects more turns before its own than there are" (crowd: Crowd)
         expected = max(expected, turn_number + shared.prospect(place.ticket.title).turns_ahead)
       }
 
-      next = ranking.next_turn(shared.look().book, shared.line().fronts) else panic("some wait")
+      next = ranking.next_turn(shared.look().book, 0, shared.line().fronts) else panic("some wait")
       expect not_before[next] <= turn_number
       place = waiting.remove(waiting.find_where(one => one.ticket == next) else panic("it waits"))
       turn = shared.take_turn(place) else panic("it's next")

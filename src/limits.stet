@@ -63,6 +63,27 @@ pub fn title_access(runs: [Run], title: Title, of_division: Access) -> Access {
   of_division
 }
 
+// `held_count` is how many slots are locked.
+pub fn access(
+  runs: [Run],
+  agreement: Agreement,
+  held_count: Size,
+  division: Division,
+  title: Title,
+) -> Access {
+  title_access(runs, title, division_access(runs, division, has_spare(runs, agreement, held_count)))
+}
+
+// Whom the slots that are kept empty in this division are for.
+pub fn keepers(runs: [Run], division: Division) -> List<Text> {
+  titles = division.titles.filter(title => kept_for(runs, title) > 0).map(title => title.name)
+  if kept_in(runs, division) > kept_for_titles(runs, division) {
+    [division.name] + titles
+  } else {
+    titles
+  }
+}
+
 pub type Fault =
   | above_cap(name: Text, keep: Limit, cap: Limit)
   | titles_above_cap(division: Text, kept: Int, cap: Limit)

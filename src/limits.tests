@@ -49,8 +49,7 @@ fn accesses(agreement: Agreement, running: [Str]) -> List<Access> {
   })
 
   agreement.divisions.flat_map(division => {
-    of_division = division_access(runs, division, has_spare(runs, agreement, runs.size))
-    division.titles.map(title => title_access(runs, title, of_division))
+    division.titles.map(title => access(runs, agreement, runs.size, division, title))
   })
 }
 

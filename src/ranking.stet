@@ -3,12 +3,19 @@
 part fairness
 
 import ./ledger { Ledger, Ticket }
+import ./limits
 import ./shares { Division, Title }
 import ./usage { Micros }
 
 // A score is a load for each share, and the lowest goes first. Standings are compared field by
 // field, so divisions come before titles, and names break ties.
-pub data Standing { division_score: Int, division: Text, title_score: Int, title: Text }
+pub data Standing {
+  division_score: Int,
+  division: Text,
+  title_score: Int,
+  title: Text,
+  is_held_back: Bool,
+}
 
 pub Standing is Ordered
 
@@ -49,8 +56,8 @@ pub fn division_load(book: Ledger, division: Division) -> Int {
   division.titles.sum(title => title_load(book, title))
 }
 
-// Returns the standing of every title, waiting or not.
-pub fn standings(book: Ledger) -> List<Standing> {
+// Returns the standing of every title, waiting or not. `held_count` is how many slots are locked.
+pub fn standings(book: Ledger, held_count: Size) -> List<Standing> {
   // Every agreed title has its standing, and there are no others.
   claim every division in book.agreement.divisions {
     every title in division.titles {
@@ -64,13 +71,16 @@ pub fn standings(book: Ledger) -> List<Standing> {
     }
   }
 
+  has_spare_slot = limits.has_spare(book.runs, book.agreement, held_count)
   book.agreement.divisions.flat_map(division => {
+    of_division = limits.division_access(book.runs, division, has_spare_slot)
     division_score = division_load(book, division) / division.share
     division.titles.map(title => Standing {
       division_score,
       division: division.name,
       title_score: title_load(book, title) / title.share,
       title: title.name,
+      is_held_back: limits.title_access(book.runs, title, of_division).is_held_back,
     })
   })
 }
@@ -84,22 +94,27 @@ pub spec fn is_behind_a_front(ticket: Ticket, fronts: [Ticket]) -> Bool {
   any front in fronts { front.title == ticket.title and front <= ticket }
 }
 
-// Returns the titles that are waiting, with the next one first.
+// Returns the titles that are waiting and aren't held back, with the next one first.
 pub fn rank(all: [Standing], waiting: [Ticket]) -> List<Standing> {
-  claim every one in result { all.has(one) and is_waiting(one.title, waiting) }
+  claim every one in result {
+    all.has(one) and is_waiting(one.title, waiting) and not one.is_held_back
+  }
+
   claim every one in all {
-    if is_waiting(one.title, waiting) { result.has(one) and result[0] <= one }
+    if is_waiting(one.title, waiting) and not one.is_held_back {
+      result.has(one) and result[0] <= one
+    }
   }
 
   titles = Set.of(waiting.map(ticket => ticket.title))
-  all.filter(one => titles.has(one.title)).sorted()
+  all.filter(one => titles.has(one.title) and not one.is_held_back).sorted()
 }
 
 // Returns the export that gets the next free slot.
-pub fn next_turn(book: Ledger, waiting: [Ticket]) -> Ticket? {
-  claim (result is none) == rank(standings(book), waiting).is_empty()
+pub fn next_turn(book: Ledger, held_count: Size, waiting: [Ticket]) -> Ticket? {
+  claim (result is none) == rank(standings(book, held_count), waiting).is_empty()
   claim if result is some(next) {
-    waiting.has(next) and next.title == rank(standings(book), waiting)[0].title
+    waiting.has(next) and next.title == rank(standings(book, held_count), waiting)[0].title
   }
 
   // It's that title's oldest export, and pids settle a tie.
@@ -109,7 +124,7 @@ pub fn next_turn(book: Ledger, waiting: [Ticket]) -> Ticket? {
     }
   }
 
-  ranked = rank(standings(book), waiting)
+  ranked = rank(standings(book, held_count), waiting)
   first = try ranked.first()
   waiting.filter(ticket => ticket.title == first.title).min()
 }

@@ -60,7 +60,7 @@ test "the next turn matches a plain model" (
   left.sort_by(((one, _)) => (loads[one.division] / one.division_share, one.division))
 
   waiting = queue.map(((magazine, arrived)) => ticket(magazine.name, arrived))
-  expect next_turn(book, waiting)
+  expect next_turn(book, book.runs.size, waiting)
     == left.first().map(((magazine, arrived)) => ticket(magazine.name, arrived))
 }
 
@@ -77,7 +77,7 @@ fn percents(demand: [(Text, Int, Int)]) -> List<Int> {
 
     ends.retain((_, run) => run.1 > now)
     while book.free_slot(ends.keys()) is some(slot) {
-      next = next_turn(book, waiting) else panic("someone is always waiting")
+      next = next_turn(book, book.runs.size, waiting) else panic("someone is always waiting")
       (_, _, seconds) = demand.first_where(one => one.0 == next.title) else panic("it's in demand")
       ends[slot] = (Ticket { ..next, arrived: now, pid: slot }, now + seconds)
       book.start(slot, ends[slot].0)
@@ -113,7 +113,8 @@ test "an idle title's share goes to its sister, and an idle division's to the ot
 test "slots that are free together are spread among titles" {
   var book = after_running([(:weekly, 5)])
   for slot in 1..=3 {
-    next = next_turn(book, [ticket("daily"), ticket("weekly")]) else panic("they wait")
+    next =
+      next_turn(book, book.runs.size, [ticket("daily"), ticket("weekly")]) else panic("they wait")
     book.start(slot, next)
   }
 
@@ -123,13 +124,14 @@ test "slots that are free together are spread among titles" {
 test "a heavy morning is forgiven by the next day" {
   var book = after_running([(:gardens, 255)])
   waiting = [ticket("gardens"), ticket("kitchens")]
-  expect next_turn(book, waiting) == ticket("kitchens")
+  expect next_turn(book, book.runs.size, waiting) == ticket("kitchens")
   book.record(at(30 * 3600), [])
-  expect next_turn(book, waiting) == ticket("gardens")
+  expect next_turn(book, book.runs.size, waiting) == ticket("gardens")
 }
 
 test "a title that isn't in the agreement gets no turn, and holds nobody up" {
   book = after_running([])
-  expect next_turn(book, [ticket("annual")]) is none
-  expect next_turn(book, [ticket("annual"), ticket("daily", 9)]) == ticket("daily", 9)
+  expect next_turn(book, book.runs.size, [ticket("annual")]) is none
+  expect next_turn(book, book.runs.size, [ticket("annual"), ticket("daily", 9)])
+    == ticket("daily", 9)
 }

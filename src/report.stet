@@ -2,6 +2,7 @@
 import time
 import unicode
 import ./ledger { Ledger, Ticket }
+import ./limits
 import ./ranking
 import ./shares
 import ./usage { Instant }
@@ -45,7 +46,7 @@ fn limits_line(owner: Str, keep: shares.Limit?, at_most: shares.Limit?) -> Text 
 }
 
 pub fn Survey.status(self) -> Text {
-  ranked = ranking.rank(ranking.standings(@book), @awake)
+  ranked = ranking.rank(ranking.standings(@book, @held_count), @awake)
   var rows: List<List<Text>> = [
     ["NAME", "SHARE", "RUNNING", "WAITING", "TOTAL", "RECENT", "SCORE", "TURN"],
   ]
@@ -62,6 +63,8 @@ pub fn Survey.status(self) -> Text {
       row.push(score(ranking.title_load(@book, title) / title.share))
       if ranked.find_where(one => one.title == title.name) is some(index) {
         row.push("{index + 1}")
+      } else if @awake.any(ticket => ticket.title == title.name) {
+        row.push("held")
       }
 
       rows.push(row)
@@ -94,7 +97,10 @@ pub fn Survey.status(self) -> Text {
     notes.add("slot {run.slot}: {label(run.ticket)}, {@charge_text(run)}\n")
   }
 
-  if ranking.next_turn(@book, @awake) is some(next) { notes.add("next: {label(next)}\n") }
+  if ranking.next_turn(@book, @held_count, @awake) is some(next) {
+    notes.add("next: {label(next)}\n")
+  }
+
   for ticket in @silent { notes.add("suspended: {label(ticket)}\n") }
   for ticket in @no_room { notes.add("no room: {label(ticket)}\n") }
   if notes.is_empty() { text } else { "{text}\n{notes}" }
@@ -122,11 +128,20 @@ pub fn Survey.explain(self, pid: Int) -> Text? {
 }
 
 fn Survey.explain_wait(self, ticket: Ticket) -> Text {
-  ranked = ranking.rank(ranking.standings(@book), @awake)
   (division, title) = @book.agreement.find_title(ticket.title)
     else return "{label(ticket)} is about to give up, since its title has no agreed share.\n"
+
+  // A waiter may have joined since the clock was read.
+  waited = "{label(ticket)} has waited {seconds(max(@now.uptime - ticket.arrived, 0))}"
+  earlier = @awake.count(other => other.title == ticket.title and other < ticket)
+  line = "line: {earlier.with_noun("earlier export", "earlier exports")} of {title.name} waiting"
+  if @obstacle(division, title) is some(obstacle) {
+    return "{waited}, and is held back by {obstacle}.\nslots: {@slots_text()}\n{line}\n"
+  }
+
+  ranked = ranking.rank(ranking.standings(@book, @held_count), @awake)
   own = ranked.first_where(one => one.title == title.name) else panic("its title is waiting")
-  next = ranking.next_turn(@book, @awake) else panic("this export is waiting")
+  next = ranking.next_turn(@book, @held_count, @awake) else panic("this export is waiting")
 
   var divisions_ahead = List<(Text, Int)>(), titles_ahead = List<(Text, Int)>()
   for other in ranked.filter(other => other < own) {
@@ -137,19 +152,32 @@ fn Survey.explain_wait(self, ticket: Ticket) -> Text {
     }
   }
 
-  // A waiter may have joined since the clock was read.
-  waited = seconds(max(@now.uptime - ticket.arrived, 0))
-  earlier = @awake.count(other => other.title == ticket.title and other < ticket)
   """
-    {label(ticket)} has waited {waited}, and {if next == ticket { "it" } else { label(next) }} is next.
+    {waited}, and {if next == ticket { "it" } else { label(next) }} is next.
     slots: {@slots_text()}
     division: {division.name} scores {score(own.division_score)} = {@working(division.titles, division.share)}
       {position(divisions_ahead, own.division_score, "the divisions that are waiting")}
     title: {title.name} scores {score(own.title_score)} = {@working([title], title.share)}
       {position(titles_ahead, own.title_score, "the titles that are waiting in {division.name}")}
-    line: {earlier.with_noun("earlier export", "earlier exports")} of {title.name} waiting
+    {line}
 
     """
+}
+
+// Says whose cap or kept slots hold this title back, if any do.
+fn Survey.obstacle(self, division: shares.Division, title: shares.Title) -> Text? {
+  match limits.access(@book.runs, @book.agreement, @held_count, division, title) {
+    :title_kept | :division_kept | :spare => none
+    :title_cap => "the cap on title {title.name}"
+    :division_cap => "the cap on division {division.name}"
+    :sisters_kept =>
+      "what's kept for {@keepers([division])} under the cap on division {division.name}"
+    :others_kept => "what's kept for {@keepers(@book.agreement.divisions)}"
+  }
+}
+
+fn Survey.keepers(self, divisions: [shares.Division]) -> Text {
+  divisions.flat_map(division => limits.keepers(@book.runs, division)).join(", ")
 }
 
 // Shows the sum behind a score.

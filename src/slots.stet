@@ -24,17 +24,18 @@ pub data Prospect { turns_ahead: Size, may_be_next: Bool, recorded: Instant }
 pub fn SharedFolder.prospect(self, title: Str, previous: Prospect? = none) -> Prospect {
   view = @look()
   view.check_title(title)
-  has_room = view.book.free_slot(view.held) is not none
+  (division, own) = view.book.agreement.find_title(title) else panic("it was just checked")
+  access = limits.access(view.book.runs, view.book.agreement, view.held.size, division, own)
+  has_room = view.book.free_slot(view.held) is not none and not access.is_held_back
 
-  // Listing and ranking a long line is the costly part, so with no slot free, it's once a record.
+  // Listing and ranking a long line is the costly part, so with no slot to use, it's once a record.
   if not has_room and previous is some(known) and known.recorded == view.book.recorded {
     return Prospect { ..known, may_be_next: false }
   }
 
   tickets = @tickets()
-  (division, _) = view.book.agreement.find_title(title) else panic("it was just checked")
   var ahead = Set<Text>(), divisions_ahead = Set<Text>(), sisters_ahead = 0
-  for standing in ranking.rank(ranking.standings(view.book), tickets) {
+  for standing in ranking.rank(ranking.standings(view.book, view.held.size), tickets) {
     if standing.title == title { break }
     ahead.add(standing.title)
 
@@ -59,7 +60,7 @@ pub fn SharedFolder.take_turn(self, place: Place) -> Turn? {
     ticket == place.ticket
       and last SharedFolder.look returned view
       and last SharedFolder.line returned line
-      and ranking.next_turn(view.book, line.fronts) == ticket
+      and ranking.next_turn(view.book, view.held.size, line.fronts) == ticket
       and view.book.free_slot(view.held) == slot
   }
 
@@ -82,14 +83,14 @@ pub fn SharedFolder.take_turn(self, place: Place) -> Turn? {
       or (last SharedFolder.look returned view and view.book.free_slot(view.held) is none)
       or (last SharedFolder.look returned view
         and last SharedFolder.line returned line
-        and ranking.next_turn(view.book, line.fronts) != place.ticket)
+        and ranking.next_turn(view.book, view.held.size, line.fronts) != place.ticket)
   }
 
   lock = try @try_lock(short_wait)
   view = @look()
   slot = try view.book.free_slot(view.held)
   line = @line()
-  if ranking.next_turn(view.book, line.fronts) != place.ticket { return none }
+  if ranking.next_turn(view.book, view.held.size, line.fronts) != place.ticket { return none }
 
   // The ledger comes first. If this slot's last export was killed, it has to be off the ledger
   // before the slot is locked again, or it would look alive and be charged for the gap.
