@@ -74,6 +74,36 @@ pub fn access(
   title_access(runs, title, division_access(runs, division, has_spare(runs, agreement, held_count)))
 }
 
+// Returns the titles that may start whenever `own` may, whichever exports end, until they or their
+// division have had a turn. It can count on only these to take a slot that it could have had.
+pub fn rivals(
+  runs: [Run],
+  agreement: Agreement,
+  held_count: Size,
+  own_division: Division,
+  own: Title,
+) -> Set<Text> {
+  has_spare_slot = has_spare(runs, agreement, held_count)
+  var found = Set<Text>()
+  for division in agreement.divisions {
+    is_sister = division.name == own_division.name
+    of_division = division_access(runs, division, has_spare_slot)
+    for title in division.titles {
+      is_rival = match title_access(runs, title, of_division) {
+        :title_kept => true
+        :division_kept => not is_sister or own.keep is none
+        :spare | :others_kept => own.keep is none and (is_sister or own_division.keep is none)
+        :division_cap | :sisters_kept => own.keep is none and is_sister
+        :title_cap => false
+      }
+
+      if is_rival { found.add(title.name) }
+    }
+  }
+
+  found
+}
+
 // Whom the slots that are kept empty in this division are for.
 pub fn keepers(runs: [Run], division: Division) -> List<Text> {
   titles = division.titles.filter(title => kept_for(runs, title) > 0).map(title => title.name)

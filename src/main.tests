@@ -1094,3 +1094,45 @@ test "in any order, exports that arrive together stay under a cap" {
     expect simulate(only: [], () => run_together(titles)) == List.filled(3, CommandResult {})
   })
 }
+
+// Adds forty titles in a division with a very large share. Returns their names.
+fn agree_with_forty(text: Str, limit: Str = "") -> List<Text> {
+  titles = List.filled_by(40, number => "a{number}")
+  listed = titles.map(title => "\ntitle {title} 1").join("")
+  expect agree_on("{text}\ndivision annuals 10000\n{limit}{listed}") == CommandResult {}
+  titles
+}
+
+fn expect_prompt_turns(title: Str) {
+  Exec.register("short", Script { steps: [:sleep(100ms)] })
+  began = Clock.monotonic()
+  expect_success(List.filled_by(10, _ => start_command("run f {title} short")))
+  expect Clock.monotonic() - began < 200ms * 10
+}
+
+test "a slot isn't left idle for titles that are ahead but held back" {
+  with_shares(shares_with(2), () => {
+    earlier = submit("daily")
+    wait(1m)
+    end(earlier)
+
+    // Either they're at a cap, or the slot that daily gives back is kept for it.
+    (news, daily, limit) = each(("", "", "at-most 1"), ("keep 1", "", ""), ("", "keep 1", ""))
+    titles = agree_with_forty(shares_with(2, news: news, daily: daily), limit)
+    _waiting = titles.map(title => start_command("run f {title} export"))
+    wait(2s)
+    expect_prompt_turns("daily")
+    expect saved().runs.size == 1
+  })
+}
+
+test "titles that are held back don't all keep looking at the free slot" {
+  with_shares(shares_with(2), () => {
+    titles = agree_with_forty(shares_with(2), "at-most 1")
+    _waiting = titles.map(title => start_command("run f {title} export"))
+    wait(3s)
+    before = sim.file_operations()
+    wait(4s)
+    expect (sim.file_operations() - before) / (4 * titles.size) <= 100
+  })
+}

@@ -34,10 +34,16 @@ pub fn SharedFolder.prospect(self, title: Str, previous: Prospect? = none) -> Pr
   }
 
   tickets = @tickets()
+  waiting = Set.of(tickets.map(ticket => ticket.title))
+  rivals = limits.rivals(view.book.runs, view.book.agreement, view.held.size, division, own)
   var ahead = Set<Text>(), divisions_ahead = Set<Text>(), sisters_ahead = 0
-  for standing in ranking.rank(ranking.standings(view.book, view.held.size), tickets) {
+  for standing in ranking.standings(view.book, view.held.size).sorted() {
     if standing.title == title { break }
-    ahead.add(standing.title)
+    if not waiting.has(standing.title) { continue }
+    if not standing.is_held_back { ahead.add(standing.title) }
+
+    // Who's held back changes with each start and end, so being held back now isn't what counts.
+    if not rivals.has(standing.title) { continue }
 
     // One turn can send another division to the back, with all of its titles.
     if standing.division == division.name {
