@@ -50,6 +50,9 @@ None.
 - A waiter looks for a slot every 25 ms if it's next, and less often further back, down to once a
   second. So a free slot can stay empty for up to a second when the order has just changed, and at
   most about 40 exports of a title start in a second.
+- A title or a division that has limits may be next whenever one of its own exports ends, so it
+  looks as often as one that's next. But if more than 8 of those have exports running, they look
+  less often, by 25 ms for each further 8, down to once a second.
 - An export is charged for the time that it holds its slot, whether it works, sleeps or fails.
 - Waiters rank by the use that was last recorded, so while any is waiting, `status` and `why` show
   that. With nothing waiting or running, `status` fades it to the present.

@@ -104,6 +104,23 @@ pub fn rivals(
   found
 }
 
+// A title or a division that has limits may be next as soon as one of its own exports ends, however
+// it ranks, so it has to watch for that. Returns how many are watching, or 0 if `own` needn't.
+pub fn watchers(runs: [Run], agreement: Agreement, own_division: Division, own: Title) -> Int {
+  if not division_watches(runs, own_division) and not title_watches(runs, own) { return 0 }
+  agreement.divisions.count(division => division_watches(runs, division)) + agreement.divisions.sum(
+    division => division.titles.count(title => title_watches(runs, title))
+  )
+}
+
+fn title_watches(runs: [Run], title: Title) -> Bool {
+  (title.keep is not none or title.at_most is not none) and held(runs, title) > 0
+}
+
+fn division_watches(runs: [Run], division: Division) -> Bool {
+  (division.keep is not none or division.at_most is not none) and held_in(runs, division) > 0
+}
+
 // Whom the slots that are kept empty in this division are for.
 pub fn keepers(runs: [Run], division: Division) -> List<Text> {
   titles = division.titles.filter(title => kept_for(runs, title) > 0).map(title => title.name)

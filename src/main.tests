@@ -1136,3 +1136,24 @@ test "titles that are held back don't all keep looking at the free slot" {
     expect (sim.file_operations() - before) / (4 * titles.size) <= 100
   })
 }
+
+test "many titles at their caps don't all keep looking at the slots" {
+  with_shares(shares_with(2), () => {
+    titles = List.filled_by(24, number => "a{number}")
+    listed = titles.map(title => "\ntitle {title} 1\nat-most 1").join("")
+    expect agree_on(shares_with(25) + listed) == CommandResult {}
+    running = titles.map(title => start_command("run f {title} export"))
+    wait(3s)
+    _waiting = titles.map(title => start_command("run f {title} export next"))
+    wait(1s)
+    before = sim.file_operations()
+    wait(2s)
+
+    // At the full rate, each would make about 4000 a second.
+    expect (sim.file_operations() - before) / (2 * titles.size) <= 1600
+
+    end(running[23])
+    wait(100ms)
+    expect Exec.calls.size == 25
+  })
+}

@@ -16,17 +16,15 @@ LastRecord is json.Json
 pub type Turn { ticket: Ticket, pub readonly lock: SlotLock }
 
 // `turns_ahead` is the fewest turns that can come first, going by the present ranking. It may count
-// a title whose waiters have all died.
-pub data Prospect { turns_ahead: Size, may_be_next: Bool, recorded: Instant }
+// a title whose waiters have all died. For `watchers`, see `limits.watchers`.
+pub data Prospect { turns_ahead: Size, watchers: Int, may_be_next: Bool, recorded: Instant }
 
 // A cheap look with no lock, so that only the waiter that's next goes on to `take_turn`. Fails if
 // the title is no longer agreed.
 pub fn SharedFolder.prospect(self, title: Str, previous: Prospect? = none) -> Prospect {
   view = @look()
   view.check_title(title)
-  (division, own) = view.book.agreement.find_title(title) else panic("it was just checked")
-  access = limits.access(view.book.runs, view.book.agreement, view.held.size, division, own)
-  has_room = view.book.free_slot(view.held) is not none and not access.is_held_back
+  has_room = view.book.free_slot(view.held) is not none and not view.holds_back(title)
 
   // Listing and ranking a long line is the costly part, so with no slot to use, it's once a record.
   if not has_room and previous is some(known) and known.recorded == view.book.recorded {
@@ -34,6 +32,7 @@ pub fn SharedFolder.prospect(self, title: Str, previous: Prospect? = none) -> Pr
   }
 
   tickets = @tickets()
+  (division, own) = view.book.agreement.find_title(title) else panic("it was just checked")
   waiting = Set.of(tickets.map(ticket => ticket.title))
   rivals = limits.rivals(view.book.runs, view.book.agreement, view.held.size, division, own)
   var ahead = Set<Text>(), divisions_ahead = Set<Text>(), sisters_ahead = 0
@@ -56,7 +55,13 @@ pub fn SharedFolder.prospect(self, title: Str, previous: Prospect? = none) -> Pr
   may_be_next =
     has_room and not tickets.any(ticket => ahead.has(ticket.title) and @presence(ticket) is :awake)
   turns_ahead = divisions_ahead.size + sisters_ahead
-  Prospect { turns_ahead, may_be_next, recorded: view.book.recorded }
+  watchers = limits.watchers(view.book.runs, view.book.agreement, division, own)
+  Prospect { turns_ahead, watchers, may_be_next, recorded: view.book.recorded }
+}
+
+fn View.holds_back(self, name: Str) -> Bool {
+  (division, title) = @book.agreement.find_title(name) else panic("the caller has checked it")
+  limits.access(@book.runs, @book.agreement, @held.size, division, title).is_held_back
 }
 
 // Takes a slot if one is free and this export is next.

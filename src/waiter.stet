@@ -10,6 +10,10 @@ import ./ledger { Ticket }
 // it looks, and behind the front of its title's line it looks only at that line.
 const look_interval = 25ms
 
+// With limits, many titles may each be next. More than this many would swamp the machine at that
+// rate, so they all slow down.
+const max_quick_watchers = 8
+
 pub type Outcome = turn(Turn) | interrupted(SignalKind)
 
 // With `explains`, it says why if it has to wait.
@@ -46,7 +50,7 @@ fn wait_in_line(
           prospect = shared.prospect(place.ticket.title, previous)
           if prospect.may_be_next and shared.take_turn(place) is some(turn) { return :turn(turn) }
           previous = copy prospect
-          prospect.turns_ahead + 1
+          (prospect.turns_ahead + 1) * max(prospect.watchers.ceil_div(max_quick_watchers), 1)
         }
 
         pause = min(look_interval * distance, pause)
