@@ -205,6 +205,21 @@ test "after a long quiet time, status names the export that does go next" with s
   })
 }
 
+// Three slots, with a limit for each bit of the number.
+fn with_limits(number: u8) -> Agreement {
+  lines: [Str] = ["at-most 2", "keep 1", "at-most 1", "keep 1", "at-most 2", "keep 1"]
+  on = List.filled_by(6, bit => if (number >> bit) % 2 == 1 { lines[bit] } else { "" })
+  shares.parse("""
+    slots 3
+    half-life 1m
+    division d 1\n{on[0]}\n{on[1]}
+    title a 1\n{on[2]}
+    title b-c 1\n{on[3]}
+    division e 1
+    title f 1\n{on[4]}\n{on[5]}
+    """)
+}
+
 // A number picks one of the waiters or of the running exports, counting round.
 type Step =
   | arrive(u8)
@@ -216,6 +231,7 @@ type Step =
   | finish(u8)
   | kill_export(u8)
   | set_slots(u8)
+  | set_limits(u8)
   | pass(is_long: Bool)
 
 // The Bool says whether the waiters look for a slot after that step.
@@ -293,6 +309,10 @@ test "the waiters and the reports agree on who's next" (steps: Steps) with scena
         :set_slots(number) => {
           office.slots = number % 3 + 1
           shared.agree(agreed(office.slots))
+        }
+        :set_limits(number) => {
+          office.slots = 3
+          shared.agree(with_limits(number))
         }
         :pass(is_long) => {
           _ = tasks.sleep(if is_long { 1h } else { 1s })

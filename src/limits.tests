@@ -1,3 +1,6 @@
+import ./ranking
+import ./usage { Instant }
+
 // The arguments are the lines under news, daily, weekly, home and gardens.
 fn limited(
   slots: Int,
@@ -40,14 +43,17 @@ test "the first title that could never start is named" {
   expect fault(limited(1, news: "at-most 1000", daily: "at-most 1")) is none
 }
 
-// Returns the access of daily, weekly and gardens, while exports of these titles run.
-fn accesses(agreement: Agreement, running: [Str]) -> List<Access> {
-  runs = List.filled_by(running.size, at => Run {
+fn runs_of(running: [Str]) -> List<Run> {
+  List.filled_by(running.size, at => Run {
     slot: at + 1,
     ticket: ledger.Ticket { arrived: 0, pid: at, title: running[at] },
     started: 0,
   })
+}
 
+// Returns the access of daily, weekly and gardens, while exports of these titles run.
+fn accesses(agreement: Agreement, running: [Str]) -> List<Access> {
+  runs = runs_of(running)
   agreement.divisions.flat_map(division => {
     division.titles.map(title => access(runs, agreement, runs.size, division, title))
   })
@@ -80,4 +86,123 @@ test "with no slot free, titles are judged as if one were" {
   agreed = limited(2, weekly: "keep 1")
   expect accesses(agreed, ["daily", "weekly"]) == [:spare, :spare, :spare]
   expect accesses(agreed, ["daily", "daily", "daily"]) == [:others_kept, :title_kept, :others_kept]
+}
+
+// Drawn shares. The lines are for news, daily, weekly, home and gardens, and a number above 3
+// stands for no limit.
+type Drawn { slots: u8, keeps: [u8; 5], caps: [u8; 5] }
+
+const titles: [Text] = ["daily", "weekly", "gardens"]
+
+fn Drawn.agreement(self) -> Agreement {
+  lines = List.filled_by(5, at => {
+    keep = @keeps[at] % 8 + 1
+    cap = @caps[at] % 6 + 1
+    "{if keep <= 3 { "keep {keep}" } else { "" }}\n{if cap <= 3 { "at-most {cap}" } else { "" }}"
+  })
+
+  limited(@slots % 7 + 1, lines[0], lines[1], lines[2], lines[3], lines[4])
+}
+
+// A slow model, which lays the slots out one by one. It lists whom each empty kept slot of this
+// division is for, with "" for any of its titles.
+fn set_aside(division: Division, running: [Text]) -> List<Text> {
+  var empty = List<Text>()
+  for title in division.titles {
+    for _ in running.count(name => name == title.name)..(title.keep else 0) {
+      empty.push(title.name)
+    }
+  }
+
+  while empty.size + in_division(division, running) < (division.keep else 0) { empty.push("") }
+  empty
+}
+
+fn in_division(division: Division, running: [Text]) -> Int {
+  running.count(name => division.titles.any(title => title.name == name))
+}
+
+fn model_allows(agreement: Agreement, running: [Text], name: Text) -> Bool {
+  (division, title) = agreement.find_title(name) else panic("it's agreed")
+  free = max(agreement.slots - running.size, 1)
+  under_cap = (division.at_most else 99) - in_division(division, running)
+  if running.count(one => one == name) >= (title.at_most else 99) or under_cap < 1 { return false }
+
+  empty = set_aside(division, running)
+  if empty.has(name) or empty.has("") { return true }
+  free - 1 >= agreement.divisions.sum(one => set_aside(one, running).size)
+    and under_cap - 1 >= empty.size
+}
+
+test "the limits that are refused match a plain model" (drawn: Drawn) {
+  agreed = drawn.agreement()
+  is_sound = agreed.divisions.all(division => {
+    division.titles.all(title => (title.keep else 0) <= (title.at_most else 99))
+      and set_aside(division, []).size <= (division.at_most else 99)
+  })
+    and agreed.divisions.sum(division => set_aside(division, []).size) <= agreed.slots
+    and titles.all(title => model_allows(agreed, [], title))
+  expect (fault(agreed) is none) == is_sound
+}
+
+type Event = submit(u8) | end(u8) | agree(Drawn)
+
+test "through any starts, ends and new limits, caps hold and kept slots are there" (
+  events: List<Event>,
+) {
+  now = Instant { boot: "a", uptime: 0, date: Moment.epoch() }
+  var book = ledger.Ledger.new(limited(4), now), agreed_at = 0
+  for pid, event in events {
+    match event {
+      :agree(drawn) => if fault(drawn.agreement()) is none {
+        book.agree(drawn.agreement())
+        agreed_at = pid
+      }
+      :end(number) => if not book.runs.is_empty() {
+        book.finish(copy book.runs[Int(number) % book.runs.size].ticket)
+      }
+      :submit(number) => {
+        ticket = ledger.Ticket { arrived: 0, pid, title: titles[number % 3] }
+        running = book.runs.map(run => run.ticket.title)
+        is_next = ranking.next_turn(book, running.size, [ticket]) == ticket
+        expect is_next == model_allows(book.agreement, running, ticket.title)
+        if is_next and book.free_slot(book.runs.map(run => run.slot)) is some(slot) {
+          book.start(slot, ticket)
+        }
+      }
+    }
+
+    if book.runs.any(run => run.ticket.pid < agreed_at) { continue }
+    running = book.runs.map(run => run.ticket.title)
+    for division in book.agreement.divisions {
+      expect in_division(division, running) <= (division.at_most else 99)
+      for title in division.titles {
+        expect book.slots_held_by(title.name) <= (title.at_most else 99)
+        if book.slots_held_by(title.name) < (title.keep else 0) {
+          ticket = ledger.Ticket { arrived: 0, pid, title: title.name }
+          expect running.size < book.agreement.slots
+            and ranking.next_turn(book, running.size, [ticket]) == ticket
+        }
+      }
+    }
+  }
+}
+
+// Each is the title of a running export, and whether it's about to end.
+type Running = List<(u8, Bool)> where it.size <= 7
+
+test "a rival may start whenever the title may, whichever exports end" (
+  drawn: Drawn,
+  running: Running,
+) {
+  agreed = drawn.agreement()
+  runs = runs_of(running.map(((number, _)) => titles[number % 3][..]))
+  left = running.filter(((_, ends)) => not ends).map(((number, _)) => titles[number % 3])
+  for name in titles {
+    (division, title) = agreed.find_title(name) else panic("it's agreed")
+    if left.size >= agreed.slots or not model_allows(agreed, left, name) { continue }
+    for rival in rivals(runs, agreed, runs.size, division, title) {
+      expect model_allows(agreed, left, rival)
+    }
+  }
 }
