@@ -5,19 +5,47 @@ spec fn is_in(division: Division, name: Text) -> Bool {
   any title in division.titles { title.name == name }
 }
 
-// Someone gets the turn whenever an agreed title is waiting, and nobody else ever does.
+// One of its titles is waiting, and isn't held back.
+spec fn is_asking(book: Ledger, held_count: Size, waiting: [Ticket], division: Division) -> Bool {
+  any title in division.titles {
+    is_waiting(title.name, waiting) and may_start(book, held_count, division, title)
+  }
+}
+
+// Someone gets the turn whenever the limits allow it to an agreed title that's waiting, and nobody
+// else ever does.
 pub proof fn an_agreed_title_gets_the_turn(book: Ledger, held_count: Size, waiting: [Ticket]) {
   claim if next_turn(book, held_count, waiting) is some(next) {
-    any division in book.agreement.divisions { is_in(division, next.title) }
+    any division in book.agreement.divisions {
+      any title in division.titles {
+        title.name == next.title and may_start(book, held_count, division, title)
+      }
+    }
   } else {
     every division in book.agreement.divisions {
-      every ticket in waiting { not is_in(division, ticket.title) }
+      not is_asking(book, held_count, waiting, division)
     }
   }
 }
 
+// With the export that's next, its title and its division still hold no more than their caps.
+pub proof fn no_turn_is_beyond_a_cap(
+  book: Ledger,
+  held_count: Size,
+  waiting: [Ticket],
+  division: Division,
+  title: Title,
+) {
+  require shares.has_distinct_names(book.agreement.divisions)
+  require book.agreement.divisions.has(division) and division.titles.has(title)
+  require next_turn(book, held_count, waiting) is some(next) and next.title == title.name
+
+  claim if title.at_most is some(cap) { limits.due_held(book.runs, title) < cap }
+  claim if division.at_most is some(cap) { limits.due_held_in(book.runs, division) < cap }
+}
+
 // No waiting division has a lower score than the one whose turn it is, and no waiting sister has a
-// lower score than the title. Names break ties.
+// lower score than the title. Names break ties, and titles that are held back don't count.
 pub proof fn the_lowest_score_goes_first(
   book: Ledger,
   held_count: Size,
@@ -30,14 +58,14 @@ pub proof fn the_lowest_score_goes_first(
   require next_turn(book, held_count, waiting) is some(next) and next.title == title.name
 
   claim every rival in book.agreement.divisions {
-    if any ticket in waiting { is_in(rival, ticket.title) } {
+    if is_asking(book, held_count, waiting, rival) {
       (due_division_score(book, division), division.name)
         <= (due_division_score(book, rival), rival.name)
     }
   }
 
   claim every sister in division.titles {
-    if is_waiting(sister.name, waiting) {
+    if is_waiting(sister.name, waiting) and may_start(book, held_count, division, sister) {
       (due_title_score(book, title), title.name) <= (due_title_score(book, sister), sister.name)
     }
   }
@@ -86,7 +114,7 @@ pub proof fn more_exports_gain_nothing(
 }
 
 // If it would have been a division's turn and any titles go idle, it's still that division's turn
-// so long as one of its titles is waiting.
+// so long as one of its titles is waiting and isn't held back.
 pub proof fn idle_share_stays_in_its_division(
   book: Ledger,
   held_count: Size,
@@ -98,7 +126,7 @@ pub proof fn idle_share_stays_in_its_division(
   require book.agreement.divisions.has(division)
   require every ticket in after { before.has(ticket) }
   require next_turn(book, held_count, before) is some(idle) and is_in(division, idle.title)
-  require any sister in after { is_in(division, sister.title) }
+  require is_asking(book, held_count, after, division)
 
   claim next_turn(book, held_count, after) is some(next) and is_in(division, next.title)
 

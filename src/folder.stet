@@ -37,6 +37,7 @@ pub type View {
 }
   // No title has two shares, however the ledger was written. The proofs of fairness need this.
   claim shares.has_distinct_names(@book.agreement.divisions)
+  claim limits.are_sound(@book.agreement)
 
 pub fn SharedFolder.open_to_read(path: Path) -> SharedFolder {
   top = io.Folder.open_to_read(path) catch io.Error { reason: :missing, .. } {
@@ -116,6 +117,7 @@ fn SharedFolder.ledger_bytes(self) -> List<u8> {
 
 fn SharedFolder.read_ledger(self) -> Ledger {
   claim if succeeds { shares.has_distinct_names(result.agreement.divisions) }
+  claim if succeeds { limits.are_sound(result.agreement) }
 
   saved = @ledger_bytes()
   book = json.decode_saved<Ledger>(saved) catch e {
@@ -155,6 +157,7 @@ fn SharedFolder.commit(self, _lock: io.Lock, view: View, change: fn(edit Ledger)
 // Puts these shares in force, and keeps all past use.
 pub fn SharedFolder.agree(self, agreement: Agreement) {
   proved require shares.has_distinct_names(agreement.divisions)
+  proved require limits.are_sound(agreement)
 
   // A ledger is only started afresh if there's none, going by a look that was made under the lock.
   claim before Ledger.new(_, _) {

@@ -13,29 +13,88 @@ pub table Access | is_held_back: Bool {
   others_kept    | true  // The free slots are kept for others.
 }
 
+// The limits as README.md defines them, apart from the code that works them out.
+pub spec fn due_held(runs: [Run], title: Title) -> Int {
+  runs.count(run => run.ticket.title == title.name)
+}
+
+pub spec fn due_held_in(runs: [Run], division: Division) -> Int {
+  division.titles.sum(title => due_held(runs, title))
+}
+
+spec fn due_kept(runs: [Run], title: Title) -> Int {
+  max((title.keep else 0) - due_held(runs, title), 0)
+}
+
+spec fn due_kept_for_titles(runs: [Run], division: Division) -> Int {
+  division.titles.sum(title => due_kept(runs, title))
+}
+
+spec fn due_kept_in(runs: [Run], division: Division) -> Int {
+  max((division.keep else 0) - due_held_in(runs, division), due_kept_for_titles(runs, division))
+}
+
+spec fn due_all_kept(runs: [Run], agreement: Agreement) -> Int {
+  agreement.divisions.sum(division => due_kept_in(runs, division))
+}
+
+spec fn is_within(count: Int, cap: Limit?) -> Bool {
+  if cap is some(most) { count <= most } else { true }
+}
+
+pub spec fn is_allowed(
+  runs: [Run],
+  agreement: Agreement,
+  held_count: Int,
+  division: Division,
+  title: Title,
+) -> Bool {
+  can_use_kept =
+    due_kept(runs, title) > 0 or due_kept_in(runs, division) > due_kept_for_titles(runs, division)
+  leaves_enough = max(agreement.slots - held_count, 1) - 1 >= due_all_kept(runs, agreement)
+    and is_within(
+      due_held_in(runs, division) + 1 + due_kept_for_titles(runs, division),
+      division.at_most,
+    )
+
+  is_within(due_held(runs, title) + 1, title.at_most)
+    and is_within(due_held_in(runs, division) + 1, division.at_most)
+    and (can_use_kept or leaves_enough)
+}
+
 fn held(runs: [Run], title: Title) -> Size { runs.count(run => run.ticket.title == title.name) }
 
 fn held_in(runs: [Run], division: Division) -> Int {
+  claim result == due_held_in(runs, division)
+
   division.titles.sum(title => held(runs, title))
 }
 
 // These count the slots that are kept empty.
 fn kept_for(runs: [Run], title: Title) -> Int {
+  claim result == due_kept(runs, title)
+
   keep = title.keep else return 0
   max(keep - held(runs, title), 0)
 }
 
 fn kept_for_titles(runs: [Run], division: Division) -> Int {
+  claim result == due_kept_for_titles(runs, division)
+
   division.titles.sum(title => kept_for(runs, title))
 }
 
 // Its titles' kept slots are among these.
 fn kept_in(runs: [Run], division: Division) -> Int {
+  claim result == due_kept_in(runs, division)
+
   keep = division.keep else return kept_for_titles(runs, division)
   max(keep - held_in(runs, division), kept_for_titles(runs, division))
 }
 
 fn all_kept(runs: [Run], agreement: Agreement) -> Int {
+  claim result == due_all_kept(runs, agreement)
+
   agreement.divisions.sum(division => kept_in(runs, division))
 }
 
@@ -47,13 +106,10 @@ pub fn has_spare(runs: [Run], agreement: Agreement, held_count: Size) -> Bool {
 // The access of any title of this division that has no limits of its own.
 pub fn division_access(runs: [Run], division: Division, has_spare_slot: Bool) -> Access {
   for_titles = kept_for_titles(runs, division)
-  if division.at_most is some(cap) {
-    room = cap - held_in(runs, division)
-    if room <= 0 { return :division_cap }
-    if room <= for_titles { return :sisters_kept }
-  }
-
+  room = division.at_most.map(cap => cap - held_in(runs, division))
+  if room is some(left) and left <= 0 { return :division_cap }
   if kept_in(runs, division) > for_titles { return :division_kept }
+  if room is some(left) and left <= for_titles { return :sisters_kept }
   if has_spare_slot { :spare } else { :others_kept }
 }
 
@@ -71,6 +127,8 @@ pub fn access(
   division: Division,
   title: Title,
 ) -> Access {
+  claim result.is_held_back == not is_allowed(runs, agreement, held_count, division, title)
+
   title_access(runs, title, division_access(runs, division, has_spare(runs, agreement, held_count)))
 }
 
@@ -149,8 +207,22 @@ pub Fault is Shown {
   }
 }
 
+spec fn keeps_within_caps(division: Division) -> Bool {
+  is_within(due_kept_in([], division), division.at_most)
+    and every title in division.titles { is_within(title.keep else 0, title.at_most) }
+}
+
+pub spec fn are_sound(agreement: Agreement) -> Bool {
+  due_all_kept([], agreement) <= agreement.slots and every division in agreement.divisions {
+    keeps_within_caps(division)
+      and every title in division.titles { is_allowed([], agreement, 0, division, title) }
+  }
+}
+
 // Returns the first reason why these limits can't be agreed.
 pub fn fault(agreement: Agreement) -> Fault? {
+  claim (result is none) == are_sound(agreement)
+
   for division in agreement.divisions {
     if cap_fault(division) is some(found) { return found }
   }
@@ -170,6 +242,8 @@ pub fn fault(agreement: Agreement) -> Fault? {
 }
 
 fn cap_fault(division: Division) -> Fault? {
+  claim (result is none) == keeps_within_caps(division)
+
   for title in division.titles {
     if title.keep is some(keep) and title.at_most is some(cap) and keep > cap {
       return :above_cap(title.name, keep, cap)

@@ -37,11 +37,22 @@ spec fn due_division_score(book: Ledger, division: Division) -> Int {
   division.titles.sum(title => due_load(book, title)) / division.share
 }
 
-spec fn is_standing_of(one: Standing, book: Ledger, division: Division, title: Title) -> Bool {
+spec fn may_start(book: Ledger, held_count: Size, division: Division, title: Title) -> Bool {
+  limits.is_allowed(book.runs, book.agreement, held_count, division, title)
+}
+
+spec fn is_standing_of(
+  one: Standing,
+  book: Ledger,
+  held_count: Size,
+  division: Division,
+  title: Title,
+) -> Bool {
   one.division == division.name
     and one.division_score == due_division_score(book, division)
     and one.title == title.name
     and one.title_score == due_title_score(book, title)
+    and one.is_held_back == not may_start(book, held_count, division, title)
 }
 
 pub fn title_load(book: Ledger, title: Title) -> Int {
@@ -61,13 +72,13 @@ pub fn standings(book: Ledger, held_count: Size) -> List<Standing> {
   // Every agreed title has its standing, and there are no others.
   claim every division in book.agreement.divisions {
     every title in division.titles {
-      any one in result { is_standing_of(one, book, division, title) }
+      any one in result { is_standing_of(one, book, held_count, division, title) }
     }
   }
 
   claim every one in result {
     any division in book.agreement.divisions {
-      any title in division.titles { is_standing_of(one, book, division, title) }
+      any title in division.titles { is_standing_of(one, book, held_count, division, title) }
     }
   }
 
