@@ -37,7 +37,10 @@ pub type View {
 }
   // No title has two shares, however the ledger was written. The proofs of fairness need this.
   claim shares.has_distinct_names(@book.agreement.divisions)
+
+  // The proofs about kept slots need these.
   claim limits.are_sound(@book.agreement)
+  claim @book.runs.size <= @held.size
 
 pub fn SharedFolder.open_to_read(path: Path) -> SharedFolder {
   top = io.Folder.open_to_read(path) catch io.Error { reason: :missing, .. } {
@@ -108,6 +111,7 @@ pub fn SharedFolder.look(self) -> View {
   }
 
   book.drop_killed(@boot, held)
+  proof pigeonhole(book.runs, run => run.slot, held)
   View { book, now, held }
 }
 

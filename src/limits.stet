@@ -1,4 +1,6 @@
 // Caps and kept slots: which titles they let start, and which limits make no sense.
+part kept
+
 import ./ledger { Run }
 import ./shares { Agreement, Division, Limit, Title }
 
