@@ -42,8 +42,6 @@ pub proof fn new_limits_leave_room(agreement: Agreement) {
   require are_sound(agreement)
 
   claim leave_room([], agreement)
-
-  taken_is_held_or_kept([], agreement)
 }
 
 pub proof fn an_end_leaves_room(before: [Run], after: [Run], agreement: Agreement) {
@@ -89,8 +87,6 @@ pub proof fn a_start_leaves_room(
     one => taken_in(recent + [run], one),
     one => taken_in(recent, one),
   )
-  sum_gap(agreement.divisions, at, one => taken_in(recent, one), one => taken_in(runs, one))
-  sum_gap(division.titles, place, one => taken_by(recent, one), one => taken_by(runs, one))
   prove taken_by_titles(recent + [run], division) <= taken_by_titles(runs, division) + 1
   prove if due_kept(runs, title) > 0 {
     taken_in(recent + [run], division) == taken_in(recent, division)
@@ -140,10 +136,6 @@ proof fn sum_gap<T: Exact>(items: [T], at: Size, low: fn(T) -> Int, high: fn(T) 
   require at < items.size and every item in items { low(item) <= high(item) }
 
   claim items.sum(high) - items.sum(low) >= high(items[at]) - low(items[at])
-
-  sum_without(items, at, low)
-  sum_without(items, at, high)
-  sum_le(items.without(at), low, high)
 }
 
 proof fn taken_is_held_or_kept(runs: [Run], agreement: Agreement) {
