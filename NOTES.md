@@ -1,7 +1,10 @@
 # Notes
 
 ## Open questions
-None.
+- Should an export that has a kept slot start out of turn? The ticket says that the turn goes by the
+  usual ranking, so it doesn't. It never waits for an export to end, but it does wait for those that
+  rank ahead to start. If theirs are so short (about 25 ms) that they never fill the other slots,
+  that can be their whole line, at about 40 a second.
 
 ## Rules that must always hold
 1. No more exports start than there are slots, and no slot holds two.

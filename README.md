@@ -50,12 +50,44 @@ For several users, first make a folder that their group can write, with `mkdir -
   one title from taking every slot that falls free at once.
 - A division's load is the sum of its titles' loads. A **score** is a load divided by the share.
 - The next slot goes to the waiting division with the lowest score, to its waiting title with the
-  lowest score, and to that title's oldest export. Names break ties between scores.
+  lowest score, and to that title's oldest export. Names break ties between scores. A title that's
+  held back by the limits below doesn't count as waiting.
 
 Running exports are charged about once a second, and when they end. If `turns run` is killed, its
 whole export is killed, and is charged through the last moment that was recorded. That's done by a
 helper process called `stet-exec`, so don't kill that. Exports aren't confined, so the processes
 that one had started would then run on after its slot was freed.
+
+## Caps and kept slots
+
+Shares only decide who gets a slot once it's free. Two more lines set limits on the nearest
+`division` or `title` above them. N is from 1 to 1000, and a division holds all that its titles do.
+
+    division news 3
+      at-most 3
+      title daily 2
+        at-most 2
+      title weekly 1
+        keep 1
+
+- `at-most N` is a cap: it starts no export while it holds N slots or more.
+- `keep N`: while it holds fewer than N slots, the difference is kept empty for it, even if it isn't
+  waiting. An empty slot isn't charged. A division has as many kept empty as its own line calls for,
+  or as its titles' lines do together, whichever is more. Any of its titles may use those beyond the
+  titles' own.
+
+An export that can use a kept slot needs only a free slot, and room under both caps. Any other must
+also leave enough free slots for all that's kept empty, and enough room under its division's cap for
+what's kept for its sisters. A title that this stops is **held back**, and its exports keep their
+places. `status` shows `held` as its turn, and `why` says whose cap or kept slots are in the way.
+With no slot free, both judge as if one were.
+
+`agree` refuses a keep above its own cap, titles that keep more than their division's cap, more
+slots kept than there are, and limits under which a title couldn't start with nothing running. A
+ledger that has such limits is damaged.
+
+New limits apply from the next start, and interrupt nothing. A `turns` from before there were limits
+drops them when it saves the ledger, so let any of those finish before you agree on limits.
 
 ## If the disk fills
 
@@ -67,18 +99,30 @@ can't join the line at all fails at once, with 125.
 ## How sure it is
 
 **Proved of the ranking,** for any ledger and any waiters (src/fairness.stet):
-- The next turn goes to the lowest-scoring division and title that are waiting, by the formula
-  above, and to that title's oldest export. Someone gets it whenever an agreed title is waiting.
+- The next turn goes to the lowest-scoring division and title that are waiting and aren't held back,
+  by the rules above, and to that title's oldest export. Someone gets it whenever an agreed title is
+  waiting and isn't held back.
+- It never goes to a title that's at its cap, or whose division is.
 - It's the same export in whatever order the waiters are found, and whether all of them are ranked,
   as in `status` and `why`, or only each title's oldest, as when a slot is taken.
 - Submitting more exports for a title that's already waiting never changes which title is next.
-- If the title that would be next goes idle while a sister is waiting, the turn stays in their
-  division.
+- If the title that would be next goes idle while a sister is waiting and isn't held back, the turn
+  stays in their division.
 
-The first and last of these need the names to be distinct. That's proved of all shares that `agree`
-accepts, and of every ledger that's read, since one that repeats a name is refused as damaged. All
-four are about one turn. That slot time comes out in the agreed proportions over hours is only
-tested.
+The first two and the last of these need the names to be distinct. That's proved of all shares that
+`agree` accepts, and of every ledger that's read, since one that repeats a name is refused as
+damaged. All five are about one turn. That slot time comes out in the agreed proportions over hours
+is only tested.
+
+**Proved of the limits** (src/limits.stet and src/kept.stet):
+- The check on limits refuses just the four kinds above, and all shares that are agreed and every
+  ledger that's read have passed it.
+- The exports that began under the present limits leave room for all that's kept. That's so while
+  there are none, and each start and each end keeps it so, even while earlier exports run.
+- Once only those exports hold slots, a title that holds fewer than it keeps has a free slot and
+  isn't held back. It may still wait for others to start, if they rank ahead of it.
+
+Those steps are proved one at a time. Whole runs of starts, ends and new limits are only tested.
 
 **Proved of the ledger's arithmetic:**
 - Each record charges a title exactly the time since the last record, for each of its exports whose
@@ -112,8 +156,8 @@ read, and whenever an export starts.
 - That the locks keep processes apart and show who's alive, even if an export unlocks or closes the
   one that it's lent. One that removes its byte lock too, with fcntl, and whose `turns` is then
   killed, can overlap the next export for the moment that it takes to die.
-- That the waiter that's next does ask for its slot soon, and that a running export is recorded each
-  second.
+- That the waiter that's next does ask for its slot soon, even behind a thousand that are held back,
+  and that a running export is recorded each second.
 - That every write reports a lack of room as a full disk, and that a waiter with no room is passed
   over, isn't charged, and runs just once when there's room.
 - That an export gets its arguments and its caller's descriptors unchanged.
