@@ -1,20 +1,21 @@
 # Notes
 
 ## Open questions
-- Should an export that has a kept slot start out of turn? The ticket says that the turn goes by the
-  usual ranking, so it doesn't. It never waits for an export to end, but it does wait for those that
-  rank ahead to start. If theirs are so short (about 25 ms) that they never fill the other slots,
-  that can be their whole line, at about 40 a second.
+- What should `formerly NAME` do if NAME is still a title in the same shares, or is under two titles?
+  The ticket would have its use count for both, which breaks rule 6. Taking it from a title that
+  stays would put that title ahead of those that have used less, each time the shares were agreed.
+  So if NAME has any history, `agree` refuses the line. To reuse a name, agree the rename first, and
+  then add the new title and remove the line.
 
 ## Rules that must always hold
 1. No more exports start than there are slots, and no slot holds two.
 2. Everyone who reads the same files picks the same next export. Of the titles that aren't held
    back, it's from the division that has used least for its share, the title that has used least
-   for its share, and its oldest export.
+   for its share, and its oldest export. An export that has a kept slot goes by this ranking too.
 3. Submitting more exports never increases a title's share.
 4. An idle title's share goes to its own division first, as far as the limits let its sisters start.
 5. A running export is charged as it goes, and a killed one through its last recorded moment.
-6. No second of slot time is charged twice.
+6. No second of slot time is charged twice, or counts for two titles.
 7. No slot stays empty for an export that was killed or suspended while it waited.
 8. A spell with no room on the disk loses no export that's in the line, and each still runs just
    once.
@@ -24,6 +25,9 @@
 12. Once the exports that began before the limits have ended, a title that holds fewer slots than it
     keeps never waits for an export to end.
 13. No slot stays empty while the limits allow it to a waiter that's awake and has room on the disk.
+14. A title that's only renamed, with `formerly`, has the score that it would have had under its old
+    name.
+15. Shares that are refused change nobody's history.
 
 ## Other rules
 - The people who share a folder trust each other. Anyone who may write it may agree new shares, or
@@ -36,7 +40,8 @@
 - In the shares, a line that starts with `#` is a comment, and indents mean nothing. A name may have
   several words, and is matched exactly. No two divisions have the same name, and no two titles do,
   even in different divisions.
-- A name may have a `#`, but not after a number, so a comment at the end of a line is refused.
+- A name may have a `#`, but not after a number, so a comment at the end of a line is refused. But
+  `formerly` has no number, so a remark there is taken as part of the name, unless that ends in one.
 - There are 1 to 1000 slots, a share is from 1 to 10000, the half-life is from 1s to 365d, and a
   name has at most 200 bytes, with no slash or control character.
 - If the limits have several faults, `agree` reports one: a bad line, or else a keep above a cap, or
@@ -44,7 +49,11 @@
 - If several limits hold an export back, `why` gives the first of: its title's cap, its division's
   cap, what's kept for its sisters under that cap, and all that's kept empty. For other exports, it
   leaves held-back titles out of those that are ahead.
-- A title's history follows its name, even to another division, or if it's dropped and comes back.
+- A title's history follows its name, even to another division, or if it's dropped and comes back,
+  until a `formerly` line moves it. The old name then has none, so agreeing the same shares again
+  adds nothing, and removing the line gives nothing back.
+- A `formerly` line that's repeated under one title counts once, and one that gives the title's own
+  name adds nothing. As in a title's name, any spaces between words count as one.
 - New shares are refused if they drop a title that has exports waiting or running.
 - With fewer slots, running exports finish, and none starts until there's room under the new number.
 - The `--` in `turns run` can be left out, unless the title or the program starts with a dash. All

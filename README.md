@@ -82,6 +82,9 @@ what's kept for its sisters. A title that this stops is **held back**, and its e
 places. `status` shows `held` as its turn, and `why` says whose cap or kept slots are in the way.
 With no slot free, both judge as if one were.
 
+An export that has a kept slot still goes by the usual ranking. So it can wait some seconds behind a
+long line of very short exports that rank ahead of it, since those never fill the other slots.
+
 `agree` refuses a keep above its own cap, titles that keep more than their division's cap, more
 slots kept than there are, and limits under which a title couldn't start with nothing running. A
 ledger that has such limits is damaged.
