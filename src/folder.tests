@@ -7,7 +7,7 @@ fn no_main() -> u8 { 0 }
 fn agreed(slots: Int) -> Agreement {
   shares.parse(
     "slots {slots}\nhalf-life 1m\ndivision d 1\ntitle a 1\ntitle b-c 1\ndivision e 1\ntitle f 1"
-  )
+  ).agreement
 }
 
 // Runs `scene` as one process, with a folder that has one slot.
@@ -217,7 +217,7 @@ fn with_limits(number: u8) -> Agreement {
     title b-c 1\n{on[3]}
     division e 1
     title f 1\n{on[4]}\n{on[5]}
-    """)
+    """).agreement
 }
 
 // A number picks one of the waiters or of the running exports, counting round.
@@ -341,7 +341,7 @@ test "no waiter expects more turns before its own than there are" (crowd: Crowd)
   }
 
   with_folder(shared => {
-    shared.agree(shares.parse(text))
+    shared.agree(shares.parse(text).agreement)
     var waiting = crowd.map(((number, _)) => arrive(shared, "t{number % 9}"))
 
     // For each waiter, the most that any of its looks has told it to sit out.

@@ -7,7 +7,7 @@ fn at(seconds: Int, boot: Str = "a") -> Instant {
 fn ticket(title: Str, pid: Int = 1) -> Ticket { Ticket { arrived: 0, pid, title } }
 
 fn agreed(slots: Int) -> Agreement {
-  shares.parse("slots {slots}\nhalf-life 100s\ndivision d 1\ntitle a 1\ntitle b 1")
+  shares.parse("slots {slots}\nhalf-life 100s\ndivision d 1\ntitle a 1\ntitle b 1").agreement
 }
 
 fn both_running() -> Ledger {

@@ -18,7 +18,7 @@ fn limited(
     title weekly 1\n{weekly}
     division home 1\n{home}
     title gardens 1\n{gardens}
-    """)
+    """).agreement
 }
 
 test "a keep can't be above a cap" {

@@ -28,7 +28,7 @@ fn ticket(title: Str, arrived: Int = 0) -> Ticket { Ticket { arrived, pid: 1, ti
 
 // Runs these exports one after another.
 fn after_running(history: [(Magazine, u8)]) -> Ledger {
-  var book = Ledger.new(shares.parse(agreed), at(0)), now = 0
+  var book = Ledger.new(shares.parse(agreed).agreement, at(0)), now = 0
   for (magazine, seconds) in history {
     book.start(1, ticket(magazine.name))
     now += seconds
@@ -67,7 +67,8 @@ test "the next turn matches a plain model" (
 // Keeps the slots full for four hours. Each title always has the given number of exports waiting,
 // which last the given number of seconds. Returns the percent of the slot time that each got.
 fn percents(demand: [(Text, Int, Int)]) -> List<Int> {
-  var book = Ledger.new(shares.parse(agreed), at(0)), ends = Map<shares.Slot, (Ticket, Int)>()
+  var book = Ledger.new(shares.parse(agreed).agreement, at(0))
+  var ends = Map<shares.Slot, (Ticket, Int)>()
   waiting = demand.flat_map(((title, count, _)) => List.filled_by(count, n => ticket(title, n)))
   for now in 0..4 * 3600 by 10 {
     book.record(at(now), ends.keys())

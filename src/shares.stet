@@ -27,6 +27,12 @@ pub data Agreement { slots: Slot, half_life: HalfLife, divisions: List<Division>
 
 pub Agreement is Json
 
+// A `formerly` line, which gives the history of `name` to `title`.
+pub data FormerName { name: Text, title: Text, line_number: Int }
+
+// What a file of shares says. Former names do their work as it's agreed, so they aren't saved.
+pub data Proposal { agreement: Agreement, former_names: List<FormerName> }
+
 // No two divisions have the same name, and no two titles do. A title that was listed twice would
 // have two shares, and the ranking tells divisions apart by name.
 pub spec fn has_distinct_names(divisions: [Division]) -> Bool {
@@ -97,21 +103,23 @@ pub fn Agreement.has_title(self, name: Str) -> Bool {
   @divisions.any(division => division.titles.any(title => title.name == name))
 }
 
-pub table Mistake   | message: Str {
-  unknown_line      | "expected slots, half-life, division, title, keep or at-most"
-  bad_slots         | "the slots have to be a whole number from 1 to 1000"
-  bad_half_life     | "the half-life has to be from 1s to 365d, such as 90m or 2h"
-  repeated_setting  | "this is set twice"
-  bad_share         | "expected a name, and then a share from 1 to 10000"
-  bad_name          | "a name can't have a slash or a control character, or be over 200 bytes"
-  late_comment      | "a comment has to be on a line of its own"
-  repeated_name     | "this name is used twice"
-  title_comes_first | "a title has to come after its division"
-  bad_limit         | "a limit has to be a whole number from 1 to 1000"
-  limit_comes_first | "a limit has to come after its division or title"
-  no_slots          | "there's no line for the slots, such as: slots 4"
-  no_half_life      | "there's no line for the half-life, such as: half-life 2h"
-  no_titles         | "there are no titles"
+pub table Mistake    | message: Str {
+  unknown_line       | "expected slots, half-life, division, title, keep, at-most or formerly"
+  bad_slots          | "the slots have to be a whole number from 1 to 1000"
+  bad_half_life      | "the half-life has to be from 1s to 365d, such as 90m or 2h"
+  repeated_setting   | "this is set twice"
+  bad_share          | "expected a name, and then a share from 1 to 10000"
+  bad_name           | "a name can't have a slash or a control character, or be over 200 bytes"
+  late_comment       | "a comment has to be on a line of its own"
+  repeated_name      | "this name is used twice"
+  title_comes_first  | "a title has to come after its division"
+  bad_limit          | "a limit has to be a whole number from 1 to 1000"
+  limit_comes_first  | "a limit has to come after its division or title"
+  no_former_name     | "expected the name that the title had"
+  former_comes_first | "a former name has to come after its title"
+  no_slots           | "there's no line for the slots, such as: slots 4"
+  no_half_life       | "there's no line for the half-life, such as: half-life 2h"
+  no_titles          | "there are no titles"
 }
 
 // `line_number` is none if the mistake is something that the file lacks.
@@ -125,16 +133,22 @@ BadShares is Shown {
 }
 
 // What has been read so far.
-data Draft { slots: Slot? = none, half_life: HalfLife? = none, divisions: List<Division> = [] }
+data Draft {
+  slots: Slot? = none,
+  half_life: HalfLife? = none,
+  divisions: List<Division> = [],
+  former_names: List<FormerName> = [],
+}
 
-pub fn parse(text: Str) -> Agreement {
-  claim if succeeds { has_distinct_names(result.divisions) }
+pub fn parse(text: Str) -> Proposal {
+  claim if succeeds { has_distinct_names(result.agreement.divisions) }
 
   var draft = Draft {}
   for index, line in text.trim_prefix("\u{feff}").lines() {
     words = line.words().list()
     if words.is_empty() or words[0].starts_with("#") { continue }
-    draft.add_line(words) catch mistake { fail BadShares { mistake, line_number: index + 1 } }
+    line_number = index + 1
+    draft.add_line(words, line_number) catch mistake { fail BadShares { mistake, line_number } }
   }
 
   slots = draft.slots else fail BadShares { mistake: :no_slots }
@@ -143,10 +157,11 @@ pub fn parse(text: Str) -> Agreement {
     fail BadShares { mistake: :no_titles }
   }
 
-  Agreement { slots, half_life, divisions: draft.divisions }
+  agreement = Agreement { slots, half_life, divisions: draft.divisions }
+  Proposal { agreement, former_names: draft.former_names }
 }
 
-fn Draft.add_line(edit self, words: [Str]) {
+fn Draft.add_line(edit self, words: [Str], line_number: Int) {
   proved require has_distinct_names(@divisions)
   claim has_distinct_names(@divisions)
 
@@ -184,6 +199,15 @@ fn Draft.add_line(edit self, words: [Str]) {
         set_limit(words, edit division.keep, edit division.at_most)
       }
     }
+    ["formerly", ..] => {
+      division = @divisions.last() else fail Mistake.former_comes_first
+      title = division.titles.last() else fail Mistake.former_comes_first
+      @former_names.push(FormerName {
+        name: former_name(words[1..]),
+        title: title.name,
+        line_number,
+      })
+    }
     else => fail Mistake.unknown_line
   }
 }
@@ -202,11 +226,22 @@ fn name_and_share(words: [Str]) -> (Text, Share) {
   number = words[words.size - 1].to_int() else fail Mistake.bad_share
   share = Share.of(number) else fail Mistake.bad_share
   name = words[..words.size - 1].join(" ")
+  check_name(name)
+  (name, share)
+}
+
+fn former_name(words: [Str]) -> Text {
+  if words.is_empty() { fail Mistake.no_former_name }
+  name = words.join(" ")
+  if has_comment(name) { fail Mistake.late_comment }
+  check_name(name)
+  name
+}
+
+fn check_name(name: Str) {
   if name.size > max_name_bytes or name.chars.any(c => c == '/' or c.is_unsafe_to_print()) {
     fail Mistake.bad_name
   }
-
-  (name, share)
 }
 
 // A name may have a #, but one that follows a number would seem to begin a comment after the share.

@@ -13,7 +13,7 @@ test "a file with comments, indents and names of several words" {
       title café 5
     """
 
-  expect parse(text) == Agreement {
+  expect parse(text).agreement == Agreement {
     slots: 4,
     half_life: 90m,
     divisions: [
@@ -70,7 +70,7 @@ test "a limit applies to the nearest division or title above it" {
       keep 2
     """
 
-  expect parse(text).divisions == [
+  expect parse(text).agreement.divisions == [
     Division {
       name: "news",
       share: 3,
@@ -94,6 +94,47 @@ test "a limit that's bad, early or repeated is reported with its line" {
   expect_mistake("{above}\n{kind} {number}", :bad_limit, 3)
 }
 
+test "a former name is the rest of its line, and belongs to the nearest title above it" {
+  text = """
+    division news 3
+      title daily 2
+        formerly The   Top 10
+        keep 1
+        formerly issue #1
+      title weekend 1
+    slots 4
+    formerly 7
+    at-most 1
+    half-life 1h
+    """
+
+  expect parse(text).former_names == [
+    FormerName { name: "The Top 10", title: "daily", line_number: 3 },
+    FormerName { name: "issue #1", title: "daily", line_number: 5 },
+    FormerName { name: "7", title: "weekend", line_number: 8 },
+  ]
+
+  expect parse(text).agreement == parse(text.replace("formerly", "#")).agreement
+}
+
+test "a former name that's missing, bad or early is reported with its line" {
+  expect_mistake(settings + "formerly a", :former_comes_first, 3)
+
+  above = "division a 1\ntitle b 1\n"
+  expect_mistake(above + "division c 1\nformerly d\ntitle e 1", :former_comes_first, 4)
+  expect_mistake(above + each("formerly", "formerly \t"), :no_former_name, 3)
+  expect_mistake(above + "formerly {each("a/b", "a\u{1b}b", "n".repeat(201)[..])}", :bad_name, 3)
+  expect_mistake(above + "formerly Top 10 # until May", :late_comment, 3)
+}
+
+test "a former name may be just what a title's may" (text: Text) {
+  name = each("", "10 ", "10#", "a #", "n".repeat(199)[..]) + text.replace("\n", " ")
+  above = settings + "division a 1\n"
+  as_title = parse("{above}title {name} 1").agreement.divisions[0].titles[0].name catch _ { "" }
+  as_former = parse("{above}title b 1\nformerly {name}").former_names[0].name catch _ { "" }
+  expect as_former == as_title
+}
+
 test "a number in a remark isn't taken for the share" {
   expect_mistake(settings + "division news 3  # was 1\ntitle daily 1", :late_comment, 3)
 }
@@ -108,7 +149,8 @@ test "a remark at the end of any line never changes what's agreed" (remark: Text
 }
 
 test "the limits themselves are allowed" {
-  agreed = parse("slots 1000\nhalf-life 365d\ndivision a 10000\ntitle {"n".repeat(200)} 1")
+  agreed =
+    parse("slots 1000\nhalf-life 365d\ndivision a 10000\ntitle {"n".repeat(200)} 1").agreement
   expect agreed.slots == 1000 and agreed.has_title("n".repeat(200)) and not agreed.has_title("a")
 }
 
