@@ -21,7 +21,7 @@ import ./limits
 import ./machine
 import ./ranking
 import ./report
-import ./shares { Agreement, Slot }
+import ./shares { Agreement, FormerName, Slot }
 import ./slot_lock { SlotLock }
 import ./usage { Instant, Micros }
 
@@ -144,8 +144,8 @@ fn slot_file(slot: Slot) -> Text { "slots/{slot}" }
 fn SharedFolder.is_held(self, slot: Slot) -> Bool { byte_lock.is_held(@top.open(slot_file(slot))) }
 
 // Records what has been used up to the view's moment, makes the change and saves the ledger. The
-// view has to have been read under the lock.
-fn SharedFolder.commit(self, _lock: io.Lock, view: View, change: fn(edit Ledger)) {
+// view has to have been read under the lock. If the change fails, nothing is saved.
+fn SharedFolder.commit<E>(self, _lock: io.Lock, view: View, change: fn(edit Ledger) fails E) {
   claim before Ledger.record(book, now, held) {
     identical(book, view.book) and now == view.now and held == view.held
   }
@@ -158,8 +158,9 @@ fn SharedFolder.commit(self, _lock: io.Lock, view: View, change: fn(edit Ledger)
   durable.save(@top, ledger_file, json.encode(book))
 }
 
-// Puts these shares in force, and keeps all past use.
-pub fn SharedFolder.agree(self, agreement: Agreement) {
+// Puts these shares in force, and keeps all past use. One save changes the shares and moves the
+// former names' use, so it's both or neither.
+pub fn SharedFolder.agree(self, agreement: Agreement, former_names: [FormerName] = []) {
   proved require shares.has_distinct_names(agreement.divisions)
   proved require limits.are_sound(agreement)
 
@@ -181,7 +182,10 @@ pub fn SharedFolder.agree(self, agreement: Agreement) {
   if @top.exists(ledger_file) {
     view = @look()
     @check_nobody_is_dropped(view.book, agreement)
-    @commit(lock, view, (edit book) => book.agree(agreement))
+    @commit(lock, view, (edit book) => {
+      book.agree(agreement)
+      book.inherit(former_names)
+    })
   } else {
     @top.save(ledger_file, json.encode(Ledger.new(agreement, machine.now(@boot))))
   }

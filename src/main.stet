@@ -57,13 +57,16 @@ const not_runnable: u8 = 126
 const not_found: u8 = 127
 
 fn agree(path: Path, shares_file: Path) {
-  proposal = shares.parse(io.read_text(shares_file)) catch shares.BadShares(e) {
+  {
+    shares.Proposal { agreement, former_names } = shares.parse(io.read_text(shares_file))
+    if limits.fault(agreement) is some(fault) {
+      fail error.other("{shares_file.display()}: {fault}")
+    }
+
+    SharedFolder.open_or_create(path).agree(agreement, former_names)
+  } catch shares.BadShares(e) {
     fail error.other("{shares_file.display()}: {e}")
   }
-
-  agreement = proposal.agreement
-  if limits.fault(agreement) is some(fault) { fail error.other("{shares_file.display()}: {fault}") }
-  SharedFolder.open_or_create(path).agree(agreement)
 }
 
 fn run(line: RunLine) -> u8 {

@@ -5,6 +5,7 @@ import json
 import shlex
 import sim
 import tasks
+import time
 import server/scenarios {
   CommandResult, HostProcess, read_file, run_command, start_command, wait, write_file,
 }
@@ -1155,5 +1156,131 @@ test "many titles at their caps don't all keep looking at the slots" {
     end(running[23])
     wait(100ms)
     expect Exec.calls.size == 25
+  })
+}
+
+// Plays a scene in a folder that an earlier version wrote, whose recent use has long since faded.
+fn with_old_history(scene: fn()) {
+  with_slots(2, () => {
+    write_file(
+      "f/ledger.json",
+      `{"agreement":{"slots":2,"half_life":3600,"divisions":[`
+        + `{"name":"news","share":3,"titles":[{"name":"daily","share":2},{"name":"weekly","share":1}]},`
+        + `{"name":"home","share":1,"titles":[{"name":"gardens","share":1},{"name":"kitchens","share":1}]}]},`
+        + `"recorded":{"boot":"an earlier boot","uptime":1000000,"date":"`
+        + time.format(Clock.now() - 8760h)
+        + `"},`
+        + `"runs":[],"accounts":{"daily":{"total":100000000,"recent":50000000},`
+        + `"weekly":{"total":300000000,"recent":150000000},`
+        + `"gardens":{"total":40000000,"recent":20000000},`
+        + `"kitchens":{"total":7000000,"recent":3500000},`
+        + `"Top 10":{"total":25000000,"recent":12500000},`
+        + `"top 10":{"total":1000000000,"recent":500000000}}}`,
+    )
+
+    scene()
+  })
+}
+
+const relaunch = """
+  slots 2
+  half-life 1h
+  division news 3
+    title daily 2
+    title weekend 1
+      formerly weekly
+      keep 1
+  division home 1
+    title gardens 1
+    title kitchens 1
+  """
+
+test "a renamed title keeps its history, however often that's agreed, but not its old name" {
+  with_old_history(() => {
+    for _ in 0..2 {
+      expect agree_on(relaunch) == CommandResult {}
+      expect run_command("status f").stdout == """
+        slots: 0 of 2 held
+        half-life: 1h0m0s
+        title weekend: keep 1
+
+        NAME        SHARE  RUNNING  WAITING   TOTAL  RECENT   SCORE  TURN
+        news            3        0        0  400.0s    0.0s  0.000s
+          daily         2        0        0  100.0s    0.0s  0.000s
+          weekend       1        0        0  300.0s    0.0s  0.000s
+        home            1        0        0   47.0s    0.0s  0.000s
+          gardens       1        0        0   40.0s    0.0s  0.000s
+          kitchens      1        0        0    7.0s    0.0s  0.000s
+
+        """
+    }
+
+    expect run_command("run f weekly -- export")
+      == CommandResult { exit_code: 125, stderr: "turns: \"weekly\" has no agreed share\n" }
+    expect run_command("agree new shares") == CommandResult {}
+  })
+}
+
+test "a title takes over several others, from any division or dropped long ago" {
+  with_old_history(() => {
+    expect agree_on("""
+      slots 2
+      half-life 1h
+      division news 3
+        title daily 2
+          at-most 1
+          formerly gardens
+          formerly Top 10
+          formerly never heard of
+        title weekly 1
+      division home 1
+        title kitchens 1
+      """)
+      == CommandResult {}
+
+    expect run_command("status f").stdout == """
+      slots: 0 of 2 held
+      half-life: 1h0m0s
+      title daily: at-most 1
+
+      NAME        SHARE  RUNNING  WAITING   TOTAL  RECENT   SCORE  TURN
+      news            3        0        0  465.0s    0.0s  0.000s
+        daily         2        0        0  165.0s    0.0s  0.000s
+        weekly        1        0        0  300.0s    0.0s  0.000s
+      home            1        0        0    7.0s    0.0s  0.000s
+        kitchens      1        0        0    7.0s    0.0s  0.000s
+
+      """
+  })
+}
+
+test "a bad formerly line is refused, and the good ones before it move nothing" {
+  with_old_history(() => {
+    above = "slots 2\nhalf-life 1h\ndivision news 3\n"
+    expect_refusal(
+      above + "title daily 2\nformerly weekly\ndivision home 1\nformerly gardens\ntitle kitchens 1",
+      "line 7: a former name has to come after its title",
+    )
+    expect_refusal(
+      above + "title weekend 1\nformerly",
+      "line 5: expected the name that the title had",
+    )
+  })
+}
+
+test "a history that two titles would both have is refused, and nothing moves" {
+  with_old_history(() => {
+    (line, reason) = each(
+      ("formerly daily", "this name's history can't be taken while it's still a title"),
+      ("formerly weekly", "this name's history already goes to another title"),
+    )
+
+    before = read_file("f/ledger.json")
+    expect agree_on("{relaunch}\n{line}")
+      == CommandResult { exit_code: 1, stderr: "turns: \"shares\": line 11: {reason}\n" }
+    expect read_file("f/ledger.json") == before
+
+    // With no history, there's nothing to count twice.
+    for _ in 0..2 { expect run_command("agree new shares") == CommandResult {} }
   })
 }
