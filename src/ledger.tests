@@ -105,3 +105,70 @@ test "shares with no limits are read and saved as they were before there were li
     + `{"name":"a","share":1},{"name":"b","share":1}]}]}`
   expect json.decode<Agreement>(earlier) == agreed(1) and json.encode(agreed(1)) == earlier
 }
+
+type Name = a | b | c | d | e
+
+// The titles of new shares, and its `formerly` lines, each as a title and a name.
+data Relaunch { first: Name, others: List<Name>, lines: Lines }
+type Lines = List<(Name, Name)> where it.size <= 5
+
+// The model is a diary with an owner for each second, so it can't count one twice.
+test "former names move each second to one title" (rounds: List<(Relaunch, u8)>) {
+  var book = Ledger.new(agreed(1), at(0)), owners = List<Name>()
+  for (relaunch, seconds) in rounds {
+    titles = Set.of([relaunch.first] + relaunch.others).keys()
+    lines = relaunch.lines.filter(line => titles.has(line.0))
+    var text = "slots 1\nhalf-life 100s\ndivision d 1"
+    for title in titles {
+      text.add("\ntitle {title.name} 1")
+      for line in lines.filter(line => line.0 == title) { text.add("\nformerly {line.1.name}") }
+    }
+
+    // A second may go to its owner, if that's still a title, and to any title that names its owner.
+    var moved = List<Name>(), is_contested = false
+    for owner in owners {
+      claimants = titles.filter(title => title == owner or lines.has((title, owner)))
+      if claimants.size > 1 { is_contested = true }
+      moved.push(claimants.first() else owner)
+    }
+
+    proposal = shares.parse(text)
+    book.agree(proposal.agreement)
+    if is_contested {
+      expect book.inherit(proposal.former_names) fails BadShares { .. }
+    } else {
+      book.inherit(proposal.former_names)
+      owners = moved
+    }
+
+    book.start(1, ticket(relaunch.first.name))
+    owners.grow_by(seconds % 4, relaunch.first)
+    book.record(at(owners.size), [1])
+    book.finish(ticket(relaunch.first.name))
+
+    for name in Name.all {
+      expect book.account(name.name).total == owners.count(owner => owner == name) * second
+
+      var recent = 0.0
+      for began, owner in owners {
+        if owner == name {
+          recent += F64(0.5).pow((F64(owners.size - began) - 0.5) / 100.0)
+        }
+      }
+
+      expect (F64(book.account(name.name).recent) / 1e6 - recent).abs() < 0.001
+    }
+  }
+}
+
+test "a name that's repeated counts once, and a title's own name adds nothing" {
+  var book = both_running()
+  book.record(at(3), [1, 2])
+  book.finish(ticket("b"))
+  proposal = shares.parse(
+    "slots 1\nhalf-life 1h\ndivision d 1\ntitle a 1\nformerly b\nformerly a\nformerly b"
+  )
+  book.agree(proposal.agreement)
+  book.inherit(proposal.former_names)
+  expect book.account("a").total == 6 * second and book.account("b") == Account {}
+}

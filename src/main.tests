@@ -1284,3 +1284,104 @@ test "a history that two titles would both have is refused, and nothing moves" {
     for _ in 0..2 { expect run_command("agree new shares") == CommandResult {} }
   })
 }
+
+fn use_slot(title: Str, length: Duration) {
+  Exec.register("timed", Script { steps: [:sleep(length)] })
+  expect run_command("run f {title} timed earlier") == CommandResult {}
+}
+
+// Returns the TOTAL, RECENT and SCORE that `status` gives a division or a title, to the second.
+fn use_of(name: Str) -> (Int, Int, Int) {
+  status = run_command("status f").stdout
+  row = status.lines().first_where(line => line.trim().starts_with("{name} "))
+    else panic("it's agreed")
+  seconds = row.words().list()[4..7].map(cell => {
+    cell.trim_suffix("s").to_float()?.round().to_int() else panic("it's a time")
+  })
+
+  (seconds[0], seconds[1], seconds[2])
+}
+
+fn renamed(text: Str, from: Str, to: Str) -> Text {
+  text.replace("title {from} 1", "title {to} 1\nformerly {from}")
+}
+
+test "a renamed title still waits for a sister that has used less" {
+  with_shares(shares_with(1), () => {
+    use_slot("weekly", 3s)
+    use_slot("daily", 1s)
+
+    // The second name would win a tie.
+    name = each("weekend", "best")
+    expect agree_on(renamed(shares_with(1), "weekly", name)) == CommandResult {}
+    expect use_of(name) == (3, 3, 3) and use_of("news") == (4, 4, 4)
+
+    gardens = submit("gardens", "g")
+    _waiting = [submit(name, "w"), submit("daily", "d")]
+    end(gardens)
+    expect started()[2..] == ["g", "d"]
+  })
+}
+
+test "history that's taken over changes division, is added to and fades" {
+  with_shares(shares_with(1), () => {
+    use_slot("gardens", 2s)
+    use_slot("daily", 1s)
+    folded =
+      shares_with(1).replace("gardens", "kitchens").replace("daily 1", "daily 1\nformerly gardens")
+    expect agree_on(folded) == CommandResult {}
+    expect use_of("daily") == (3, 3, 3)
+      and use_of("news") == (3, 3, 3)
+      and use_of("home") == (0, 0, 0)
+
+    use_slot("daily", 1s)
+    expect use_of("daily") == (4, 4, 4)
+
+    // The history stays where it went, even if the line is removed and the old name comes back.
+    wait(1h)
+    expect agree_on(shares_with(1)) == CommandResult {}
+    expect use_of("daily") == (4, 2, 2) and use_of("gardens") == (0, 0, 0)
+  })
+}
+
+test "a title can't be renamed while it has exports, but can take over another" {
+  with_shares(shares_with(1), () => {
+    use_slot("gardens", 2s)
+    running = submit("daily")
+    waiting = submit("weekly")
+    folded = shares_with(1, daily: "formerly gardens").replace("title gardens", "title kitchens")
+    title = each("daily", "weekly")
+    expect agree_on(renamed(folded, title, "other")) == CommandResult {
+      exit_code: 1,
+      stderr: "turns: \"{title}\" can't be dropped while it has exports\n",
+    }
+
+    expect saved().accounts.keys() == ["gardens"]
+
+    // Daily has been charged nothing yet, but it has run.
+    expect agree_on(shares_with(1, weekly: "formerly daily")).stderr.contains("still a title")
+
+    expect agree_on(folded) == CommandResult {}
+    wait(3s)
+    for process in [waiting, running] { end(process) }
+    expect charged_seconds("daily") == 5 and charged_seconds("gardens") == 0
+  })
+}
+
+test "whatever fails, a rename and its history are saved together" {
+  with_old_history(() => {
+    write_file("shares", relaunch)
+    scenarios.check_all_or_nothing("agree f shares", reads: ["status f"])
+  })
+}
+
+test "in any order, two agreements and an export count a history once" {
+  with_old_history(() => {
+    write_file("shares", relaunch.replace("daily 2", "daily 2\nformerly Top 10"))
+    commands: [Str] = ["agree f shares", "run f daily lone", "agree f shares"]
+    results = simulate(only: [], () => tasks.map(commands, command => run_command(command)))
+    expect results == List.filled(3, CommandResult {})
+    expect saved().account("weekend").total == 300_000_000 and charged_seconds("weekly") == 0
+    expect 126 <= charged_seconds("daily") < 150 and charged_seconds("Top 10") == 0
+  })
+}
