@@ -171,6 +171,13 @@ pub fn SharedFolder.agree(self, agreement: Agreement, former_names: [FormerName]
 
   claim before io.Folder.exists(_, _) { io.Folder.lock returned _ }
 
+  // The ledger is only saved over once nothing is left that could refuse the shares.
+  claim before durable.save(_, _, _, _) {
+    SharedFolder.check_nobody_is_dropped returned _ and Ledger.inherit returned _
+  }
+
+  claim before Ledger.inherit(book, names) { book.agreement == agreement and names == former_names }
+
   lock = @top.lock()
   @make_folder("waiting")
   @make_folder("slots")

@@ -2,6 +2,8 @@
 //
 // All running exports are charged together, up to one recorded moment. So whoever records next
 // charges only the time since then, whichever process that is.
+part inheritance
+
 import json { Json }
 import ./shares { Agreement, BadShares, FormerName, Slot }
 import ./usage { Account, Instant, Micros }
@@ -47,6 +49,10 @@ spec fn remembered(accounts: Map<Text, Account>, title: Text) -> Int {
 
 spec fn all_charged(accounts: Map<Text, Account>) -> Int {
   accounts.values().sum(account => account.total)
+}
+
+spec fn all_remembered(accounts: Map<Text, Account>) -> Int {
+  accounts.values().sum(account => account.recent)
 }
 
 // Forgets the exports that were killed. `held` lists the slots that are locked, and `boot` names
@@ -174,35 +180,4 @@ pub fn Ledger.agree(edit self, agreement: Agreement) {
   claim identical(self, Ledger { ..old self, agreement })
 
   @agreement = agreement
-}
-
-// Adds each former name's account to its title's. The account is moved and not copied, so nothing
-// is counted twice, however often the same shares are agreed. Put the new shares in force first.
-pub fn Ledger.inherit(edit self, former_names: [FormerName]) {
-  heirs = @heirs(former_names)
-  var merged = Map<Text, Account>()
-  for name, past in @accounts {
-    edit account = merged.get_or_insert(heirs.get(name) else name, Account {})
-    account.total += past.total
-    account.recent += past.recent
-  }
-
-  @accounts = merged
-}
-
-// Returns the title that each account moves to. Fails if two titles would both have a right to one.
-fn Ledger.heirs(self, former_names: [FormerName]) -> Map<Text, Text> {
-  var heirs = Map<Text, Text>()
-  for former in former_names {
-    if former.name == former.title or @account(former.name) == Account {} { continue }
-    line_number = former.line_number
-    if @agreement.has_title(former.name) { fail BadShares { mistake: :still_a_title, line_number } }
-    if heirs.get(former.name) is some(heir) and heir != former.title {
-      fail BadShares { mistake: :two_heirs, line_number }
-    }
-
-    heirs[former.name] = former.title
-  }
-
-  heirs
 }

@@ -83,7 +83,7 @@ pub fn Agreement.repeated_name(self) -> Text? {
   none
 }
 
-spec fn is_title_in(divisions: [Division], name: Text) -> Bool {
+pub spec fn is_title_in(divisions: [Division], name: Text) -> Bool {
   any division in divisions {
     any title in division.titles { title.name == name }
   }
