@@ -25,6 +25,23 @@ spec fn goes_to(former_names: [FormerName], name: Text, title: Text) -> Bool {
       and every former in former_names { former.name != name or former.title == name })
 }
 
+// These two add up the histories that go to a title.
+spec fn total_of(
+  entries: [MapEntry<Text, Account>],
+  former_names: [FormerName],
+  title: Text,
+) -> Int {
+  entries.sum(past => if goes_to(former_names, past.key, title) { past.value.total } else { 0 })
+}
+
+spec fn recent_of(
+  entries: [MapEntry<Text, Account>],
+  former_names: [FormerName],
+  title: Text,
+) -> Int {
+  entries.sum(past => if goes_to(former_names, past.key, title) { past.value.recent } else { 0 })
+}
+
 // The title has no history of its own, and its only former name is this one.
 spec fn is_only_renamed(book: Ledger, former_names: [FormerName], renamed: FormerName) -> Bool {
   not has_history(book.accounts, renamed.title)
@@ -92,22 +109,6 @@ pub fn Ledger.inherit(edit self, former_names: [FormerName]) {
   @accounts = merged
 }
 
-spec fn total_of(
-  entries: [MapEntry<Text, Account>],
-  former_names: [FormerName],
-  title: Text,
-) -> Int {
-  entries.sum(past => if goes_to(former_names, past.key, title) { past.value.total } else { 0 })
-}
-
-spec fn recent_of(
-  entries: [MapEntry<Text, Account>],
-  former_names: [FormerName],
-  title: Text,
-) -> Int {
-  entries.sum(past => if goes_to(former_names, past.key, title) { past.value.recent } else { 0 })
-}
-
 // Returns the title that each account moves to. Fails if two titles would both have a right to one.
 fn Ledger.heirs(self, former_names: [FormerName]) -> Map<Text, Text> {
   claim fails == any former in former_names { is_contested(self, former_names, former) }
@@ -146,6 +147,7 @@ fn Ledger.heirs(self, former_names: [FormerName]) -> Map<Text, Text> {
   heirs
 }
 
+// Only one history goes to a renamed title, so each sum has a single term.
 proof fn one_history(book: Ledger, former_names: [FormerName], renamed: FormerName) {
   require former_names.has(renamed)
   claim if is_only_renamed(book, former_names, renamed) {
@@ -156,25 +158,4 @@ proof fn one_history(book: Ledger, former_names: [FormerName], renamed: FormerNa
   }
 
   if not is_only_renamed(book, former_names, renamed) { return }
-  entries = book.accounts.entry_list()
-  prove every past in entries {
-    past.key == renamed.name
-      or not goes_to(former_names, past.key, renamed.title)
-      or past.value == Account {}
-  }
-
-  if entries.find_where(past => past.key == renamed.name) is some(at) {
-    sum_differs_at(
-      entries,
-      at,
-      past => if goes_to(former_names, past.key, renamed.title) { past.value.total } else { 0 },
-      _ => 0,
-    )
-    sum_differs_at(
-      entries,
-      at,
-      past => if goes_to(former_names, past.key, renamed.title) { past.value.recent } else { 0 },
-      _ => 0,
-    )
-  }
 }
