@@ -41,7 +41,8 @@
   several words, and is matched exactly. No two divisions have the same name, and no two titles do,
   even in different divisions.
 - A name may have a `#`, but not after a number, so a comment at the end of a line is refused. But
-  `formerly` has no number, so a remark there is taken as part of the name, unless that ends in one.
+  `formerly` has no number, so a remark there is taken as part of the name, unless the name ends in
+  a number.
 - There are 1 to 1000 slots, a share is from 1 to 10000, the half-life is from 1s to 365d, and a
   name has at most 200 bytes, with no slash or control character.
 - If the limits have several faults, `agree` reports one: a bad line, or else a keep above a cap, or

@@ -92,6 +92,26 @@ ledger that has such limits is damaged.
 New limits apply from the next start, and interrupt nothing. A `turns` from before there were limits
 drops them when it saves the ledger, so let any of those finish before you agree on limits.
 
+## Renaming a title, or folding one into another
+
+A `formerly` line gives another name's history to the nearest `title` above it in its division.
+
+    title weekend 1
+      formerly weekly
+      formerly Top 10
+
+When the shares are agreed, that name's total and recent use are moved to the title and added to its
+own. From then on they count in its score and its division's, and fade as usual. It doesn't matter
+which division the name was in or when it was dropped, and one with no history adds nothing. The
+line can stay, since agreeing again adds nothing more. Removing it doesn't undo the move.
+
+The name is the rest of the line, and is matched exactly, so check `status` afterward for a slip.
+`turns run` only knows the present name, and the old one can't be dropped while it has exports.
+
+`agree` refuses the line if the name is missing or isn't one that a title could have, or if it has
+no title above it in its division. So that no second counts twice, it also refuses to take the
+history of a name that's still a title, or to give one history to two titles.
+
 ## If the disk fills
 
 An export that has joined the line outlasts a full disk or a quota. It says so once, keeps its place
@@ -133,6 +153,17 @@ Those steps are proved one at a time. Whole runs of starts, ends and new limits 
 - No second is charged twice: until the machine restarts, the recorded moment never goes back, and
   no record charges more time than the held slots had. Recent use never grows by more than that.
 - A slot is only offered if it wasn't found locked, and fewer than the agreed number were.
+
+**Proved of former names** (src/inheritance.stet):
+- Each title ends up with the total and recent use of its former names, once each, added to its own.
+  Those names are left with none, and every other name keeps what it had.
+- No use is lost or counted twice: the sums over all names stay the same.
+- A title that had no history, and has one former name, gets exactly that name's total and recent
+  use, which is what its score comes from.
+- The move is refused just when a name that has a history is still another title, or is given to
+  two. `agree` only saves over a ledger once that check and the one for dropped titles have passed.
+
+Reading the `formerly` lines, and that a bad one changes nothing, are only tested.
 
 **Proved of the order in which each `turns` works:**
 - It only changes a ledger that it read after locking the folder, and only starts one afresh if it
