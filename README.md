@@ -132,24 +132,26 @@ can't join the line at all fails at once, with 125.
 - If the title that would be next goes idle while a sister is waiting and isn't held back, the turn
   stays in their division.
 
-The first two and the last of these need the names to be distinct. That's proved of all shares that
-`agree` accepts, and of every ledger that's read, since one that repeats a name is refused as
-damaged. All five are about one turn. That slot time comes out in the agreed proportions over hours
-is only tested.
+These rely on no two titles or divisions having the same name, which is proved of all shares that
+are agreed and every ledger that's read.
+
+They say who gets one turn, and not how soon. A free slot can stay empty for up to a second at every
+turn (see REVIEWS.md). That slot time comes out in the agreed proportions over hours is only tested.
 
 **Proved of the limits** (src/limits.stet and src/kept.stet):
-- The check on limits refuses just the four kinds above, and all shares that are agreed and every
-  ledger that's read have passed it.
-- The exports that began under the present limits leave room for all that's kept. That's so while
-  there are none, and each start and each end keeps it so, even while earlier exports run.
-- Once only those exports hold slots, a title that holds fewer than it keeps has a free slot and
-  isn't held back. It may still wait for others to start, if they rank ahead of it.
+- Limits are refused for just the four faults under "Caps and kept slots". No shares that are agreed
+  have one, and nor does any ledger that's read.
+- Exports that start under the present limits always leave room for all that's kept.
+- So once the exports from before those limits have ended, a title that holds fewer slots than it
+  keeps has a free slot and isn't held back. It may still wait for titles that rank ahead to start.
 
-Those steps are proved one at a time. Whole runs of starts, ends and new limits are only tested.
+Leaving room is proved for one start or end at a time. Whole runs of starts, ends and new limits are
+only tested.
 
 **Proved of the ledger's arithmetic:**
-- Each record charges a title exactly the time since the last record, for each of its exports whose
-  slot was found locked, and nothing for the others or for one that ran before a restart.
+- Each time that use is recorded, a title is charged exactly the time since the last record for each
+  of its exports whose slot is still locked. It pays nothing for others, or for one that ran before
+  a restart.
 - No second is charged twice: until the machine restarts, the recorded moment never goes back, and
   no record charges more time than the held slots had. Recent use never grows by more than that.
 - A slot is only offered if it wasn't found locked, and fewer than the agreed number were.
@@ -161,9 +163,11 @@ Those steps are proved one at a time. Whole runs of starts, ends and new limits 
 - A title that had no history, and has one former name, gets exactly that name's total and recent
   use, which is what its score comes from.
 - The move is refused just when a name that has a history is still another title, or is given to
-  two. `agree` only saves over a ledger once that check and the one for dropped titles have passed.
+  two. `agree` then leaves the ledger as it was.
 
-Reading the `formerly` lines, and that a bad one changes nothing, are only tested.
+Reading the `formerly` lines, and that a bad one changes nothing, are only tested. `agree` is proved
+to check for dropped titles before it saves, but that the check finds every title that still has
+exports is only tested.
 
 **Proved of the order in which each `turns` works:**
 - It only changes a ledger that it read after locking the folder, and only starts one afresh if it
@@ -175,13 +179,13 @@ Reading the `formerly` lines, and that a bad one changes nothing, are only teste
 - A waiter that's in the line never gives up because a write reports a full disk. Trying whether
   there's room again never locks the folder or saves over the ledger.
 - It saves an export's start before it locks the slot, so a killed export can't seem to be alive
-  again. When an export ends, it saves before it unlocks the slot, unless saving fails.
+  again. When it records an export's end, it saves before it unlocks the slot, unless saving fails.
 - Gathering a report never locks the folder or a slot, and nobody tries a waiter's lock before that
   waiter has it. So a suspended `status` or `why` can't keep an export from joining.
 
 These proofs stop at the system: they take its word for the time, the locks and the files' contents.
-They're about one process at a time, and say nothing of one that panics. They show when it saves,
-but that it saves the right ledger is only tested.
+They're about one process at a time, and say nothing of one that panics. They show when it saves.
+That what it saves has the charges and the moved histories above is only tested.
 
 **Checked at run time:** the ledger never lists two exports in a slot. That's checked whenever it's
 read, and whenever an export starts.
@@ -190,8 +194,9 @@ read, and whenever an export starts.
 - That the locks keep processes apart and show who's alive, even if an export unlocks or closes the
   one that it's lent. One that removes its byte lock too, with fcntl, and whose `turns` is then
   killed, can overlap the next export for the moment that it takes to die.
-- That the waiter that's next does ask for its slot soon, even behind a thousand that are held back,
-  and that a running export is recorded each second.
+- That every waiter is found, and is rightly judged to be awake, suspended or gone.
+- That the waiter that's next does ask for its slot, even behind a thousand that are held back.
+- That an export's use is recorded each second, and when it ends.
 - That every write reports a lack of room as a full disk, and that a waiter with no room is passed
   over, isn't charged, and runs just once when there's room.
 - That an export gets its arguments and its caller's descriptors unchanged.
