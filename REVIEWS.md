@@ -64,3 +64,82 @@ All of these were seen. Most follow from what README.md or NOTES.md says.
 - **An export that's stopped keeps its slot,** and is charged, even after SIGTERM to its `turns`.
 - **`3>/dev/null` is replaced by the slot's lock,** with a warning, so an export's `echo >&3` fails.
 - **Killing `stet-exec` frees the slot** while the export's child runs on.
+
+## 2027-01-08, a second review, at 5e2970b
+
+Tried on the built program: who gets turns over many half-lives; a real terminal, with Ctrl-Z,
+Ctrl-C, `kill %1`, pipelines and a hangup; what an export inherits, such as closed streams, ignored
+signals, variables and make's job pipe; replacing the program, and moving the folder, under a waiter;
+a quota that fills during an export, played as in test/quota.py; and up to 1000 slots, 1000 titles
+or 2000 exports at once. A restart was played by editing the ledger's boot and date and leaving old
+tickets, and it lost no total and charged nothing more. No real restart, real full disk or second
+user was tried.
+
+### Bugs
+
+**1. A title that has never had a slot can wait for as long as its sisters have exports, if its name
+sorts late and a round of turns takes many half-lives.**
+
+    printf 'slots 1\nhalf-life 1s\ndivision news 1\n' > s
+    printf 'title %s 1\n' daily gardens weekly >> s; turns agree f s
+    for i in $(seq 6); do for t in daily gardens weekly; do
+      turns run f $t sh -c "echo $t >> order; sleep 25" & sleep 0.05
+    done; done; wait; cat order
+
+Right: weekly gets the third turn, and a third of them all. The shares are equal, and it has used
+nothing. Use that only halves is still more than none, so rule 2 puts weekly first. And against
+rule 3, each further export that daily and gardens submit gets them another turn ahead of it.
+
+Seen: daily and gardens took all of the first 12 turns, and weekly only ran once they had none left.
+It doesn't need so short a half-life, or exports that are so long beside it. With one slot:
+
+| Half-life | Titles | Each share | Each export | Order |
+|-|-|-|-|-|
+| 1m | a to l | 100 | 150s | a to i, and then a and b again. j, k and l had no turn in the 27 minutes watched. |
+| 10s | 3, as above | 3333 | 130s | weekly had none of the first 6 turns. |
+| 1s | a to l | 1 | 3s | a to h five times over, until they had none left, before i to l had one. |
+| 1h | a to l | 1 | 3s | Right: all 12 had a turn in each round. |
+
+In the first of these, `status` gave c the next turn with a TOTAL of 150.0s, ahead of j, k and l with
+0.0s, and `why` told k that it was `behind c (a tie, settled by name)`. README.md does say that names
+break ties, but no owner would want a third of the share to get none of the slot.
+
+**2. A suspended waiter that's canceled starts its export, which can wipe out the last good output.**
+
+    printf 'slots 1\nhalf-life 1h\ndivision news 1\ntitle daily 1\ntitle weekly 1\n' > s
+    turns agree f s; echo 'last good export' > page
+    turns run f daily sleep 1 & sleep 0.3
+    turns run f weekly sh -c 'exec > page; sleep 5; echo new' & waiter=$!
+    sleep 0.3; kill -TSTP $waiter; sleep 1    # Ctrl-Z, and meanwhile the slot falls free
+    kill -TERM $waiter; kill -CONT $waiter    # what `kill %1` sends
+    sleep 0.5; cat page f/ledger.json
+
+Right: the export never starts, page is untouched and weekly has no account. NOTES.md says that
+SIGTERM and SIGHUP take a waiter out of the line, and they do if it isn't suspended (20 of 20).
+
+Seen: it takes the slot, starts the export, and only then passes the signal on. weekly was charged a
+few milliseconds in all 40 runs. How far the export gets is a race. page was emptied in only 1 of
+those 40, and in 2 of 23 others. But one batch of 48 like it, with SIGTERM or SIGHUP, changed the
+file 41 times, and in 6 of those a `cp` ran to its end and `turns` exited with 0. The same batch
+later changed it 4 times. In an interactive bash, Ctrl-Z and then `kill %1` emptied the file, and so
+did Ctrl-Z and then closing the terminal, each at the first try. Nothing says that the export ran.
+
+### For the owner to decide
+
+All of these were seen.
+
+- **A background pipeline that asks a question blocks a slot.** In `turns run … | asker &`, the
+  terminal stops the whole job, `turns` included. An export of 1s kept the only slot until the job
+  was killed, and was charged 12.6s. NOTES.md only warns of this for SIGSTOP.
+- **An export can be killed for the terminal without asking anything.** After `stty tostop`, a
+  foreground `turns run f daily echo hello` ends with 137. So does an export that sets a terminal
+  mode through its output, as `stty -echo <&1` does.
+- **A title that's out of quota exports for free.** With one slot, an export that ran for 8s while
+  its user couldn't save was charged nothing, though a waiter with room was there. It does warn.
+- **Many titles fill many slots slowly.** 1000 exports of 5s on 200 slots took 31s under one title,
+  and 61s under 100 titles, with fewer than half of the slots held. On 16 slots, 100 titles cost
+  under a tenth more. This may be the last review's first bug again.
+- **Losing a file in slots/ ends the waiters,** as a damaged ledger does, and `status` fails too.
+- **An export isn't started quite as a shell would start it.** A script with no `#!` line fails as
+  "the path or the operation is invalid". Under `nohup`, the export itself doesn't ignore SIGHUP,
+  though it does outlive the terminal. Variables that start with `STET_` are removed.
