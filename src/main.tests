@@ -1385,3 +1385,36 @@ test "in any order, two agreements and an export count a history once" {
     expect 126 <= charged_seconds("daily") < 150 and charged_seconds("Top 10") == 0
   })
 }
+
+// With a half-life of a second, scores soon fade to 0. The titles are sisters, or else each is
+// alone in a division of its own name.
+fn fading_shares(titles: [Str], share: Int, are_sisters: Bool) -> Text {
+  var text = "slots 1\nhalf-life 1s"
+  if are_sisters { text.add("\ndivision news 1") }
+  for title in titles {
+    if not are_sisters { text.add("\ndivision {title} {share}") }
+    text.add("\ntitle {title} {share}")
+  }
+
+  text
+}
+
+test "twelve equal titles all have a turn before any has a second" {
+  titles = "a b c d e f g h i j k l".words().list()
+  with_shares(fading_shares(titles, 1, are_sisters: true), () => {
+    Exec.register("export", Script { steps: [:sleep(3s)] })
+    expect_success(titles.flat_map(title => [submit(title, title), submit(title, title)]))
+    expect started().join("") == "abcdefghijkl".repeat(2)
+  })
+}
+
+test "a tie goes to one that has never had a slot, and then to the longest without one" {
+  titles: [Str] = ["daily", "gardens", "weekly", "zoo"]
+  with_shares(fading_shares(titles + ["fifth"], 10_000, are_sisters: each(true, false)), () => {
+    Exec.register("export", Script { steps: [:sleep(10s)] })
+    for title in ["weekly", "gardens", "daily"] { use_slot(title, 200ms) }
+    holder = submit("fifth")
+    expect_success(titles.map(title => submit(title, title)) + [holder])
+    expect started()[4..] == ["zoo", "weekly", "gardens", "daily"]
+  })
+}
