@@ -71,6 +71,37 @@ pub proof fn the_lowest_score_goes_first(
   }
 }
 
+spec fn has_had_a_slot(book: Ledger, title: Title) -> Bool {
+  book.account(title.name).total > 0 or limits.due_held(book.runs, title) > 0
+}
+
+spec fn is_newcomer(book: Ledger, title: Title) -> Bool {
+  book.account(title.name) == usage.Account {} and limits.due_held(book.runs, title) == 0
+}
+
+// A title that has had a slot doesn't get another while a sister that could start has never had
+// one.
+pub proof fn a_newcomer_goes_first(
+  book: Ledger,
+  held_count: Size,
+  waiting: [Ticket],
+  division: Division,
+  title: Title,
+  sister: Title,
+) {
+  require shares.has_distinct_names(book.agreement.divisions)
+  require book.agreement.divisions.has(division)
+  require division.titles.has(title) and division.titles.has(sister)
+  require has_had_a_slot(book, title) and is_newcomer(book, sister)
+  require is_waiting(sister.name, waiting) and may_start(book, held_count, division, sister)
+
+  claim if next_turn(book, held_count, waiting) is some(next) { next.title != title.name }
+
+  if next_turn(book, held_count, waiting) is some(next) and next.title == title.name {
+    the_lowest_score_goes_first(book, held_count, waiting, division, title)
+  }
+}
+
 // The order in which the tickets were found makes no difference.
 pub proof fn any_order_gives_the_same_turn(
   book: Ledger,

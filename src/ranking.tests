@@ -1,3 +1,4 @@
+import json
 import ./usage { Instant }
 
 const second = 1_000_000
@@ -62,6 +63,64 @@ test "the next turn matches a plain model" (
   waiting = queue.map(((magazine, arrived)) => ticket(magazine.name, arrived))
   expect next_turn(book, book.runs.size, waiting)
     == left.first().map(((magazine, arrived)) => ticket(magazine.name, arrived))
+}
+
+// A number picks one of the running exports, counting round. A restart may set the date back.
+type Event = start(Magazine) | finish(u8) | kill(u8) | pass(is_long: Bool) | restart(days: i8)
+
+// The diary has the last event at which each title or division was seen to hold a slot.
+test "whatever has happened, a tie goes to the longest without a slot" (events: List<Event>) {
+  var now = at(0), diary = Map<Text, Int>()
+  var book = Ledger.new(shares.parse(agreed.replace("1h", "1s")).agreement, now)
+  var running = List<(shares.Slot, Magazine)>()
+  for number, event in events {
+    match event {
+      :pass(is_long) => now.uptime += if is_long { 3600 * second } else { 1 }
+      :kill(pick) => if not running.is_empty() { _ = running.remove(Int(pick) % running.size) }
+      :restart(days) => {
+        now = Instant { boot: "boot {number}", uptime: 0, date: now.date + 24h * Int(days) }
+        running.clear()
+        book = json.decode_saved<Ledger>(json.encode(book))
+      }
+      :start(_) | :finish(_) => {}
+    }
+
+    held = running.map(run => run.0)
+    book.record(now, held)
+    if event is :start(magazine) and book.free_slot(held) is some(slot) {
+      book.start(slot, ticket(magazine.name, slot))
+      running.push((slot, magazine))
+    }
+
+    for (_, magazine) in running {
+      for name in [magazine.name, magazine.division] { diary[name] = number }
+    }
+
+    if event is :finish(pick) and not running.is_empty() {
+      (slot, magazine) = running.remove(Int(pick) % running.size)
+      book.finish(ticket(magazine.name, slot))
+    }
+
+    var loads = Map<Text, Int>(), last_held = copy diary
+    for magazine in Magazine.all {
+      holds = running.count(run => run.1 == magazine)
+      for name in [magazine.name, magazine.division] {
+        loads.get_or_insert(name, 0) += book.account(magazine.name).recent + holds * (second / 60)
+        if holds > 0 { last_held[name] = events.size }
+      }
+    }
+
+    var left = copy Magazine.all[..]
+    left.sort_by(one => (loads[one.name] / one.share, last_held.get(one.name) else -1, one.name))
+    left.sort_by(one => {
+      (loads[one.division] / one.division_share, last_held.get(one.division) else -1, one.division)
+    })
+
+    for place, first in left {
+      waiting = left[place..].map(one => ticket(one.name))
+      expect next_turn(book, running.size, waiting) == ticket(first.name)
+    }
+  }
 }
 
 // Keeps the slots full for four hours. Each title always has the given number of exports waiting,
