@@ -11,7 +11,8 @@
 1. No more exports start than there are slots, and no slot holds two.
 2. Everyone who reads the same files picks the same next export. Of the titles that aren't held
    back, it's from the division that has used least for its share, the title that has used least
-   for its share, and its oldest export. An export that has a kept slot goes by this ranking too.
+   for its share, and its oldest export. A tie goes to the one that has gone longer without a slot,
+   and only then by name. An export that has a kept slot goes by this ranking too.
 3. Submitting more exports never increases a title's share.
 4. An idle title's share goes to its own division first, as far as the limits let its sisters start.
 5. A running export is charged as it goes, and a killed one through its last recorded moment.
@@ -26,8 +27,9 @@
     keeps never waits for an export to end.
 13. No slot stays empty while the limits allow it to a waiter that's awake and has room on the disk.
 14. A title that's only renamed, with `formerly`, has the score that it would have had under its old
-    name.
+    name, and counts as having held a slot when that did.
 15. Shares that are refused change nobody's history.
+16. Of two sisters that could start, one that has never had a slot goes before one that has.
 
 ## Other rules
 - The people who share a folder trust each other. Anyone who may write it may agree new shares, or
@@ -50,6 +52,8 @@
 - If several limits hold an export back, `why` gives the first of: its title's cap, its division's
   cap, what's kept for its sisters under that cap, and all that's kept empty. For other exports, it
   leaves held-back titles out of those that are ahead.
+- A title has had a slot once its start is in the ledger, even if it's never charged. A killed export
+  held its slot until its last recorded moment. Two titles that hold slots now are level in a tie.
 - A title's history follows its name, even to another division, or if it's dropped and comes back,
   until a `formerly` line moves it. The old name then has none, so agreeing the same shares again
   adds nothing, and removing the line gives nothing back.

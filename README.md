@@ -50,8 +50,14 @@ For several users, first make a folder that their group can write, with `mkdir -
   one title from taking every slot that falls free at once.
 - A division's load is the sum of its titles' loads. A **score** is a load divided by the share.
 - The next slot goes to the waiting division with the lowest score, to its waiting title with the
-  lowest score, and to that title's oldest export. Names break ties between scores. A title that's
-  held back by the limits below doesn't count as waiting.
+  lowest score, and to that title's oldest export. A title that's held back by the limits below
+  doesn't count as waiting.
+- When scores tie, one that has never had a slot goes first, and then the one that has gone longest
+  without holding one. A division goes by the latest of its titles. Names settle what that leaves,
+  and `why` says what settled a tie that a waiter lost.
+
+When a title last held a slot is part of its history, and outlasts a restart. In a folder that an
+earlier `turns` last saved, all titles with a total above 0 count as having last held one together.
 
 Running exports are charged about once a second, and when they end. If `turns run` is killed, its
 whole export is killed, and is charged through the last moment that was recorded. That's done by a
@@ -101,9 +107,10 @@ A `formerly` line gives another name's history to the nearest `title` above it i
       formerly Top 10
 
 When the shares are agreed, that name's total and recent use are moved to the title and added to its
-own. From then on they count in its score and its division's, and fade as usual. It doesn't matter
-which division the name was in or when it was dropped, and one with no history adds nothing. The
-line can stay, since agreeing again adds nothing more. Removing it doesn't undo the move.
+own. From then on they count in its score and its division's, and fade as usual. In a tie, it goes
+by whichever of them held a slot last. It doesn't matter which division the name was in or when it
+was dropped, and one with no history adds nothing. The line can stay, since agreeing again adds
+nothing more. Removing it doesn't undo the move.
 
 The name is the rest of the line, and is matched exactly, so check `status` afterward for a slip.
 `turns run` only knows the present name, and the old one can't be dropped while it has exports.
@@ -123,8 +130,9 @@ can't join the line at all fails at once, with 125.
 
 **Proved of the ranking,** for any ledger and any waiters (src/fairness.stet):
 - The next turn goes to the lowest-scoring division and title that are waiting and aren't held back,
-  by the rules above, and to that title's oldest export. Someone gets it whenever an agreed title is
-  waiting and isn't held back.
+  with ties settled as above, and to that title's oldest export. Someone gets it whenever an agreed
+  title is waiting and isn't held back.
+- It never goes to a title that has had a slot while a sister that could start has no history.
 - It never goes to a title that's at its cap, or whose division is.
 - It's the same export in whatever order the waiters are found, and whether all of them are ranked,
   as in `status` and `why`, or only each title's oldest, as when a slot is taken.
@@ -154,11 +162,14 @@ only tested.
   a restart.
 - No second is charged twice: until the machine restarts, the recorded moment never goes back, and
   no record charges more time than the held slots had. Recent use never grows by more than that.
+- Each start and each record marks the titles that hold slots as later than all others, and leaves
+  the others as they were.
 - A slot is only offered if it wasn't found locked, and fewer than the agreed number were.
 
 **Proved of former names** (src/inheritance.stet):
 - Each title ends up with the total and recent use of its former names, once each, added to its own.
-  Those names are left with none, and every other name keeps what it had.
+  It last held a slot when the latest of them all did. Those names are left with no history, and
+  every other name keeps what it had.
 - No use is lost or counted twice: the sums over all names stay the same.
 - A title that had no history, and has one former name, gets exactly that name's total and recent
   use, which is what its score comes from.
@@ -185,7 +196,7 @@ exports is only tested.
 
 These proofs stop at the system: they take its word for the time, the locks and the files' contents.
 They're about one process at a time, and say nothing of one that panics. They show when it saves.
-That what it saves has the charges and the moved histories above is only tested.
+That what it saves has the charges, marks and moved histories above is only tested.
 
 **Checked at run time:** the ledger never lists two exports in a slot. That's checked whenever it's
 read, and whenever an export starts.

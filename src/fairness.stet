@@ -45,7 +45,8 @@ pub proof fn no_turn_is_beyond_a_cap(
 }
 
 // No waiting division has a lower score than the one whose turn it is, and no waiting sister has a
-// lower score than the title. Names break ties, and titles that are held back don't count.
+// lower score than the title. A tie goes to the longest without a slot, and then by name. Titles
+// that are held back don't count.
 pub proof fn the_lowest_score_goes_first(
   book: Ledger,
   held_count: Size,
@@ -59,20 +60,41 @@ pub proof fn the_lowest_score_goes_first(
 
   claim every rival in book.agreement.divisions {
     if is_asking(book, held_count, waiting, rival) {
-      (due_division_score(book, division), division.name)
-        <= (due_division_score(book, rival), rival.name)
+      (due_division_score(book, division), due_last_held_in(book, division), division.name)
+        <= (due_division_score(book, rival), due_last_held_in(book, rival), rival.name)
     }
   }
 
   claim every sister in division.titles {
     if is_waiting(sister.name, waiting) and may_start(book, held_count, division, sister) {
-      (due_title_score(book, title), title.name) <= (due_title_score(book, sister), sister.name)
+      (due_title_score(book, title), due_last_held(book, title), title.name)
+        <= (due_title_score(book, sister), due_last_held(book, sister), sister.name)
+    }
+  }
+
+  first = rank(standings(book, held_count), waiting)[0]
+  prove is_standing_of(first, book, held_count, division, title)
+  prove every sister in division.titles {
+    every other in standings(book, held_count) {
+      if is_standing_of(other, book, held_count, division, sister) {
+        other.division == first.division
+      }
+    }
+  }
+
+  prove every other in standings(book, held_count) {
+    if is_waiting(other.title.name, waiting)
+        and not other.is_held_back
+        and other.division == first.division {
+      (first.title.score, first.title.last_held, first.title.name)
+        <= (other.title.score, other.title.last_held, other.title.name)
     }
   }
 }
 
 spec fn has_had_a_slot(book: Ledger, title: Title) -> Bool {
-  book.account(title.name).total > 0 or limits.due_held(book.runs, title) > 0
+  account = book.account(title.name)
+  account.total > 0 or account.held_at > 0 or limits.due_held(book.runs, title) > 0
 }
 
 spec fn is_newcomer(book: Ledger, title: Title) -> Bool {
@@ -163,4 +185,21 @@ pub proof fn idle_share_stays_in_its_division(
 
   // The sister is an agreed title, so someone gets the turn.
   proof an_agreed_title_gets_the_turn(book, held_count, after)
+
+  earlier = rank(standings(book, held_count), before)[0]
+  later = rank(standings(book, held_count), after)[0]
+  prove earlier.division.name == division.name
+  prove earlier <= later
+  prove every one in standings(book, held_count) {
+    if one.division.name == division.name { one.division == earlier.division }
+  }
+
+  prove any one in standings(book, held_count) {
+    one.division.name == division.name
+      and is_waiting(one.title.name, after)
+      and not one.is_held_back
+  }
+
+  prove later.division <= earlier.division
+  prove later.division.name == division.name
 }

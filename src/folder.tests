@@ -192,16 +192,18 @@ test "a start that fails at its last step says why, and is never charged" with s
 
 test "after a long quiet time, status names the export that does go next" with scenarios {
   with_folder(shared => {
-    turn = take_slot(shared, "a")
-    _ = tasks.sleep(1s)
-    shared.end_turn(turn)
+    for (title, length) in [("a", 1s), ("b-c", 1ms)] {
+      turn = take_slot(shared, title)
+      _ = tasks.sleep(length)
+      shared.end_turn(turn)
+    }
 
-    // If its use were faded to now, "a" would tie with its sister and win by name.
+    // If its use were faded to now, "a" would tie with its sister and win.
     _ = tasks.sleep(1h)
-    _used = arrive(shared, "a")
-    unused = arrive(shared, "b-c")
-    expect shared.survey().status().contains("next: pid {unused.ticket.pid} (b-c)")
-    expect shared.take_turn(unused) is not none
+    _heavy = arrive(shared, "a")
+    light = arrive(shared, "b-c")
+    expect shared.survey().status().contains("next: pid {light.ticket.pid} (b-c)")
+    expect shared.take_turn(light) is not none
   })
 }
 

@@ -2,7 +2,7 @@
 part of ledger
 
 spec fn has_history(accounts: Map<Text, Account>, name: Text) -> Bool {
-  charged(accounts, name) > 0 or remembered(accounts, name) > 0
+  charged(accounts, name) > 0 or remembered(accounts, name) > 0 or last_seen(accounts, name) > 0
 }
 
 // The line asks for a history that another title has a right to, by its own name or by a line.
@@ -42,6 +42,20 @@ spec fn recent_of(
   entries.sum(past => if goes_to(former_names, past.key, title) { past.value.recent } else { 0 })
 }
 
+spec fn latest_of(
+  entries: [MapEntry<Text, Account>],
+  former_names: [FormerName],
+  title: Text,
+) -> Int {
+  past = entries.last() else return 0
+  earlier = latest_of(entries[..entries.size - 1], former_names, title)
+  if goes_to(former_names, past.key, title) {
+    max(earlier, past.value.last_held())
+  } else {
+    earlier
+  }
+}
+
 // The title has no history of its own, and its only former name is this one.
 spec fn is_only_renamed(book: Ledger, former_names: [FormerName], renamed: FormerName) -> Bool {
   not has_history(book.accounts, renamed.title)
@@ -61,6 +75,13 @@ pub fn Ledger.inherit(edit self, former_names: [FormerName]) {
       charged(@accounts, title) == total_of((old @accounts).entry_list(), former_names, title)
         and remembered(@accounts, title)
           == recent_of((old @accounts).entry_list(), former_names, title)
+    }
+  }
+
+  // It last held a slot when the latest of those did.
+  claim if succeeds {
+    every title: Text {
+      last_seen(@accounts, title) == latest_of((old @accounts).entry_list(), former_names, title)
     }
   }
 
@@ -92,9 +113,14 @@ pub fn Ledger.inherit(edit self, former_names: [FormerName]) {
       remembered(merged, title) == recent_of(entries[..at], former_names, title)
     }
 
+    invariant every title: Text {
+      last_seen(merged, title) == latest_of(entries[..at], former_names, title)
+    }
+
     edit account = merged.get_or_insert(heirs.get(past.key) else past.key, Account {})
     account.total += past.value.total
     account.recent += past.value.recent
+    account.held_at = max(account.held_at, past.value.held_at)
   }
 
   prove every renamed in former_names {
@@ -134,6 +160,7 @@ fn Ledger.heirs(self, former_names: [FormerName]) -> Map<Text, Text> {
       }
     }
 
+    prove has_history(@accounts, former.name) == (@account(former.name) != Account {})
     if former.name == former.title or @account(former.name) == Account {} { continue }
     line_number = former.line_number
     if @agreement.has_title(former.name) { fail BadShares { mistake: :still_a_title, line_number } }

@@ -115,6 +115,9 @@ type Lines = List<(Name, Name)> where it.size <= 5
 // The model is a diary with an owner for each second, so it can't count one twice.
 test "former names move each second to one title" (rounds: List<(Relaunch, u8)>) {
   var book = Ledger.new(agreed(1), at(0)), owners = List<Name>()
+
+  // These have an owner for each turn, since a turn that takes no time is history too.
+  var turns = List<Name>()
   for (relaunch, seconds) in rounds {
     titles = Set.of([relaunch.first] + relaunch.others).keys()
     lines = relaunch.lines.filter(line => titles.has(line.0))
@@ -125,11 +128,11 @@ test "former names move each second to one title" (rounds: List<(Relaunch, u8)>)
     }
 
     // A second may go to its owner, if that's still a title, and to any title that names its owner.
-    var moved = List<Name>(), is_contested = false
-    for owner in owners {
+    var moved = Map<Name, Name>(), is_contested = false
+    for owner in turns {
       claimants = titles.filter(title => title == owner or lines.has((title, owner)))
       if claimants.size > 1 { is_contested = true }
-      moved.push(claimants.first() else owner)
+      moved[owner] = claimants.first() else owner
     }
 
     proposal = shares.parse(text)
@@ -138,16 +141,26 @@ test "former names move each second to one title" (rounds: List<(Relaunch, u8)>)
       expect book.inherit(proposal.former_names) fails BadShares { .. }
     } else {
       book.inherit(proposal.former_names)
-      owners = moved
+      owners = owners.map(owner => moved[owner])
+      turns = turns.map(owner => moved[owner])
     }
 
     book.start(1, ticket(relaunch.first.name))
+    turns.push(relaunch.first)
     owners.grow_by(seconds % 4, relaunch.first)
     book.record(at(owners.size), [1])
     book.finish(ticket(relaunch.first.name))
 
     for name in Name.all {
       expect book.account(name.name).total == owners.count(owner => owner == name) * second
+
+      last_held = book.account(name.name).last_held()
+      expect (last_held == usage.never_held) == not turns.has(name)
+      for other in Name.all {
+        expect (last_held < book.account(other.name).last_held())
+          == ((turns.find_last_where(owner => owner == name) else -1)
+            < (turns.find_last_where(owner => owner == other) else -1))
+      }
 
       var recent = 0.0
       for began, owner in owners {

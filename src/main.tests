@@ -1356,7 +1356,7 @@ test "a title can't be renamed while it has exports, but can take over another" 
       stderr: "turns: \"{title}\" can't be dropped while it has exports\n",
     }
 
-    expect saved().accounts.keys() == ["gardens"]
+    expect saved().accounts.keys() == ["gardens", "daily"] and saved().account("daily").total == 0
 
     // Daily has been charged nothing yet, but it has run.
     expect agree_on(shares_with(1, weekly: "formerly daily")).stderr.contains("still a title")
@@ -1416,5 +1416,43 @@ test "a tie goes to one that has never had a slot, and then to the longest witho
     holder = submit("fifth")
     expect_success(titles.map(title => submit(title, title)) + [holder])
     expect started()[4..] == ["zoo", "weekly", "gardens", "daily"]
+  })
+}
+
+// Submits an export for each title while daily holds the slot, and returns the last one's reasons.
+fn reasons_behind(titles: [Str]) -> Text {
+  _holder = submit("daily")
+  for title in titles[..titles.size - 1] { _ = submit(title) }
+  last = start_command("run --why f {titles[titles.size - 1]} export")
+  wait(1s)
+  last.stderr()
+}
+
+test "why says what settled a tie, and that outlasts a restart and a rename" {
+  are_sisters = each(true, false)
+  text = fading_shares(["daily", "gardens", "weekly", "zoo"], 1, are_sisters)
+  with_shares(text, () => {
+    for title in ["weekly", "gardens"] { use_slot(title, 200ms) }
+    wait(1m)
+    write_file(boot_file, "second")
+    scenarios.move_clock(-24h)
+    expect agree_on(renamed(text, "gardens", "annual")) == CommandResult {}
+    expect reasons_behind(["weekly", "zoo", "annual"]).contains(
+      "behind zoo (a tie, settled by its never having had a slot), "
+        + "weekly (a tie, settled by its having gone longer without a slot)\n"
+    )
+  })
+}
+
+test "in an earlier version's folder, the titles that were charged last held a slot together" {
+  with_old_history(() => {
+    Exec.register("export", Script { steps: [:sleep(1h)] })
+    text = fading_shares(["daily", "gardens", "kitchens", "weekly", "zoo"], 1, true)
+    expect agree_on(text) == CommandResult {}
+    use_slot("gardens", 200ms)
+    wait(1m)
+    expect reasons_behind(["gardens", "kitchens", "zoo", "weekly"]).contains(
+      "behind zoo (a tie, settled by its never having had a slot), kitchens (a tie, settled by name)\n"
+    )
   })
 }

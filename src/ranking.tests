@@ -55,10 +55,21 @@ test "the next turn matches a plain model" (
     loads.get_or_insert(magazine.division, 0) += load
   }
 
+  var last_held = Map<Text, Int>()
+  var holders = history.map(past => past.0)
+  if running is some(magazine) { holders.push(magazine) }
+  for turn, magazine in holders {
+    for name in [magazine.name, magazine.division] { last_held[name] = turn }
+  }
+
   var left = copy queue
   left.sort_by(((_, arrived)) => arrived)
-  left.sort_by(((one, _)) => (loads[one.name] / one.share, one.name))
-  left.sort_by(((one, _)) => (loads[one.division] / one.division_share, one.division))
+  left.sort_by(
+    ((one, _)) => (loads[one.name] / one.share, last_held.get(one.name) else -1, one.name)
+  )
+  left.sort_by(((one, _)) => {
+    (loads[one.division] / one.division_share, last_held.get(one.division) else -1, one.division)
+  })
 
   waiting = queue.map(((magazine, arrived)) => ticket(magazine.name, arrived))
   expect next_turn(book, book.runs.size, waiting)
@@ -182,7 +193,7 @@ test "slots that are free together are spread among titles" {
 }
 
 test "a heavy morning is forgiven by the next day" {
-  var book = after_running([(:gardens, 255)])
+  var book = after_running([(:gardens, 255), (:kitchens, 1)])
   waiting = [ticket("gardens"), ticket("kitchens")]
   expect next_turn(book, book.runs.size, waiting) == ticket("kitchens")
   book.record(at(30 * 3600), [])

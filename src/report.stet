@@ -3,7 +3,7 @@ import time
 import unicode
 import ./ledger { Ledger, Ticket }
 import ./limits
-import ./ranking
+import ./ranking { Rank }
 import ./shares
 import ./usage { Instant }
 
@@ -61,7 +61,7 @@ pub fn Survey.status(self) -> Text {
       row = ["  {title.name}", "{title.share}"]
       row.append(@usage_cells([title]))
       row.push(score(ranking.title_load(@book, title) / title.share))
-      if ranked.find_where(one => one.title == title.name) is some(index) {
+      if ranked.find_where(one => one.title.name == title.name) is some(index) {
         row.push("{index + 1}")
       } else if @awake.any(ticket => ticket.title == title.name) {
         row.push("held")
@@ -140,25 +140,25 @@ fn Survey.explain_wait(self, ticket: Ticket) -> Text {
   }
 
   ranked = ranking.rank(ranking.standings(@book, @held_count), @awake)
-  own = ranked.first_where(one => one.title == title.name) else panic("its title is waiting")
+  own = ranked.first_where(one => one.title.name == title.name) else panic("its title is waiting")
   next = ranking.next_turn(@book, @held_count, @awake) else panic("this export is waiting")
 
-  var divisions_ahead = List<(Text, Int)>(), titles_ahead = List<(Text, Int)>()
+  var divisions_ahead = List<Rank>(), titles_ahead = List<Rank>()
   for other in ranked.filter(other => other < own) {
     if other.division == own.division {
-      titles_ahead.push((other.title, other.title_score))
+      titles_ahead.push(other.title)
     } else {
-      divisions_ahead.push_unique((other.division, other.division_score))
+      divisions_ahead.push_unique(other.division)
     }
   }
 
   """
     {waited}, and {if next == ticket { "it" } else { label(next) }} is next.
     slots: {@slots_text()}
-    division: {division.name} scores {score(own.division_score)} = {@working(division.titles, division.share)}
-      {position(divisions_ahead, own.division_score, "the divisions that are waiting")}
-    title: {title.name} scores {score(own.title_score)} = {@working([title], title.share)}
-      {position(titles_ahead, own.title_score, "the titles that are waiting in {division.name}")}
+    division: {division.name} scores {score(own.division.score)} = {@working(division.titles, division.share)}
+      {position(divisions_ahead, own.division, "the divisions that are waiting")}
+    title: {title.name} scores {score(own.title.score)} = {@working([title], title.share)}
+      {position(titles_ahead, own.title, "the titles that are waiting in {division.name}")}
     {line}
 
     """
@@ -187,11 +187,16 @@ fn Survey.working(self, titles: [shares.Title], share: Int) -> Text {
   "({recent} recent use + {running} running x {seconds(ranking.advance(@book))}) / share {share}"
 }
 
-fn position(ahead: [(Text, Int)], own_score: Int, rivals: Str) -> Text {
+fn position(ahead: [Rank], own: Rank, rivals: Str) -> Text {
   if ahead.is_empty() { return "first among {rivals}" }
-  listed = ahead.map(((name, rival_score)) => {
-    "{name} ({if rival_score == own_score { "a tie, settled by name" } else { score(rival_score) }})"
-  })
-
+  listed = ahead.map(rival => "{rival.name} ({lead(rival, own)})")
   "behind {listed.join(", ")}"
+}
+
+// Says what puts the rival ahead.
+fn lead(rival: Rank, own: Rank) -> Text {
+  if rival.score != own.score { return score(rival.score) }
+  if rival.last_held == own.last_held { return "a tie, settled by name" }
+  if rival.last_held == usage.never_held { return "a tie, settled by its never having had a slot" }
+  "a tie, settled by its having gone longer without a slot"
 }

@@ -37,18 +37,18 @@ pub fn SharedFolder.prospect(self, title: Str, previous: Prospect? = none) -> Pr
   rivals = limits.rivals(view.book.runs, view.book.agreement, view.held.size, division, own)
   var ahead = Set<Text>(), divisions_ahead = Set<Text>(), sisters_ahead = 0
   for standing in ranking.standings(view.book, view.held.size).sorted() {
-    if standing.title == title { break }
-    if not waiting.has(standing.title) { continue }
-    if not standing.is_held_back { ahead.add(standing.title) }
+    if standing.title.name == title { break }
+    if not waiting.has(standing.title.name) { continue }
+    if not standing.is_held_back { ahead.add(standing.title.name) }
 
     // Who's held back changes with each start and end, so being held back now isn't what counts.
-    if not rivals.has(standing.title) { continue }
+    if not rivals.has(standing.title.name) { continue }
 
     // One turn can send another division to the back, with all of its titles.
-    if standing.division == division.name {
+    if standing.division.name == division.name {
       sisters_ahead += 1
     } else {
-      divisions_ahead.add(standing.division)
+      divisions_ahead.add(standing.division.name)
     }
   }
 

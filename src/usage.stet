@@ -8,11 +8,22 @@ pub type Micros = Int where it >= 0
 // date only says how long the machine was off.
 pub data Instant { boot: Text, uptime: Micros, date: Moment }
 
+// Puts the moments at which slots were held in order. It's a count and not a time, so a restart or
+// a wrong date can't upset it.
+pub type Tick = Int where it >= 0
+
+pub const never_held: Tick = 0
+
 // `total` is all the slot time that a title has been charged, and `recent` is what hasn't faded.
-pub data Account { total: Micros = 0, recent: Micros = 0 }
+pub data Account { total: Micros = 0, recent: Micros = 0, held_at: Tick = never_held }
 
 pub Instant is Json
 pub Account is Json
+
+// Earlier versions saved no `held_at`, so all the titles that they charged share the first tick.
+pub fn Account.last_held(self) -> Tick {
+  if @total > 0 { max(@held_at, 1) } else { @held_at }
+}
 
 pub fn Instant.since(self, earlier: Instant) -> Micros {
   if @boot == earlier.boot { return max(@uptime - earlier.uptime, 0) }
