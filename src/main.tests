@@ -1456,3 +1456,31 @@ test "in an earlier version's folder, the titles that were charged last held a s
     )
   })
 }
+
+// Being paused is like SIGSTOP. Only once `status` shows the export in a slot is it too late.
+test "a waiter that's canceled while it's stopped, at any point, starts nothing and pays nothing" {
+  set_time_limit(120s)
+  with_slots(1, () => {
+    holder = submit("daily", "holder")
+    waiter = submit("weekly", "canceled")
+    holder.signal(:kill)
+
+    operation = each(1..=100)
+    (_, was_in_line) = sim.pause_at_file_operation(
+      operation,
+      4s,
+      () => wait(5s),
+      _ => {
+        is_in_line = not run_command("status f").stdout.contains("slot 1: ")
+        waiter.signal(:term)
+        is_in_line
+      },
+    )
+
+    if operation == 100 { expect was_in_line != true }
+    if was_in_line != true { return }
+    expect waiter.wait_for_exit(1s) == 143 and started() == ["holder"]
+    expect not saved().accounts.has("weekly") and names_in("f/waiting") == []
+    expect run_command("run f gardens export") == CommandResult {}
+  })
+}

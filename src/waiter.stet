@@ -5,6 +5,7 @@ import unix { Process, ProcessControl, SignalKind }
 import ./byte_lock
 import ./folder { Place, Prospect, SharedFolder, Turn }
 import ./ledger { Ticket }
+import ./slot_lock
 
 // How often the waiter that's next looks for a slot. The further back a waiter is, the less often
 // it looks, and behind the front of its title's line it looks only at that line.
@@ -37,6 +38,13 @@ fn wait_in_line(
 ) -> Outcome {
   // No lack of room makes it give up, unless the system says that of a mere lock.
   claim if fails io.Error { reason: :full, .. } { byte_lock.set failed _ }
+
+  // It only has a turn if it found no signal left to read after it locked the slot, and none that
+  // it read canceled it. So a signal that came while it was stopped can't be missed.
+  claim if succeeds and result is :turn(_) {
+    (after slot_lock.acquire returned _ { sockets.SignalQueue.next returned none })
+      and not sockets.SignalQueue.next returned some(:term | :int | :hup | :quit)
+  }
 
   var owes_explanation = explains, has_warned = false, previous: Prospect? = none
   loop {
