@@ -30,6 +30,7 @@
     name, and counts as having held a slot when that did.
 15. Shares that are refused change nobody's history.
 16. Of two sisters that could start, one that has never had a slot goes before one that has.
+17. A waiter that's canceled while it's suspended never starts its export, and pays nothing.
 
 ## Other rules
 - The people who share a folder trust each other. Anyone who may write it may agree new shares, or
@@ -52,8 +53,9 @@
 - If several limits hold an export back, `why` gives the first of: its title's cap, its division's
   cap, what's kept for its sisters under that cap, and all that's kept empty. For other exports, it
   leaves held-back titles out of those that are ahead.
-- A title has had a slot once its start is in the ledger, even if it's never charged. A killed export
-  held its slot until its last recorded moment. Two titles that hold slots now are level in a tie.
+- A title has had a slot once its start is in the ledger, even if it's never charged. A waiter that
+  backs out at the last moment takes its start off again, unless it can't save. A killed export held
+  its slot until its last recorded moment. Two titles that hold slots now are level in a tie.
 - A title's history follows its name, even to another division, or if it's dropped and comes back,
   until a `formerly` line moves it. The old name then has none, so agreeing the same shares again
   adds nothing, and removing the line gives nothing back.
@@ -74,8 +76,7 @@
 - Waiters rank by the use that was last recorded, so while any is waiting, `status` and `why` show
   that. With nothing waiting or running, `status` fades it to the present.
 - Setting the date changes no charge. Use also fades while the machine is off, going by the date.
-- SIGINT, SIGTERM, SIGHUP and SIGQUIT take a waiter out of the line. Once its export runs, they're
-  passed on to it, and it keeps its slot until it ends. Under `nohup`, SIGHUP is ignored.
+- An export that's passed a signal keeps its slot until it ends.
 - Ctrl-Z suspends a waiter, which is passed over and keeps its place. So is any waiter that has been
   silent for 5 seconds. Ctrl-Z doesn't suspend an export that holds a slot.
 - Ctrl-Z takes up to half a second if the folder is busy, and a SIGCONT just before or after it

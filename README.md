@@ -64,6 +64,17 @@ whole export is killed, and is charged through the last moment that was recorded
 helper process called `stet-exec`, so don't kill that. Exports aren't confined, so the processes
 that one had started would then run on after its slot was freed.
 
+## Canceling
+
+SIGINT, SIGTERM, SIGHUP and SIGQUIT take a waiter out of the line. It starts nothing, pays nothing
+and ends by that signal. If it's stopped, by Ctrl-Z or SIGSTOP, that happens when it's continued, as
+`kill %1` does. Under `nohup`, SIGHUP is ignored.
+
+A waiter checks for signals a last time just after it has locked its slot. **From then on, canceling
+comes too late,** even in the instant before the command starts, and even if SIGSTOP holds it there.
+The export starts, is passed the signal and is charged. By then `status` shows it in a slot, so a
+stopped waiter that `status` doesn't show there can always be canceled.
+
 ## Caps and kept slots
 
 Shares only decide who gets a slot once it's free. Two more lines set limits on the nearest
@@ -187,6 +198,8 @@ exports is only tested.
 - It only takes a slot for the export that's next, among the waiters that it found awake and not
   short of room after locking the folder. Once that export asks, it's only refused if no slot is
   free, a lock is busy or a file operation fails.
+- A waiter only keeps a slot if it read all its signals after locking it, and no signal that it ever
+  read canceled it. That it otherwise gives the slot back uncharged is only tested.
 - A waiter that's in the line never gives up because a write reports a full disk. Trying whether
   there's room again never locks the folder or saves over the ledger.
 - It saves an export's start before it locks the slot, so a killed export can't seem to be alive

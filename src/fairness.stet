@@ -136,7 +136,7 @@ pub proof fn any_order_gives_the_same_turn(
   claim next_turn(book, held_count, listed) == next_turn(book, held_count, relisted)
 }
 
-// `take_turn` ranks each title's oldest waiter alone, and `status` and `why` rank them all.
+// `reserve_slot` ranks each title's oldest waiter alone, and `status` and `why` rank them all.
 pub proof fn the_fronts_give_the_same_turn(
   book: Ledger,
   held_count: Size,

@@ -25,6 +25,8 @@ fn arrive(shared: SharedFolder, title: Str) -> Place {
   shared.join(title)
 }
 
+fn SharedFolder.take_turn(self, place: Place) -> Turn? { @accept(try @reserve_slot(place)) }
+
 test "a ticket's name reads back" (ticket: Ticket) {
   expect parse_ticket(ticket_file(Ticket { ..ticket, pid: 7 }).trim_prefix("waiting/"))
     == Ticket { ..ticket, pid: 7 }
@@ -169,6 +171,18 @@ test "a start clears away its own ticket, and the dead ones that it passed" with
     later = arrive(shared, "a")
     expect shared.take_turn(next) is not none
     expect shared.tickets() == [later.ticket]
+  })
+}
+
+test "a turn that's declined leaves no trace, and the waiter keeps its place" with scenarios {
+  with_folder(shared => {
+    place = arrive(shared, "a")
+    _later = arrive(shared, "a")
+    offer = shared.reserve_slot(place) else panic("it's next")
+    _ = tasks.sleep(2s)
+    shared.decline(offer)
+    expect shared.read_ledger().runs.is_empty() and shared.read_ledger().accounts.is_empty()
+    expect shared.look().held.is_empty() and shared.take_turn(place) is not none
   })
 }
 

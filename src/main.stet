@@ -47,8 +47,8 @@ claim before SharedFolder.commit(_, _, view, _) {
 claim never uses io.Folder.save except [SharedFolder.agree]
 claim never uses durable.save except [SharedFolder.commit, SharedFolder.has_room_to_save]
 claim never uses file_changes.with_uncommitted_file_in except [durable.save]
-claim never uses slot_lock.acquire except [SharedFolder.take_turn]
-claim never uses Ledger.start except [SharedFolder.take_turn]
+claim never uses slot_lock.acquire except [SharedFolder.reserve_slot]
+claim never uses Ledger.start except [SharedFolder.reserve_slot]
 claim never uses exec.start except [export.run]
 
 // `run` exits as its export does, so its own failures have the codes that env and timeout use.

@@ -394,8 +394,8 @@ test "status shows use, scores and turns" {
       half-life: 1h0m0s
 
       NAME       SHARE  RUNNING  WAITING  TOTAL  RECENT    SCORE  TURN
-      news           3        1        2   6.1s    6.1s  22.034s
-        daily        2        1        1   6.1s    6.1s  33.051s     3
+      news           3        1        2   6.1s    6.1s  22.035s
+        daily        2        1        1   6.1s    6.1s  33.052s     3
         weekly       1        0        1   0.0s    0.0s   0.000s     2
       home           1        0        1   0.0s    0.0s   0.000s
         gardens      1        0        1   0.0s    0.0s   0.000s     1
@@ -434,9 +434,9 @@ test "why gives the sums behind a waiter's place" {
     expect ask_why(4) == """
       pid 4000004 (daily) has waited 2.3s, and pid 4000006 (gardens) is next.
       slots: 1 of 1 held
-      division: news scores 20.679s = (2.038s recent use + 1 running x 60.0s) / share 3
+      division: news scores 20.680s = (2.040s recent use + 1 running x 60.0s) / share 3
         behind home (0.000s)
-      title: daily scores 31.019s = (2.038s recent use + 1 running x 60.0s) / share 2
+      title: daily scores 31.020s = (2.040s recent use + 1 running x 60.0s) / share 2
         behind weekly (0.000s)
       line: 1 earlier export of daily waiting
 

@@ -15,12 +15,16 @@ LastRecord is json.Json
 // The right to run one export.
 pub type Turn { ticket: Ticket, pub readonly lock: SlotLock }
 
+// A turn that can still be given back for nothing. The folder is still locked, so nobody has
+// charged it, and `view` is from before its start.
+pub type Offer { turn: Turn, folder_lock: io.Lock, view: View }
+
 // `turns_ahead` is the fewest turns that can come first, going by the present ranking. It may count
 // a title whose waiters have all died. For `watchers`, see `limits.watchers`.
 pub data Prospect { turns_ahead: Size, watchers: Int, may_be_next: Bool, recorded: Instant }
 
-// A cheap look with no lock, so that only the waiter that's next goes on to `take_turn`. Fails if
-// the title is no longer agreed.
+// A cheap look with no lock, so that only the waiter that's next goes on to `reserve_slot`. Fails
+// if the title is no longer agreed.
 pub fn SharedFolder.prospect(self, title: Str, previous: Prospect? = none) -> Prospect {
   view = @look()
   view.check_title(title)
@@ -65,7 +69,7 @@ fn View.holds_back(self, name: Str) -> Bool {
 }
 
 // Takes a slot if one is free and this export is next.
-pub fn SharedFolder.take_turn(self, place: Place) -> Turn? {
+pub fn SharedFolder.reserve_slot(self, place: Place) -> Offer? {
   // Only the export that's next gets a slot, going by a line that was read under the lock.
   claim before Ledger.start(_, slot, ticket) {
     ticket == place.ticket
@@ -83,8 +87,8 @@ pub fn SharedFolder.take_turn(self, place: Place) -> Turn? {
       and any Ledger.start(_, slot, _) returned _ { name == slot_file(slot) }
   }
 
-  claim if succeeds and result is some(turn) {
-    turn.ticket == place.ticket and slot_lock.acquire returned some(_)
+  claim if succeeds and result is some(offer) {
+    offer.turn.ticket == place.ticket and slot_lock.acquire returned some(_)
   }
 
   // The export that's next is only refused if there's no free slot or a lock was busy.
@@ -108,8 +112,20 @@ pub fn SharedFolder.take_turn(self, place: Place) -> Turn? {
   // allow(slow-guard): there's one run for each of a few slots
   @commit(lock, view, (edit book) => book.start(slot, place.ticket))
   held = try slot_lock.acquire(@top, slot_file(slot), short_wait)
-  for ticket in line.gone + [place.ticket] { @clear_away(ticket) }
-  Turn { ticket: place.ticket, lock: held }
+  for ticket in line.gone { @clear_away(ticket) }
+  Offer { turn: Turn { ticket: place.ticket, lock: held }, folder_lock: lock, view }
+}
+
+pub fn SharedFolder.accept(self, take offer: Offer) -> Turn {
+  @clear_away(offer.turn.ticket)
+  take offer.turn
+}
+
+// The waiter keeps its place. If its start can't be taken off the ledger, that counts as an export
+// that was killed at once.
+pub fn SharedFolder.decline(self, take offer: Offer) {
+  @commit(offer.folder_lock, offer.view, (edit _book) => {}) catch _ {}
+  _ = take offer.turn
 }
 
 pub fn View.check_title(self, title: Str) {

@@ -29,6 +29,10 @@ pub fn wait_for_turn(
   wait_in_line(shared, place, Ahead { tickets }, explains, signals)
 }
 
+spec fn was_canceled() -> Bool {
+  sockets.SignalQueue.next returned some(:term | :int | :hup | :quit)
+}
+
 fn wait_in_line(
   shared: SharedFolder,
   take place: Place,
@@ -43,12 +47,28 @@ fn wait_in_line(
   // it read canceled it. So a signal that came while it was stopped can't be missed.
   claim if succeeds and result is :turn(_) {
     (after slot_lock.acquire returned _ { sockets.SignalQueue.next returned none })
-      and not sockets.SignalQueue.next returned some(:term | :int | :hup | :quit)
+      and not was_canceled()
   }
 
   var owes_explanation = explains, has_warned = false, previous: Prospect? = none
+  var requests = Requests {}, pause = 0s
   loop {
-    var pause = folder.stamp_interval
+    invariant if was_canceled() { requests.cancel is not none }
+
+    requests.read(signals, replace(edit pause, 0s))
+    if requests.cancel is some(signal) {
+      shared.clear_away(place.ticket)
+      return :interrupted(signal)
+    }
+
+    is_suspended = requests.suspends()
+    requests = Requests { explain: requests.explain }
+    if is_suspended {
+      suspend(edit place)
+      continue
+    }
+
+    pause = folder.stamp_interval
     {
       shared.keep_place(edit place)
       if place.has_room {
@@ -56,7 +76,18 @@ fn wait_in_line(
           count
         } else {
           prospect = shared.prospect(place.ticket.title, previous)
-          if prospect.may_be_next and shared.take_turn(place) is some(turn) { return :turn(turn) }
+          if prospect.may_be_next and take shared.reserve_slot(place) is some(offer) {
+            // It may have been stopped and canceled at any point on the way here.
+            requests.read(signals, 0s)
+            if requests.cancel is none and not requests.suspends() {
+              turn = shared.accept(offer)
+              if requests.explain { shared.explain_self() }
+              return :turn(turn)
+            }
+
+            shared.decline(offer)
+          }
+
           previous = copy prospect
           (prospect.turns_ahead + 1) * max(prospect.watchers.ceil_div(max_quick_watchers), 1)
         }
@@ -71,23 +102,37 @@ fn wait_in_line(
       Log.line("turns: the disk is full, so the export is still waiting")
     }
 
-    if replace(edit owes_explanation, false) { shared.explain_self() }
+    if owes_explanation or requests.explain { shared.explain_self() }
+    owes_explanation = false
+    requests.explain = false
+  }
+}
 
-    var was_suspended = false, was_continued = false
-    while signals.next(wait: replace(edit pause, 0s)) is some(signal) {
-      match signal {
-        :usr1 => shared.explain_self()
-        :tstp => was_suspended = true
-        :cont => was_continued = true
-        else => {
-          shared.clear_away(place.ticket)
-          return :interrupted(signal)
-        }
-      }
+// What the signals that have been read ask of a waiter.
+type Requests {
+  cancel: SignalKind? = none,
+  suspend: Bool = false,
+  resume: Bool = false,
+  explain: Bool = false,
+}
+
+// The queue drops repeats, so it can't say which came last. A Ctrl-Z can be typed again.
+fn Requests.suspends(self) -> Bool { @suspend and not @resume }
+
+// Reads all the signals that have come. Unless something is already asked for, it waits for one.
+fn Requests.read(edit self, signals: sockets.SignalQueue, wait: Duration) {
+  claim sockets.SignalQueue.next returned none
+  claim if was_canceled() or old @cancel is not none { @cancel is not none }
+
+  while signals.next(wait: if self == Requests {} { wait } else { 0s }) is some(signal) {
+    invariant if was_canceled() or old @cancel is not none { @cancel is not none }
+
+    match signal {
+      :usr1 => @explain = true
+      :tstp => @suspend = true
+      :cont => @resume = true
+      else => @cancel = @cancel else signal
     }
-
-    // The queue drops repeats, so it can't say which came last. A Ctrl-Z can be typed again.
-    if was_suspended and not was_continued { suspend(edit place) }
   }
 }
 

@@ -167,7 +167,7 @@ pub fn SharedFolder.survey(self) -> report.Survey {
   claim never uses io.File.lock except [SharedFolder.presence]
   claim io.Folder.lock never called and slot_lock.acquire never called
 
-  // If anyone is waiting, a report ranks by the very ledger that `take_turn` would.
+  // If anyone is waiting, a report ranks by the very ledger that `reserve_slot` would.
   claim if succeeds and not result.awake.is_empty() {
     last SharedFolder.look returned seen and identical(result.book, seen.book)
   }

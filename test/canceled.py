@@ -1,5 +1,6 @@
 #!/usr/bin/env python3
 """A waiter is suspended, the slot falls free, and then the waiter is canceled, as by `kill %1`."""
+import fcntl
 import os
 import resource
 import signal
@@ -13,6 +14,10 @@ with open("page", "w") as page:
     page.write("last good page")
 
 
+def is_stopped(waiter):
+    return read(f"/proc/{waiter.pid}/stat").rpartition(") ")[2].startswith("T")
+
+
 def cancel(stop, sent, script, on_hangup=signal.SIG_DFL):
     holder = submit("daily", "sleep 100")
     until(lambda: ledger()["runs"] and waiting_count() == 0)
@@ -20,7 +25,7 @@ def cancel(stop, sent, script, on_hangup=signal.SIG_DFL):
     until(lambda: waiting_count() == 1)
     time.sleep(0.1)
     waiter.send_signal(stop)
-    until(lambda: read(f"/proc/{waiter.pid}/stat").rpartition(") ")[2].startswith("T"))
+    until(lambda: is_stopped(waiter))
     holder.terminate()
     holder.wait(30)
     time.sleep(0.1)
@@ -34,6 +39,21 @@ for stop in [signal.SIGTSTP, signal.SIGSTOP]:
         assert cancel(stop, sent, "exec > page; sleep 5") == -sent, (stop, sent)
         assert "weekly" not in ledger()["accounts"], (stop, sent, ledger())
         assert read("page") == "last good page" and waiting_count() == 0, (stop, sent)
+
+# It's suspended when it has already seen the free slot, and is waiting for the folder.
+folder = os.open("f", os.O_RDONLY)
+for stop in [signal.SIGTSTP, signal.SIGSTOP] * 3:
+    fcntl.flock(folder, fcntl.LOCK_EX)
+    waiter = submit("weekly", "exec > page; sleep 5")
+    until(lambda: waiting_count() == 1)
+    time.sleep(0.1)
+    waiter.send_signal(stop)
+    fcntl.flock(folder, fcntl.LOCK_UN)
+    until(lambda: is_stopped(waiter))
+    waiter.terminate()
+    waiter.send_signal(signal.SIGCONT)
+    assert waiter.wait(30) == -signal.SIGTERM and "weekly" not in ledger()["accounts"], stop
+    assert read("page") == "last good page" and waiting_count() == 0, stop
 
 # Under nohup, it goes on to run.
 assert cancel(signal.SIGTSTP, signal.SIGHUP, "touch ran", on_hangup=signal.SIG_IGN) == 0
