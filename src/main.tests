@@ -1484,3 +1484,50 @@ test "a waiter that's canceled while it's stopped, at any point, starts nothing 
     expect run_command("run f gardens export") == CommandResult {}
   })
 }
+
+// pages and its forty rivals, which are its sisters or else each in a division of its own.
+fn with_rivals(are_sisters: Bool, scene: fn([Text])) {
+  rivals = List.filled_by(40, number => "t{number + 1}")
+  text = fading_shares(rivals.map(title => title[..]) + ["pages"], 1, are_sisters)
+  with_shares(text.replace("half-life 1s", "half-life 1h"), () => scene(rivals))
+}
+
+// Gives each of these titles 30 seconds of recent use.
+fn give_history(titles: [Text]) {
+  listed = titles.map(title => `"` + title + `":{"total":30000000,"recent":30000000}`).join(",")
+  before = read_file("f/ledger.json") else panic("shares have been agreed")
+  write_file("f/ledger.json", before.replace(`"accounts":{}`, `"accounts":{` + listed + "}"))
+}
+
+// Submits forty exports of 0.1s for pages, and ends the holder. Alone, they take about 5s.
+fn expect_prompt_pages(holder: HostProcess) {
+  Exec.register("short", Script { steps: [:sleep(100ms)] })
+  pages = List.filled_by(40, _ => start_command("run f pages short pages"))
+  wait(1s)
+  end(holder)
+  began = Clock.monotonic()
+  expect_success(pages)
+  expect Clock.monotonic() - began < 7500ms
+  expect started()[1..=40].all(label => label == "pages")
+}
+
+test "short exports follow each other at once, while forty rivals wait behind them" {
+  with_rivals(are_sisters: each(true, false), rivals => {
+    give_history(rivals)
+    holder = submit("pages")
+    for title in rivals { _ = start_command("run f {title} export") }
+    expect_prompt_pages(holder)
+  })
+}
+
+test "short exports follow each other at once, while forty rivals are ahead but suspended" {
+  with_rivals(are_sisters: each(true, false), rivals => {
+    give_history(["pages"])
+    holder = submit("pages")
+    waiters = rivals.map(title => start_command("run f {title} export"))
+    wait(1s)
+    for waiter in waiters { waiter.signal(:stop) }
+    wait(5s)
+    expect_prompt_pages(holder)
+  })
+}
