@@ -346,11 +346,16 @@ test "the waiters and the reports agree on who's next" (steps: Steps) with scena
   })
 }
 
-// Each is a title, and the seconds that its export takes.
+// Each is a title, and the seconds from its start until some export ends.
 type Crowd = List<(u8, u8)> where it.size <= 9
 
-test "no waiter expects more turns before its own than there are" (crowd: Crowd) with scenarios {
-  var text = "slots 1\nhalf-life 1m"
+// A waiter sleeps through the turns that it expects, so one too many leaves a slot empty.
+test "no waiter expects more turns before its own than there are" (
+  crowd: Crowd,
+  suspended: Crowd,
+  slots: u8,
+) with scenarios {
+  var text = "slots {slots % 3 + 1}\nhalf-life {each("1m", "1h")}"
   for number in 0..9 {
     if number % 3 == 0 { text.add("\ndivision d{number} {number + 1}") }
     text.add("\ntitle t{number} {number % 2 + 1}")
@@ -358,25 +363,43 @@ test "no waiter expects more turns before its own than there are" (crowd: Crowd)
 
   with_folder(shared => {
     shared.agree(shares.parse(text).agreement)
+    var silent = suspended.map(((number, _)) => arrive(shared, "t{number % 9}"))
+    for edit place in silent { place.fall_silent() }
     var waiting = crowd.map(((number, _)) => arrive(shared, "t{number % 9}"))
 
-    // For each waiter, the most that any of its looks has told it to sit out.
-    var not_before = Map<Ticket, Int>()
+    // For each waiter, the most that any of its looks has told it to sit out. The first turn after
+    // a Ctrl-Z may be late.
+    var not_before = Map<Ticket, Int>(), running = List<Turn>()
+    if silent.is_empty() { look_ahead(shared, edit waiting, 0, edit not_before) }
     for turn_number, (_, seconds) in crowd {
-      for edit place in waiting { shared.stay_awake(edit place) }
-      for place in waiting {
-        edit expected = not_before.get_or_insert(place.ticket, 0)
-        expected = max(expected, turn_number + shared.prospect(place.ticket.title).turns_ahead)
-      }
-
-      next = ranking.next_turn(shared.look().book, 0, shared.line().fronts) else panic("some wait")
-      expect not_before[next] <= turn_number
+      next = ranking.next_turn(shared.look().book, running.size, shared.line().fronts)
+        else panic("some wait")
+      expect (not_before.get(next) else 0) <= turn_number
       place = waiting.remove(waiting.find_where(one => one.ticket == next) else panic("it waits"))
-      turn = shared.take_turn(place) else panic("it's next")
+      running.push(shared.take_turn(place) else panic("it's next"))
+      look_ahead(shared, edit waiting, turn_number + 1, edit not_before)
+      if running.size <= slots % 3 { continue }
+
       _ = tasks.sleep(1s * Int(seconds % 10))
-      shared.end_turn(turn)
+      shared.end_turn(pick(edit running, seconds / 10) else panic("the slots are full"))
+      look_ahead(shared, edit waiting, turn_number + 1, edit not_before)
     }
+
+    expect shared.survey().silent == silent.map(place => place.ticket)
   })
+}
+
+fn look_ahead(
+  shared: SharedFolder,
+  edit waiting: List<Place>,
+  turns_taken: Int,
+  edit not_before: Map<Ticket, Int>,
+) {
+  for edit place in waiting {
+    shared.stay_awake(edit place)
+    edit expected = not_before.get_or_insert(place.ticket, 0)
+    expected = max(expected, turns_taken + shared.prospect(place.ticket.title).turns_ahead)
+  }
 }
 
 test "a waiter ranks again after a record, or as soon as a slot is free" with scenarios {
