@@ -67,8 +67,11 @@
   that follows the program is the export's own.
 - An unknown title or a missing program is refused at once, without waiting.
 - A waiter looks for a slot every 25 ms if it's next, and less often further back, down to once a
-  second. So a free slot can stay empty for up to a second when the order has just changed, and at
-  most about 40 exports of a title start in a second.
+  second. So a free slot can stay empty for up to a second after new shares, a kill or a Ctrl-Z, but
+  not at every turn. At most about 40 exports of a title start in a second.
+- A waiter also looks as often as it would if the running exports had ended. But if more than 8
+  titles hold slots, that's slowed by 25 ms for each further 8. For a title whose export began in
+  the last second, only others like it count.
 - A title or a division that has limits may be next whenever one of its own exports ends, so it
   looks as often as one that's next. But if more than 8 of those have exports running, they look
   less often, by 25 ms for each further 8, down to once a second.

@@ -154,8 +154,8 @@ can't join the line at all fails at once, with 125.
 These rely on no two titles or divisions having the same name, which is proved of all shares that
 are agreed and every ledger that's read.
 
-They say who gets one turn, and not how soon. A free slot can stay empty for up to a second at every
-turn (see REVIEWS.md). That slot time comes out in the agreed proportions over hours is only tested.
+They say who gets one turn, and not how soon. That slot time comes out in the agreed proportions
+over hours is only tested.
 
 **Proved of the limits** (src/limits.stet and src/kept.stet):
 - Limits are refused for just the four faults under "Caps and kept slots". No shares that are agreed
@@ -220,6 +220,8 @@ read, and whenever an export starts.
   killed, can overlap the next export for the moment that it takes to die.
 - That every waiter is found, and is rightly judged to be awake, suspended or gone.
 - That the waiter that's next does ask for its slot, even behind a thousand that are held back.
+- That it asks promptly, so that short exports follow each other while others wait or are suspended.
+  A slot can stay empty for up to a second after new shares, a kill or a Ctrl-Z.
 - That an export's use is recorded each second, and when it ends.
 - That every write reports a lack of room as a full disk, and that a waiter with no room is passed
   over, isn't charged, and runs just once when there's room.

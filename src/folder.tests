@@ -48,7 +48,7 @@ test "a silent waiter is passed over, and keeps its place" with scenarios {
     var first = arrive(shared, "a"), second = arrive(shared, "a")
     _ = tasks.sleep(6s)
     shared.stay_awake(edit second)
-    expect shared.line() == Line { fronts: [second.ticket] }
+    expect shared.line() == Line { fronts: [second.ticket], passed_over: [first.ticket] }
     shared.stay_awake(edit first)
     expect shared.line() == Line { fronts: [first.ticket] }
   })
@@ -60,14 +60,15 @@ test "a waiter that has no room is passed over, and is listed after suspended on
     second = arrive(shared, "a")
     first.note_room(false)
     suspended.fall_silent()
-    expect shared.line() == Line { fronts: [second.ticket] }
+    expect shared.line()
+      == Line { fronts: [second.ticket], passed_over: [first.ticket, suspended.ticket] }
 
     pid = first.ticket.pid
     expect shared.survey().status().ends_with("suspended: pid {pid} (f)\nno room: pid {pid} (a)\n")
     expect (shared.survey().explain(pid) else "").contains("(a) is waiting for room on the disk.")
 
     first.note_room(true)
-    expect shared.line() == Line { fronts: [first.ticket] }
+    expect shared.line() == Line { fronts: [first.ticket], passed_over: [suspended.ticket] }
   })
 }
 

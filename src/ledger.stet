@@ -13,12 +13,14 @@ pub data Ticket { arrived: Micros, pid: Int, title: Text }
 pub data Run { slot: Slot, ticket: Ticket, started: Micros }
 
 // A title that's dropped from the agreement keeps its account, in case it comes back or another
-// inherits it.
+// inherits it. `passed_over` is only a hint of how soon to look for a slot, and decides no turn: it
+// has when each title's newest waiter arrived, of those that the last start found weren't awake.
 pub type Ledger {
   pub readonly agreement: Agreement,
   pub readonly recorded: Instant,
   pub readonly runs: List<Run> = [],
   pub readonly accounts: Map<Text, Account> = Map(),
+  pub readonly passed_over: Map<Text, Micros> = Map(),
 }
   // No slot holds two exports.
   // allow(slow-guard): there's one run for each of a few slots
@@ -229,6 +231,17 @@ pub fn Ledger.start(edit self, slot: Slot, ticket: Ticket) {
 
   @runs.push(Run { slot, ticket, started: @recorded.uptime })
   mark_holders(edit @accounts, @runs)
+}
+
+// The tickets have to be oldest first.
+pub fn Ledger.pass_over(edit self, tickets: [Ticket]) {
+  claim identical(self, Ledger { ..old self, passed_over: @passed_over })
+
+  @passed_over = Map.of(tickets, ticket => (ticket.title, ticket.arrived))
+}
+
+pub fn Ledger.was_passed_over(self, ticket: Ticket) -> Bool {
+  @passed_over.get(ticket.title) is some(newest) and ticket.arrived <= newest
 }
 
 // The export has been charged up to the recorded moment, so record first.

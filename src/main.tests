@@ -1502,20 +1502,21 @@ fn give_history(titles: [Text]) {
 // Submits forty exports of 0.1s for pages, and ends the holder. Alone, they take about 5s.
 fn expect_prompt_pages(holder: HostProcess) {
   Exec.register("short", Script { steps: [:sleep(100ms)] })
+  earlier = started().size
   pages = List.filled_by(40, _ => start_command("run f pages short pages"))
   wait(1s)
   end(holder)
   began = Clock.monotonic()
   expect_success(pages)
   expect Clock.monotonic() - began < 7500ms
-  expect started()[1..=40].all(label => label == "pages")
+  expect started()[earlier..earlier + 40].all(label => label == "pages")
 }
 
 test "short exports follow each other at once, while forty rivals wait behind them" {
   with_rivals(are_sisters: each(true, false), rivals => {
     give_history(rivals)
     holder = submit("pages")
-    for title in rivals { _ = start_command("run f {title} export") }
+    for title in rivals { _ = start_command("run f {title} export rival") }
     expect_prompt_pages(holder)
   })
 }
@@ -1524,10 +1525,57 @@ test "short exports follow each other at once, while forty rivals are ahead but 
   with_rivals(are_sisters: each(true, false), rivals => {
     give_history(["pages"])
     holder = submit("pages")
-    waiters = rivals.map(title => start_command("run f {title} export"))
+    waiters = rivals.map(title => start_command("run f {title} export rival"))
     wait(1s)
     for waiter in waiters { waiter.signal(:stop) }
     wait(5s)
     expect_prompt_pages(holder)
+  })
+}
+
+test "short exports follow each other at once, while forty rivals hold other slots" {
+  set_time_limit(120s)
+  with_rivals(are_sisters: each(true, false), rivals => {
+    give_history(rivals)
+    expect agree_on((read_file("shares") else "").replace("slots 1", "slots 41")).exit_code == 0
+    holder = submit("pages")
+    for title in rivals { _ = start_command("run f {title} export rival") }
+    while saved().runs.size < 41 { wait(1s) }
+    for title in rivals { _ = start_command("run f {title} export rival") }
+    expect_prompt_pages(holder)
+  })
+}
+
+test "rivals that were passed over don't all keep looking once they're continued" {
+  with_rivals(are_sisters: true, rivals => {
+    holder = submit("pages")
+    waiters = rivals.map(title => start_command("run f {title} export rival"))
+    wait(1s)
+    for waiter in waiters { waiter.signal(:stop) }
+    wait(5s)
+    end(holder)
+    _next = submit("pages")
+    expect saved().passed_over.size == rivals.size
+
+    for waiter in waiters { waiter.signal(:cont) }
+    wait(1s)
+    before = sim.file_operations()
+    wait(4s)
+    expect (sim.file_operations() - before) / (4 * rivals.size) <= 100
+  })
+}
+
+test "many titles that hold slots don't all keep looking at them" {
+  with_rivals(are_sisters: each(true, false), rivals => {
+    expect agree_on((read_file("shares") else "").replace("slots 1", "slots 24")).exit_code == 0
+    for _ in 0..2 {
+      for title in rivals[..24] { _ = start_command("run f {title} export") }
+      wait(3s)
+    }
+
+    // At the full rate, each would make about 4000 a second.
+    before = sim.file_operations()
+    wait(2s)
+    expect saved().runs.size == 24 and (sim.file_operations() - before) / (2 * 24) <= 1600
   })
 }

@@ -129,6 +129,21 @@ pub fn standings(book: Ledger, held_count: Size) -> List<Standing> {
   })
 }
 
+// The best that a title, or a division of these titles, can do if its exports end now.
+pub fn rank_at_rest(book: Ledger, name: Str, share: shares.Share, titles: [Title]) -> Rank {
+  accounts = titles.map(title => book.account(title.name))
+  Rank {
+    score: accounts.sum(account => account.recent) / share,
+    last_held: accounts.map(account => account.last_held()).max() else usage.never_held,
+    name,
+  }
+}
+
+// Whether it's ahead until it has had a turn. One that holds a slot is still being charged.
+pub fn Rank.stays_ahead_of(self, at_rest: Rank) -> Bool {
+  @last_held != holding_now and self < at_rest
+}
+
 spec fn is_waiting(title: Text, waiting: [Ticket]) -> Bool {
   any ticket in waiting { ticket.title == title }
 }

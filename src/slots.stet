@@ -7,6 +7,9 @@ const last_wait = 10s
 
 pub const record_interval = 1s
 
+// An export that has run for less than this may be a short one.
+const short_export = 1s
+
 // The part of a saved Ledger that says when it was recorded.
 data LastRecord { recorded: Instant }
 
@@ -19,9 +22,18 @@ pub type Turn { ticket: Ticket, pub readonly lock: SlotLock }
 // charged it, and `view` is from before its start.
 pub type Offer { turn: Turn, folder_lock: io.Lock, view: View }
 
-// `turns_ahead` is the fewest turns that can come first, going by the present ranking. It may count
-// a title whose waiters have all died. For `watchers`, see `limits.watchers`.
-pub data Prospect { turns_ahead: Size, watchers: Int, may_be_next: Bool, recorded: Instant }
+// `turns_ahead` is the fewest turns that can come first, whichever exports end, and
+// `turns_ahead_now` is the fewest by the present ranking. Until the next start, they may count a
+// title whose waiters have just died or been suspended. See `limits.watchers` and `View.runners`
+// for the other counts.
+pub data Prospect {
+  turns_ahead: Size,
+  turns_ahead_now: Size,
+  watchers: Int,
+  runners: Size,
+  may_be_next: Bool,
+  recorded: Instant,
+}
 
 // A cheap look with no lock, so that only the waiter that's next goes on to `reserve_slot`. Fails
 // if the title is no longer agreed.
@@ -37,30 +49,69 @@ pub fn SharedFolder.prospect(self, title: Str, previous: Prospect? = none) -> Pr
 
   tickets = @tickets()
   (division, own) = view.book.agreement.find_title(title) else panic("it was just checked")
-  waiting = Set.of(tickets.map(ticket => ticket.title))
+  all = ranking.standings(view.book, view.held.size)
+  standing = all.first_where(one => one.title.name == title) else panic("it was just checked")
+  ahead = all.filter(one => one < standing)
+
+  // Who's held back changes with each start and end, so being held back now isn't what counts.
   rivals = limits.rivals(view.book.runs, view.book.agreement, view.held.size, division, own)
-  var ahead = Set<Text>(), divisions_ahead = Set<Text>(), sisters_ahead = 0
-  for standing in ranking.standings(view.book, view.held.size).sorted() {
-    if standing.title.name == title { break }
-    if not waiting.has(standing.title.name) { continue }
-    if not standing.is_held_back { ahead.add(standing.title.name) }
+  asking = view.asking_titles(tickets, title)
+  ahead_now = ahead.filter(one => asking.has(one.title.name) and rivals.has(one.title.name))
 
-    // Who's held back changes with each start and end, so being held back now isn't what counts.
-    if not rivals.has(standing.title.name) { continue }
+  // A held slot adds to a score only until its export ends, which is just when the slot falls free.
+  title_at_rest = ranking.rank_at_rest(view.book, title, own.share, [own])
+  division_at_rest = ranking.rank_at_rest(view.book, division.name, division.share, division.titles)
+  staying_ahead = ahead_now.filter(one => if one.division == standing.division {
+    one.title.stays_ahead_of(title_at_rest)
+  } else {
+    one.division.stays_ahead_of(division_at_rest)
+  })
 
-    // One turn can send another division to the back, with all of its titles.
-    if standing.division.name == division.name {
-      sisters_ahead += 1
-    } else {
-      divisions_ahead.add(standing.division.name)
-    }
+  Prospect {
+    turns_ahead: fewest_turns(staying_ahead, division.name),
+    turns_ahead_now: fewest_turns(ahead_now, division.name),
+    watchers: limits.watchers(view.book.runs, view.book.agreement, division, own),
+    runners: view.runners(division, title),
+    may_be_next: has_room and not @can_any_start(ahead, tickets),
+    recorded: view.book.recorded,
+  }
+}
+
+// One turn can send another division to the back, with all of its titles.
+fn fewest_turns(ahead: [Standing], own_division: Str) -> Size {
+  others = ahead.filter(one => one.division.name != own_division)
+  ahead.size - others.size + Set.of(others.map(one => one.division.name)).size
+}
+
+fn SharedFolder.can_any_start(self, standings: [Standing], tickets: [Ticket]) -> Bool {
+  titles = Set.of(standings.filter(one => not one.is_held_back).map(one => one.title.name))
+  tickets.any(ticket => titles.has(ticket.title) and @presence(ticket) is :awake)
+}
+
+// The titles that seem to have a waiter that's awake. It would cost too much for each waiter to ask
+// all the others, so this goes by what the last start found. If that passed over `own` too, it's
+// out of date, and a crowd that had woken together would each think that it was next.
+fn View.asking_titles(self, tickets: [Ticket], own: Str) -> Set<Text> {
+  is_stale = tickets.all(ticket => ticket.title != own or @book.was_passed_over(ticket))
+  Set.of(tickets.filter_map(ticket => {
+    if is_stale or not @book.was_passed_over(ticket) { ticket.title } else { none }
+  }))
+}
+
+// How many titles hold slots, and so may each be next when an export ends. Those whose exports may
+// be short lose most by a delay, so they don't count the rest. A title with none goes by its
+// sisters.
+fn View.runners(self, division: shares.Division, title: Str) -> Size {
+  all = Set.of(@book.runs.map(run => run.ticket.title))
+  fresh = @book.runs.filter(run => @book.recorded.uptime - run.started < short_export.micros())
+  short = Set.of(fresh.map(run => run.ticket.title))
+  is_short = if all.has(title) {
+    short.has(title)
+  } else {
+    division.titles.any(sister => short.has(sister.name))
   }
 
-  may_be_next =
-    has_room and not tickets.any(ticket => ahead.has(ticket.title) and @presence(ticket) is :awake)
-  turns_ahead = divisions_ahead.size + sisters_ahead
-  watchers = limits.watchers(view.book.runs, view.book.agreement, division, own)
-  Prospect { turns_ahead, watchers, may_be_next, recorded: view.book.recorded }
+  if is_short { short.size } else { all.size }
 }
 
 fn View.holds_back(self, name: Str) -> Bool {
@@ -110,7 +161,11 @@ pub fn SharedFolder.reserve_slot(self, place: Place) -> Offer? {
   // The ledger comes first. If this slot's last export was killed, it has to be off the ledger
   // before the slot is locked again, or it would look alive and be charged for the gap.
   // allow(slow-guard): there's one run for each of a few slots
-  @commit(lock, view, (edit book) => book.start(slot, place.ticket))
+  @commit(lock, view, (edit book) => {
+    book.start(slot, place.ticket)
+    book.pass_over(line.passed_over)
+  })
+
   held = try slot_lock.acquire(@top, slot_file(slot), short_wait)
   for ticket in line.gone { @clear_away(ticket) }
   Offer { turn: Turn { ticket: place.ticket, lock: held }, folder_lock: lock, view }

@@ -11,8 +11,8 @@ import ./slot_lock
 // it looks, and behind the front of its title's line it looks only at that line.
 const look_interval = 25ms
 
-// With limits, many titles may each be next. More than this many would swamp the machine at that
-// rate, so they all slow down.
+// Many titles may each be next when an export ends. More than this many would swamp the machine at
+// that rate, so they all slow down.
 const max_quick_watchers = 8
 
 pub type Outcome = turn(Turn) | interrupted(SignalKind)
@@ -89,7 +89,7 @@ fn wait_in_line(
           }
 
           previous = copy prospect
-          (prospect.turns_ahead + 1) * max(prospect.watchers.ceil_div(max_quick_watchers), 1)
+          distance_of(prospect)
         }
 
         pause = min(look_interval * distance, pause)
@@ -107,6 +107,16 @@ fn wait_in_line(
     requests.explain = false
   }
 }
+
+// How many times `look_interval` the front of a title's line can sleep.
+fn distance_of(prospect: Prospect) -> Int {
+  min(
+    (prospect.turns_ahead_now + 1) * slowdown(prospect.watchers),
+    (prospect.turns_ahead + 1) * slowdown(max(prospect.watchers, prospect.runners)),
+  )
+}
+
+fn slowdown(watchers: Int) -> Int { max(watchers.ceil_div(max_quick_watchers), 1) }
 
 // What the signals that have been read ask of a waiter.
 type Requests {

@@ -118,8 +118,8 @@ fn is_locked(file: io.File) -> Bool {
 }
 
 // `fronts` has each title's oldest waiter that's awake, which is all that the ranking needs. `gone`
-// has the dead tickets that were passed on the way to those.
-pub data Line { fronts: List<Ticket> = [], gone: List<Ticket> = [] }
+// has the dead tickets that were passed on the way to those, and `passed_over` the living ones.
+pub data Line { fronts: List<Ticket> = [], gone: List<Ticket> = [], passed_over: List<Ticket> = [] }
 
 spec fn is_covered(ticket: Ticket, fronts: [Ticket]) -> Bool {
   ranking.is_behind_a_front(ticket, fronts)
@@ -154,7 +154,7 @@ pub fn SharedFolder.line(self) -> Line {
     match @presence(ticket) {
       :awake => line.fronts.push(ticket)
       :gone => line.gone.push(ticket)
-      :no_room | :silent => {}
+      :no_room | :silent => line.passed_over.push(ticket)
     }
   }
 
