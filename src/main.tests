@@ -1579,3 +1579,57 @@ test "many titles that hold slots don't all keep looking at them" {
     expect saved().runs.size == 24 and (sim.file_operations() - before) / (2 * 24) <= 1600
   })
 }
+
+test "a limit or a former name on its owner's line is refused, and changes nothing" {
+  with_old_history(() => {
+    (line, tail, number) = each(
+      ("title weekly 1", "keep 1", 5),
+      ("division home 1", "at-most 1", 6),
+      ("title gardens 1", "formerly Top 10", 7),
+    )
+
+    expect_refusal(
+      shares_text(2).replace(line, "{line} {tail}"),
+      "line {number}: keep, at-most or formerly belongs on a line of its own",
+    )
+  })
+}
+
+test "other names may have numbers and the words for limits" {
+  with_slots(2, () => {
+    expect agree_on("""
+      slots 2
+      half-life 1h
+      division keep fit 3
+        title Top 10 2
+          keep 1
+        title castle keep 1
+        title 100 keepsakes 1
+        title 50 Keep 4
+      """)
+      == CommandResult {}
+
+    expect run_command("status f").stdout == """
+      slots: 0 of 2 held
+      half-life: 1h0m0s
+      title Top 10: keep 1
+
+      NAME             SHARE  RUNNING  WAITING  TOTAL  RECENT   SCORE  TURN
+      keep fit             3        0        0   0.0s    0.0s  0.000s
+        Top 10             2        0        0   0.0s    0.0s  0.000s
+        castle keep        1        0        0   0.0s    0.0s  0.000s
+        100 keepsakes      1        0        0   0.0s    0.0s  0.000s
+        50 Keep            4        0        0   0.0s    0.0s  0.000s
+
+      """
+  })
+}
+
+test "a folder that already has a limit in a name still works, and the title can be renamed" {
+  with_slots(1, () => {
+    edit_ledger([("home 1 at-most", ["weekly 1 keep"])])
+    expect run_command("run f 'weekly 1 keep' -- export") == CommandResult {}
+    expect agree_on(shares_with(1, weekly: "formerly weekly 1 keep")) == CommandResult {}
+    expect charged_seconds("weekly") == 10
+  })
+}
