@@ -148,6 +148,22 @@ test "a remark at the end of any line never changes what's agreed" (remark: Text
   expect unless_refused == plain
 }
 
+test "a limit or a former name that's run onto the line above is never lost" (
+  share: Share,
+  limit: Limit,
+) {
+  number = each("{share}", "+{share}", "0{share}")
+  owner = each("division home", "title weekly", "title Top 10", "title castle keep")
+  added = each("keep {limit}", "at-most {limit}", "formerly Top {limit}", "formerly gardens")
+  above = "{settings}division news 1\ntitle daily 1\n{owner} {number}"
+  joined = parse("{above}{each(" ", " \t ")}{added}") catch e {
+    expect e.line_number == 5
+    return
+  }
+
+  expect joined == parse("{above}\n{added}")
+}
+
 test "the limits themselves are allowed" {
   agreed =
     parse("slots 1000\nhalf-life 365d\ndivision a 10000\ntitle {"n".repeat(200)} 1").agreement
