@@ -106,6 +106,10 @@ long line of very short exports that rank ahead of it, since those never fill th
 slots kept than there are, and limits under which a title couldn't start with nothing running. A
 ledger that has such limits is damaged.
 
+A limit belongs on a line of its own, so `agree` also refuses a `division` or `title` line in which
+a whole number is followed by `keep`, `at-most` or `formerly`. A folder that already has such a name
+still works.
+
 New limits apply from the next start, and interrupt nothing. A `turns` from before there were limits
 drops them when it saves the ledger, so let any of those finish before you agree on limits.
 

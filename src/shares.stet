@@ -111,6 +111,7 @@ pub table Mistake    | message: Str {
   bad_share          | "expected a name, and then a share from 1 to 10000"
   bad_name           | "a name can't have a slash or a control character, or be over 200 bytes"
   late_comment       | "a comment has to be on a line of its own"
+  late_setting       | "keep, at-most or formerly belongs on a line of its own"
   repeated_name      | "this name is used twice"
   title_comes_first  | "a title has to come after its division"
   bad_limit          | "a limit has to be a whole number from 1 to 1000"
@@ -224,6 +225,7 @@ fn set_limit(words: [Str], edit keep: Limit?, edit at_most: Limit?) {
 // The last word is the share, so a name may have several.
 fn name_and_share(words: [Str]) -> (Text, Share) {
   if has_comment(words.join(" ")) { fail Mistake.late_comment }
+  if has_setting(words) { fail Mistake.late_setting }
   if words.size < 2 { fail Mistake.bad_share }
   number = words[words.size - 1].to_int() else fail Mistake.bad_share
   share = Share.of(number) else fail Mistake.bad_share
@@ -244,6 +246,20 @@ fn check_name(name: Str) {
   if name.size > max_name_bytes or name.chars.any(c => c == '/' or c.is_unsafe_to_print()) {
     fail Mistake.bad_name
   }
+}
+
+// A name may have these words, but after a number they'd seem to follow the share. A former name
+// isn't held to this, so that a title that was agreed with such a name can be renamed.
+fn has_setting(words: [Str]) -> Bool {
+  any at in 1..words.size {
+    is_whole_number(words[at - 1]) and words[at] is "keep" | "at-most" | "formerly"
+  }
+}
+
+// It may have a sign, as a share may, and be of any size.
+fn is_whole_number(word: Str) -> Bool {
+  digits = word.strip_prefix("+") else word.trim_prefix("-")
+  not digits.is_empty() and digits.bytes.all(byte => byte.is_digit())
 }
 
 // A name may have a #, but one that follows a number would seem to begin a comment after the share.

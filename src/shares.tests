@@ -130,7 +130,11 @@ test "a former name that's missing, bad or early is reported with its line" {
 test "a former name may be just what a title's may" (text: Text) {
   name = each("", "10 ", "10#", "a #", "n".repeat(199)[..]) + text.replace("\n", " ")
   above = settings + "division a 1\n"
-  as_title = parse("{above}title {name} 1").agreement.divisions[0].titles[0].name catch _ { "" }
+  as_title = parse("{above}title {name} 1").agreement.divisions[0].titles[0].name catch e {
+    if e.mistake is :late_setting { return }  // Earlier versions agreed to such titles.
+    ""
+  }
+
   as_former = parse("{above}title b 1\nformerly {name}").former_names[0].name catch _ { "" }
   expect as_former == as_title
 }
@@ -162,6 +166,14 @@ test "a limit or a former name that's run onto the line above is never lost" (
   }
 
   expect joined == parse("{above}\n{added}")
+}
+
+test "any whole number before a limit or a former name is refused, and no other word is" {
+  (kind, word) = (each("division", "title"), each("keep", "at-most", "formerly"))
+  above = settings + "division a 1\ntitle b 1\n"
+  number = each("0", "-1", "10001", "9".repeat(30)[..])
+  expect_mistake("{above}{kind} {each("", "c ")}{number} {word}{each("", " 1")}", :late_setting, 5)
+  for other in ["1.5", "10th", "-", "+", "10 to"] { _ = parse("{above}{kind} {other} {word} 1") }
 }
 
 test "the limits themselves are allowed" {
