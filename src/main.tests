@@ -7,7 +7,7 @@ import sim
 import tasks
 import time
 import server/scenarios {
-  CommandResult, HostProcess, read_file, run_command, start_command, wait, write_file,
+  CommandResult, HostProcess, read_file, remove_file, run_command, start_command, wait, write_file,
 }
 import ./export { Caller }
 import ./ledger { Ledger }
@@ -1631,5 +1631,22 @@ test "a folder that already has a limit in a name still works, and the title can
     expect run_command("run f 'weekly 1 keep' -- export") == CommandResult {}
     expect agree_on(shares_with(1, weekly: "formerly weekly 1 keep")) == CommandResult {}
     expect charged_seconds("weekly") == 10
+  })
+}
+
+const still_running = CommandResult {
+  exit_code: 1,
+  stderr: "turns: can't start afresh, since exports are still running\n",
+}
+
+test "starting afresh is refused until a running export has ended" {
+  with_shares(shares_with(2, daily: "at-most 1"), () => {
+    Exec.register("export", Script { steps: [:sleep(10s)] })
+    running = submit("daily")
+    remove_file("f/ledger.json")
+    expect run_command("agree f shares") == still_running and read_file("f/ledger.json") is none
+    expect run_command("run f daily export").exit_code == 125
+    expect_success([running])
+    expect run_command("agree f shares") == CommandResult {} and Exec.calls.size == 1
   })
 }
