@@ -141,6 +141,11 @@ fn SharedFolder.read_ledger(self) -> Ledger {
 
 fn slot_file(slot: Slot) -> Text { "slots/{slot}" }
 
+fn slot_named(name: Str) -> Slot? {
+  slot = try Slot.of(try name.to_int())
+  if name == "{slot}" { slot } else { none }
+}
+
 fn SharedFolder.is_held(self, slot: Slot) -> Bool { byte_lock.is_held(@top.open(slot_file(slot))) }
 
 // Records what has been used up to the view's moment, makes the change and saves the ledger. The
@@ -170,6 +175,15 @@ pub fn SharedFolder.agree(self, agreement: Agreement, former_names: [FormerName]
   }
 
   claim before io.Folder.exists(_, _) { io.Folder.lock returned _ }
+
+  // Nor is it started while any slot that has a file is held, whatever the new number of slots.
+  claim before Ledger.new(_, _) {
+    any io.Folder.list_names(_, listed) returned names {
+      listed == "slots" and every name in names {
+        if slot_named(name) is some(slot) { SharedFolder.is_held(slot: slot) returned false }
+      }
+    }
+  }
 
   // The ledger is only saved over once nothing is left that could refuse the shares.
   claim before durable.save(_, _, _, _) {

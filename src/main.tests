@@ -1650,3 +1650,55 @@ test "starting afresh is refused until a running export has ended" {
     expect run_command("agree f shares") == CommandResult {} and Exec.calls.size == 1
   })
 }
+
+// For each slot, whether its export is left to run, ended or killed.
+type Fates = List<(Bool, Bool)> where 1 <= it.size <= 4
+
+test "a new ledger is written just when no export is running" (fates: Fates, new_slots: u8) {
+  with_shares(shares_with(fates.size), () => {
+    exports = fates.map(_ => submit("daily"))
+    remove_file("f/ledger.json")
+    write_file("f/slots/stray", "")
+    for at, (runs_on, is_killed) in fates {
+      if not runs_on {
+        exports[at].signal(if is_killed { :kill } else { :term })
+      }
+    }
+
+    wait(1s)
+    outcome = agree_on(shares_with(new_slots % 5 + 1))
+    if fates.any(fate => fate.0) {
+      expect outcome == still_running and read_file("f/ledger.json") is none
+    } else {
+      expect outcome == CommandResult {} and saved().accounts.is_empty()
+    }
+  })
+}
+
+test "wherever an export's start is held up, starting afresh doesn't forget it" {
+  with_slots(2, () => {
+    operation = each(1..=70)
+    (process, _) = sim.pause_at_file_operation(
+      operation,
+      4s,
+      () => {
+        process = start_command("run f daily export")
+        wait(5s)
+        process
+      },
+      _ => {
+        remove_file("f/ledger.json")
+        _ = start_command("agree f shares")
+        wait(1s)
+      },
+    )
+
+    if operation == 70 {
+      expect Exec.calls.size == 1 and read_file("f/ledger.json") is none
+    }
+
+    if process.exit_code() is none and read_file("f/ledger.json") is not none {
+      expect saved().runs.size == Exec.calls.size
+    }
+  })
+}
