@@ -31,6 +31,7 @@
 15. Shares that are refused change nobody's history.
 16. Of two sisters that could start, one that has never had a slot goes before one that has.
 17. A waiter that's canceled while it's suspended never starts its export, and pays nothing.
+18. Starting afresh never forgets an export that's running.
 
 ## Other rules
 - The people who share a folder trust each other. Anyone who may write it may agree new shares, or
@@ -114,7 +115,5 @@
 - Within 5 seconds of there being room, exports start again. They may be out of order until then.
 - An export that can't join the line fails at once. So does a waiter that can't save its start for
   any reason but a lack of room. Neither runs.
-- A damaged ledger is reported and never replaced. To start afresh, remove ledger.json and agree
-  again.
 - A ledger in which two titles or two divisions have the same name is damaged, and the message gives
   that name. A division and a title may share one.

@@ -141,6 +141,15 @@ and keeps trying. Meanwhile it's passed over, so that an export that has room ge
 `status` lists it as `no room`. Exports start again within 5 seconds of there being room. One that
 can't join the line at all fails at once, with 125.
 
+## Starting afresh
+
+A damaged ledger is reported and never replaced. To start afresh, with no history, remove
+ledger.json and agree again. While any export still holds a slot, even one beyond the new number,
+`agree` refuses with 1 and writes no ledger. It works once they've ended or been killed.
+
+**Nothing else in the folder may be removed while exports run.** Without a ledger, only the files in
+slots/ show that they do, and without its file a slot could be given to two at once.
+
 ## How sure it is
 
 **Proved of the ranking,** for any ledger and any waiters (src/fairness.stet):
@@ -197,7 +206,7 @@ exports is only tested.
 
 **Proved of the order in which each `turns` works:**
 - It only changes a ledger that it read after locking the folder, and only starts one afresh if it
-  found none.
+  found none, and found every slot in slots/ free.
 - It reads the clock before it looks at the slots, and looks at every slot that's agreed or in use.
 - It only takes a slot for the export that's next, among the waiters that it found awake and not
   short of room after locking the folder. Once that export asks, it's only refused if no slot is

@@ -163,6 +163,20 @@ fn SharedFolder.commit<E>(self, _lock: io.Lock, view: View, change: fn(edit Ledg
   durable.save(@top, ledger_file, json.encode(book))
 }
 
+spec fn is_free_if_a_slot(name: Text) -> Bool {
+  if slot_named(name) is some(slot) {
+    SharedFolder.is_held(slot: slot) returned false
+  } else {
+    true
+  }
+}
+
+spec fn were_all_found_free() -> Bool {
+  any io.Folder.list_names(_, listed) returned names {
+    listed == "slots" and every name in names { is_free_if_a_slot(name) }
+  }
+}
+
 // Puts these shares in force, and keeps all past use. One save changes the shares and moves the
 // former names' use, so it's both or neither.
 pub fn SharedFolder.agree(self, agreement: Agreement, former_names: [FormerName] = []) {
@@ -177,13 +191,7 @@ pub fn SharedFolder.agree(self, agreement: Agreement, former_names: [FormerName]
   claim before io.Folder.exists(_, _) { io.Folder.lock returned _ }
 
   // Nor is it started while any slot that has a file is held, whatever the new number of slots.
-  claim before Ledger.new(_, _) {
-    any io.Folder.list_names(_, listed) returned names {
-      listed == "slots" and every name in names {
-        if slot_named(name) is some(slot) { SharedFolder.is_held(slot: slot) returned false }
-      }
-    }
-  }
+  claim before Ledger.new(_, _) { were_all_found_free() }
 
   // The ledger is only saved over once nothing is left that could refuse the shares.
   claim before durable.save(_, _, _, _) {
@@ -195,12 +203,14 @@ pub fn SharedFolder.agree(self, agreement: Agreement, former_names: [FormerName]
   lock = @top.lock()
   @make_folder("waiting")
   @make_folder("slots")
+  has_ledger = @top.exists(ledger_file)
+  if not has_ledger { @check_nothing_is_running() }
   for slot in 1..=agreement.slots {
     @open_up(@top.open_to_write(slot_file(slot), durable: false))
   }
 
   @top.sync("slots")
-  if @top.exists(ledger_file) {
+  if has_ledger {
     view = @look()
     @check_nobody_is_dropped(view.book, agreement)
     @commit(lock, view, (edit book) => {
@@ -212,6 +222,22 @@ pub fn SharedFolder.agree(self, agreement: Agreement, former_names: [FormerName]
   }
 
   @open_up(@top.open(ledger_file))
+}
+
+// With no ledger, only the slots' files show what's running, or how many slots there were. An
+// earlier version's export holds just the flock.
+fn SharedFolder.check_nothing_is_running(self) {
+  claim if succeeds { were_all_found_free() }
+
+  names = @top.list_names("slots")
+  for at, name in names {
+    invariant every passed in names[..at] { is_free_if_a_slot(passed) }
+
+    slot = slot_named(name) else continue
+    if @is_held(slot) or is_locked(@top.open(slot_file(slot))) {
+      fail error.other("can't start afresh, since exports are still running")
+    }
+  }
 }
 
 // Without this, one misspelled title would turn away all of its exports.

@@ -153,6 +153,18 @@ test "a slot that an earlier version holds, by its flock alone, isn't taken" wit
   })
 }
 
+test "either of a slot's locks is enough to stop a fresh start" with scenarios {
+  with_folder(shared => {
+    file = shared.top.open(slot_file(1))
+    if each(true, false) { file.lock() } else { byte_lock.set(file, :shared) }
+    shared.top.remove(ledger_file)
+    expect shared.agree(agreed(2)) fails error.Error { .. }
+    expect not shared.top.exists(ledger_file) and shared.top.list_names("slots") == ["1"]
+    _ = take file
+    shared.agree(agreed(2))
+  })
+}
+
 test "a free slot is refused to every waiter but the next" with scenarios {
   with_folder(shared => {
     passed_over = [arrive(shared, "f"), arrive(shared, "b-c")]
