@@ -1,11 +1,7 @@
 # Notes
 
 ## Open questions
-- What should `formerly NAME` do if NAME is still a title in the same shares, or is under two titles?
-  The ticket would have its use count for both, which breaks rule 6. Taking it from a title that
-  stays would put that title ahead of those that have used less, each time the shares were agreed.
-  So if NAME has any history, `agree` refuses the line. To reuse a name, agree the rename first, and
-  then add the new title and remove the line.
+None.
 
 ## Rules that must always hold
 1. No more exports start than there are slots, and no slot holds two.
@@ -32,6 +28,8 @@
 16. Of two sisters that could start, one that has never had a slot goes before one that has.
 17. A waiter that's canceled while it's suspended never starts its export, and pays nothing.
 18. Starting afresh never forgets an export that's running.
+19. `agree` refuses `formerly NAME` if NAME has any history, and is still a title in the same shares
+    or is under two titles.
 
 ## Other rules
 - The people who share a folder trust each other. Anyone who may write it may agree new shares, or
@@ -62,6 +60,7 @@
 - A title's history follows its name, even to another division, or if it's dropped and comes back,
   until a `formerly` line moves it. The old name then has none, so agreeing the same shares again
   adds nothing, and removing the line gives nothing back.
+- To reuse a former name, agree the rename first, and then add the new title and remove the line.
 - A `formerly` line that's repeated under one title counts once, and one that gives the title's own
   name adds nothing. As in a title's name, any spaces between words count as one.
 - New shares are refused if they drop a title that has exports waiting or running.
