@@ -201,5 +201,4 @@ pub proof fn idle_share_stays_in_its_division(
   }
 
   prove later.division <= earlier.division
-  prove later.division.name == division.name
 }

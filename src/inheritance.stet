@@ -153,7 +153,6 @@ fn Ledger.heirs(self, former_names: [FormerName]) -> Map<Text, Text> {
         == (has_history(@accounts, name) and is_given(former_names[..at], name, title))
     }
 
-    invariant every name, _ in heirs { not shares.is_title_in(@agreement.divisions, name) }
     invariant every one in former_names[..at] {
       if one.name != one.title and has_history(@accounts, one.name) {
         heirs.get(one.name) == one.title

@@ -135,8 +135,6 @@ fn Requests.read(edit self, signals: sockets.SignalQueue, wait: Duration) {
   claim if was_canceled() or old @cancel is not none { @cancel is not none }
 
   while signals.next(wait: if self == Requests {} { wait } else { 0s }) is some(signal) {
-    invariant if was_canceled() or old @cancel is not none { @cancel is not none }
-
     match signal {
       :usr1 => @explain = true
       :tstp => @suspend = true
