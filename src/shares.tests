@@ -152,7 +152,7 @@ test "a remark at the end of any line never changes what's agreed" (remark: Text
   expect unless_refused == plain
 }
 
-test "a limit or a former name that's run onto the line above is never lost" (
+test "a limit or a former name that's run onto the line above is refused" (
   share: Share,
   limit: Limit,
 ) {
@@ -160,12 +160,7 @@ test "a limit or a former name that's run onto the line above is never lost" (
   owner = each("division home", "title weekly", "title Top 10", "title castle keep")
   added = each("keep {limit}", "at-most {limit}", "formerly Top {limit}", "formerly gardens")
   above = "{settings}division news 1\ntitle daily 1\n{owner} {number}"
-  joined = parse("{above}{each(" ", " \t ")}{added}") catch e {
-    expect e.line_number == 5
-    return
-  }
-
-  expect joined == parse("{above}\n{added}")
+  expect_mistake("{above}{each(" ", " \t ")}{added}", :late_setting, 5)
 }
 
 test "any whole number before a limit or a former name is refused, and no other word is" {
