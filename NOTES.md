@@ -45,8 +45,8 @@ None.
 - A name may have a `#`, but not after a number, so a comment at the end of a line is refused. But
   `formerly` has no number, so a remark there is taken as part of the name, unless the name ends in
   a number.
-- A number that's refused before `keep`, `at-most` or `formerly` may have a sign, and be of any size.
-  A `formerly` line may still give a name that has those, so that such a title can be renamed.
+- A number that's refused before `keep`, `at-most` or `formerly` may have a sign, and be of any
+  size. A `formerly` line may still give such a name, so that a title that has one can be renamed.
 - There are 1 to 1000 slots, a share is from 1 to 10000, the half-life is from 1s to 365d, and a
   name has at most 200 bytes, with no slash or control character.
 - If the limits have several faults, `agree` reports one: a bad line, or else a keep above a cap, or

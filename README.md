@@ -57,7 +57,9 @@ For several users, first make a folder that their group can write, with `mkdir -
   and `why` says what settled a tie that a waiter lost.
 
 When a title last held a slot is part of its history, and outlasts a restart. In a folder that an
-earlier `turns` last saved, all titles with a total above 0 count as having last held one together.
+earlier `turns` saved, all titles with a total above 0 count as having last held one together.
+That `turns` takes the ledger for damaged once this one has saved it, so let its exports finish
+before you upgrade, and upgrade everyone who shares the folder.
 
 Running exports are charged about once a second, and when they end. If `turns run` is killed, its
 whole export is killed, and is charged through the last moment that was recorded. That's done by a
