@@ -9,6 +9,12 @@ PROGRAM = os.environ["PROGRAM"]
 processes = []
 
 
+def turns(*arguments, stdin=""):
+    """Runs a command to its end, and returns its exit code and what it printed."""
+    return subprocess.run([PROGRAM, *arguments], input=stdin, capture_output=True, text=True,
+                          timeout=120)
+
+
 def agree(slots, divisions, half_life="1h"):
     """Sets up the folder f. `divisions` maps (name, share) to a map of titles' shares."""
     with open("shares", "w") as file:
@@ -40,6 +46,11 @@ def read(path):
             return file.read()
     except (FileNotFoundError, ProcessLookupError):
         return ""
+
+
+def write(path, text):
+    with open(path, "w") as file:
+        file.write(text)
 
 
 def ledger():
