@@ -19,7 +19,7 @@ import ./durable
 import ./ledger { Ledger, Ticket }
 import ./limits
 import ./machine
-import ./ranking { Standing }
+import ./ranking
 import ./report
 import ./shares { Agreement, FormerName, Slot }
 import ./slot_lock { SlotLock }

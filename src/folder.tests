@@ -1,6 +1,7 @@
 import system { Disk }
 import tasks
 import server/scenarios { main_host, read_file, remove_file, write_file }
+import ./pace
 
 fn no_main() -> u8 { 0 }
 
@@ -11,7 +12,7 @@ fn agreed(slots: Int) -> Agreement {
 }
 
 // Runs `scene` as one process, with a folder that has one slot.
-fn with_folder(scene: fn(SharedFolder)) {
+pub fn with_folder(scene: fn(SharedFolder)) {
   files: [(Str, [u8])] = [("/proc/sys/kernel/random/boot_id", "first")]
   scenarios.run(no_main, autostart: false, files: files, () => main_host().run_function(() => {
     shared = SharedFolder.open_or_create("f")
@@ -20,12 +21,15 @@ fn with_folder(scene: fn(SharedFolder)) {
   }))
 }
 
-fn arrive(shared: SharedFolder, title: Str) -> Place {
+pub fn arrive(shared: SharedFolder, title: Str) -> Place {
   _ = tasks.sleep(1ms)
   shared.join(title)
 }
 
-fn SharedFolder.take_turn(self, place: Place) -> Turn? { @accept(try @reserve_slot(place)) }
+// Asks for a slot as a waiter that gets no signal would.
+pub fn try_to_start(shared: SharedFolder, place: Place) -> Turn? {
+  shared.accept(try shared.reserve_slot(place))
+}
 
 test "a ticket's name reads back" (ticket: Ticket) {
   expect parse_ticket(ticket_file(Ticket { ..ticket, pid: 7 }).trim_prefix("waiting/"))
@@ -126,8 +130,8 @@ test "another user's trial doesn't pass for room" with scenarios {
   })
 }
 
-fn take_slot(shared: SharedFolder, title: Str) -> Turn {
-  shared.take_turn(arrive(shared, title)) else panic("a slot is free, and nobody else waits")
+pub fn take_slot(shared: SharedFolder, title: Str) -> Turn {
+  try_to_start(shared, arrive(shared, title)) else panic("a slot is free, and nobody else waits")
 }
 
 test "an export can't free its slot by unlocking the handle that it's lent" with scenarios {
@@ -136,7 +140,7 @@ test "an export can't free its slot by unlocking the handle that it's lent" with
     turn.lock.lent.unlock()
     expect Disk.lock(turn.lock.lent.handle, 0, 1, :unlock) is :done
     _ = tasks.sleep(2s)
-    expect shared.take_turn(arrive(shared, "b-c")) is none
+    expect try_to_start(shared, arrive(shared, "b-c")) is none
     shared.end_turn(turn)
     expect shared.look().book.account("a").total >= 2_000_000 and shared.look().held.is_empty()
   })
@@ -147,9 +151,9 @@ test "a slot that an earlier version holds, by its flock alone, isn't taken" wit
     earlier = shared.top.open(slot_file(1))
     earlier.lock()
     place = arrive(shared, "a")
-    expect shared.take_turn(place) is none
+    expect try_to_start(shared, place) is none
     earlier.unlock()
-    expect shared.take_turn(place) is not none
+    expect try_to_start(shared, place) is not none
   })
 }
 
@@ -170,10 +174,10 @@ test "a free slot is refused to every waiter but the next" with scenarios {
     passed_over = [arrive(shared, "f"), arrive(shared, "b-c")]
     next = arrive(shared, "a")
     later = arrive(shared, "a")
-    for place in passed_over { expect shared.take_turn(place) is none }
-    expect shared.take_turn(later) is none
+    for place in passed_over { expect try_to_start(shared, place) is none }
+    expect try_to_start(shared, later) is none
     expect shared.look().book.runs.is_empty() and shared.look().held.is_empty()
-    expect shared.take_turn(next) is not none
+    expect try_to_start(shared, next) is not none
   })
 }
 
@@ -182,7 +186,7 @@ test "a start clears away its own ticket, and the dead ones that it passed" with
     _ = arrive(shared, "a")
     next = arrive(shared, "a")
     later = arrive(shared, "a")
-    expect shared.take_turn(next) is not none
+    expect try_to_start(shared, next) is not none
     expect shared.tickets() == [later.ticket]
   })
 }
@@ -195,7 +199,7 @@ test "a turn that's declined leaves no trace, and the waiter keeps its place" wi
     _ = tasks.sleep(2s)
     shared.decline(offer)
     expect shared.read_ledger().runs.is_empty() and shared.read_ledger().accounts.is_empty()
-    expect shared.look().held.is_empty() and shared.take_turn(place) is not none
+    expect shared.look().held.is_empty() and try_to_start(shared, place) is not none
   })
 }
 
@@ -205,7 +209,7 @@ test "a start that fails at its last step says why, and is never charged" with s
     reason = each(system.FsError.full, :other)
     Disk.sync_yielding.answer_next(:done)
     Disk.sync_yielding.answer_next(:failed(reason))
-    expect (shared.take_turn(place) catch io.Error(e) {
+    expect (try_to_start(shared, place) catch io.Error(e) {
       expect e.reason == reason
       none
     }) is none
@@ -213,7 +217,7 @@ test "a start that fails at its last step says why, and is never charged" with s
     expect shared.read_ledger().runs.size == 1
 
     _ = tasks.sleep(2s)
-    expect shared.take_turn(place) is not none and shared.read_ledger().account("a").total == 0
+    expect try_to_start(shared, place) is not none and shared.read_ledger().account("a").total == 0
   })
 }
 
@@ -230,7 +234,7 @@ test "after a long quiet time, status names the export that does go next" with s
     _heavy = arrive(shared, "a")
     light = arrive(shared, "b-c")
     expect shared.survey().status().contains("next: pid {light.ticket.pid} (b-c)")
-    expect shared.take_turn(light) is not none
+    expect try_to_start(shared, light) is not none
   })
 }
 
@@ -275,12 +279,12 @@ type Office {
   running: List<Turn>,
 }
 
-fn pick<T>(edit items: List<T>, number: u8) -> T? {
+pub fn pick<T>(edit items: List<T>, number: u8) -> T? {
   if items.is_empty() { none } else { items.remove(Int(number) % items.size) }
 }
 
-fn SharedFolder.carry_on(self, edit place: Place, has_room: Bool) {
-  @stay_awake(edit place)
+pub fn carry_on(shared: SharedFolder, edit place: Place, has_room: Bool) {
+  shared.stay_awake(edit place)
   place.note_room(has_room)
 }
 
@@ -293,14 +297,18 @@ fn Office.offer(edit self, shared: SharedFolder) {
   expect survey.no_room == @no_room.map(place => place.ticket).sorted()
   expect survey.held_count == @running.size
 
-  for place in @no_room { expect shared.take_turn(place) is none }
+  for place in @no_room { expect try_to_start(shared, place) is none }
 
   next = ranking.next_turn(survey.book, survey.held_count, survey.awake)
   for index in reverse 0..@awake.size {
     ticket = copy @awake[index].ticket
     is_due = ticket == next and @running.size < @slots
-    if is_due { expect shared.prospect(ticket.title).may_be_next }
-    turn = shared.take_turn(@awake[index])
+    if is_due {
+      var own_pace = pace.Pace.new(shared, ticket)
+      expect own_pace.look(shared).may_be_next
+    }
+
+    turn = try_to_start(shared, @awake[index])
     expect (turn is not none) == is_due
     if take turn is some(granted) {
       @running.push(granted)
@@ -349,88 +357,12 @@ test "the waiters and the reports agree on who's next" (steps: Steps) with scena
         }
       }
 
-      for edit place in office.awake { shared.carry_on(edit place, has_room: true) }
-      for edit place in office.no_room { shared.carry_on(edit place, has_room: false) }
+      for edit place in office.awake { carry_on(shared, edit place, has_room: true) }
+      for edit place in office.no_room { carry_on(shared, edit place, has_room: false) }
       for edit place in office.suspended { place.fall_silent() }
       if waiters_look { office.offer(shared) }
       expect shared.look().book.runs.map(run => run.ticket)
         == office.running.map(turn => turn.ticket)
-    }
-  })
-}
-
-// Each is a title, and the seconds from its start until some export ends.
-type Crowd = List<(u8, u8)> where it.size <= 9
-
-// A waiter sleeps through the turns that it expects, so one too many leaves a slot empty.
-test "no waiter expects more turns before its own than there are" (
-  crowd: Crowd,
-  suspended: Crowd,
-  slots: u8,
-) with scenarios {
-  var text = "slots {slots % 3 + 1}\nhalf-life {each("1m", "1h")}"
-  for number in 0..9 {
-    if number % 3 == 0 { text.add("\ndivision d{number} {number + 1}") }
-    text.add("\ntitle t{number} {number % 2 + 1}")
-  }
-
-  with_folder(shared => {
-    shared.agree(shares.parse(text).agreement)
-    var silent = suspended.map(((number, _)) => arrive(shared, "t{number % 9}"))
-    for edit place in silent { place.fall_silent() }
-    var waiting = crowd.map(((number, _)) => arrive(shared, "t{number % 9}"))
-
-    // For each waiter, the most that any of its looks has told it to sit out. The first turn after
-    // a Ctrl-Z may be late.
-    var not_before = Map<Ticket, Int>(), running = List<Turn>()
-    if silent.is_empty() { look_ahead(shared, edit waiting, 0, edit not_before) }
-    for turn_number, (_, seconds) in crowd {
-      next = ranking.next_turn(shared.look().book, running.size, shared.line().fronts)
-        else panic("some wait")
-      expect (not_before.get(next) else 0) <= turn_number
-      place = waiting.remove(waiting.find_where(one => one.ticket == next) else panic("it waits"))
-      running.push(shared.take_turn(place) else panic("it's next"))
-      look_ahead(shared, edit waiting, turn_number + 1, edit not_before)
-      if running.size <= slots % 3 { continue }
-
-      _ = tasks.sleep(1s * Int(seconds % 10))
-      shared.end_turn(pick(edit running, seconds / 10) else panic("the slots are full"))
-      look_ahead(shared, edit waiting, turn_number + 1, edit not_before)
-    }
-
-    expect shared.survey().silent == silent.map(place => place.ticket)
-  })
-}
-
-fn look_ahead(
-  shared: SharedFolder,
-  edit waiting: List<Place>,
-  turns_taken: Int,
-  edit not_before: Map<Ticket, Int>,
-) {
-  for edit place in waiting {
-    shared.stay_awake(edit place)
-    edit expected = not_before.get_or_insert(place.ticket, 0)
-    expected = max(expected, turns_taken + shared.prospect(place.ticket.title).turns_ahead)
-  }
-}
-
-test "a waiter ranks again after a record, or as soon as a slot is free" with scenarios {
-  with_folder(shared => {
-    turn = take_slot(shared, "a")
-    rival = arrive(shared, "f")
-    _own = arrive(shared, "a")
-    known = shared.prospect("a")
-    shared.clear_away(rival.ticket)
-    expect known.turns_ahead == 1 and shared.prospect("a", known) == known
-
-    if each(true, false) {
-      _ = tasks.sleep(1s)
-      shared.record_progress()
-      expect shared.prospect("a", known).turns_ahead == 0
-    } else {
-      _ = take turn  // A kill frees the slot, and records nothing.
-      expect shared.prospect("a", known).may_be_next
     }
   })
 }

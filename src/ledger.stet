@@ -13,8 +13,7 @@ pub data Ticket { arrived: Micros, pid: Int, title: Text }
 pub data Run { slot: Slot, ticket: Ticket, started: Micros }
 
 // A title that's dropped from the agreement keeps its account, in case it comes back or another
-// inherits it. `passed_over` is only a hint of how soon to look for a slot, and decides no turn: it
-// has when each title's newest waiter arrived, of those that the last start found weren't awake.
+// inherits it. `passed_over` is a hint that only pace.stet reads.
 pub type Ledger {
   pub readonly agreement: Agreement,
   pub readonly recorded: Instant,
@@ -233,15 +232,11 @@ pub fn Ledger.start(edit self, slot: Slot, ticket: Ticket) {
   mark_holders(edit @accounts, @runs)
 }
 
-// The tickets have to be oldest first.
+// Notes when each title's newest of these waiters arrived. They have to be oldest first.
 pub fn Ledger.pass_over(edit self, tickets: [Ticket]) {
   claim identical(self, Ledger { ..old self, passed_over: @passed_over })
 
   @passed_over = Map.of(tickets, ticket => (ticket.title, ticket.arrived))
-}
-
-pub fn Ledger.was_passed_over(self, ticket: Ticket) -> Bool {
-  @passed_over.get(ticket.title) is some(newest) and ticket.arrived <= newest
 }
 
 // The export has been charged up to the recorded moment, so record first.

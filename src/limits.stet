@@ -66,7 +66,7 @@ pub spec fn is_allowed(
 
 fn held(runs: [Run], title: Title) -> Size { runs.count(run => run.ticket.title == title.name) }
 
-fn held_in(runs: [Run], division: Division) -> Int {
+pub fn held_in(runs: [Run], division: Division) -> Int {
   claim result == due_held_in(runs, division)
 
   division.titles.sum(title => held(runs, title))
@@ -132,53 +132,6 @@ pub fn access(
   claim result.is_held_back == not is_allowed(runs, agreement, held_count, division, title)
 
   title_access(runs, title, division_access(runs, division, has_spare(runs, agreement, held_count)))
-}
-
-// Returns the titles that may start whenever `own` may, whichever exports end, until they or their
-// division have had a turn. It can count on only these to take a slot that it could have had.
-pub fn rivals(
-  runs: [Run],
-  agreement: Agreement,
-  held_count: Size,
-  own_division: Division,
-  own: Title,
-) -> Set<Text> {
-  has_spare_slot = has_spare(runs, agreement, held_count)
-  var found = Set<Text>()
-  for division in agreement.divisions {
-    is_sister = division.name == own_division.name
-    of_division = division_access(runs, division, has_spare_slot)
-    for title in division.titles {
-      is_rival = match title_access(runs, title, of_division) {
-        :title_kept => true
-        :division_kept => not is_sister or own.keep is none
-        :spare | :others_kept => own.keep is none and (is_sister or own_division.keep is none)
-        :division_cap | :sisters_kept => own.keep is none and is_sister
-        :title_cap => false
-      }
-
-      if is_rival { found.add(title.name) }
-    }
-  }
-
-  found
-}
-
-// A title or a division that has limits may be next as soon as one of its own exports ends, however
-// it ranks, so it has to watch for that. Returns how many are watching, or 0 if `own` needn't.
-pub fn watchers(runs: [Run], agreement: Agreement, own_division: Division, own: Title) -> Int {
-  if not division_watches(runs, own_division) and not title_watches(runs, own) { return 0 }
-  agreement.divisions.count(division => division_watches(runs, division)) + agreement.divisions.sum(
-    division => division.titles.count(title => title_watches(runs, title))
-  )
-}
-
-fn title_watches(runs: [Run], title: Title) -> Bool {
-  (title.keep is not none or title.at_most is not none) and held(runs, title) > 0
-}
-
-fn division_watches(runs: [Run], division: Division) -> Bool {
-  (division.keep is not none or division.at_most is not none) and held_in(runs, division) > 0
 }
 
 // Whom the slots that are kept empty in this division are for.

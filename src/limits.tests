@@ -43,7 +43,7 @@ test "the first title that could never start is named" {
   expect fault(limited(1, news: "at-most 1000", daily: "at-most 1")) is none
 }
 
-fn runs_of(running: [Str]) -> List<Run> {
+pub fn runs_of(running: [Str]) -> List<Run> {
   List.filled_by(running.size, at => Run {
     slot: at + 1,
     ticket: ledger.Ticket { arrived: 0, pid: at, title: running[at] },
@@ -90,11 +90,11 @@ test "with no slot free, titles are judged as if one were" {
 
 // Drawn shares. The lines are for news, daily, weekly, home and gardens, and a number above 3
 // stands for no limit.
-type Drawn { slots: u8, keeps: [u8; 5], caps: [u8; 5] }
+pub type Drawn { slots: u8, keeps: [u8; 5], caps: [u8; 5] }
 
-const titles: [Text] = ["daily", "weekly", "gardens"]
+pub const titles: [Text] = ["daily", "weekly", "gardens"]
 
-fn Drawn.agreement(self) -> Agreement {
+pub fn Drawn.agreement(self) -> Agreement {
   lines = List.filled_by(5, at => {
     keep = @keeps[at] % 8 + 1
     cap = @caps[at] % 6 + 1
@@ -122,7 +122,7 @@ fn in_division(division: Division, running: [Text]) -> Int {
   running.count(name => division.titles.any(title => title.name == name))
 }
 
-fn model_allows(agreement: Agreement, running: [Text], name: Text) -> Bool {
+pub fn model_allows(agreement: Agreement, running: [Text], name: Text) -> Bool {
   (division, title) = agreement.find_title(name) else panic("it's agreed")
   free = max(agreement.slots - running.size, 1)
   under_cap = (division.at_most else 99) - in_division(division, running)
@@ -184,25 +184,6 @@ test "through any starts, ends and new limits, caps hold and kept slots are ther
             and ranking.next_turn(book, running.size, [ticket]) == ticket
         }
       }
-    }
-  }
-}
-
-// Each is the title of a running export, and whether it's about to end.
-type Running = List<(u8, Bool)> where it.size <= 7
-
-test "a rival may start whenever the title may, whichever exports end" (
-  drawn: Drawn,
-  running: Running,
-) {
-  agreed = drawn.agreement()
-  runs = runs_of(running.map(((number, _)) => titles[number % 3][..]))
-  left = running.filter(((_, ends)) => not ends).map(((number, _)) => titles[number % 3])
-  for name in titles {
-    (division, title) = agreed.find_title(name) else panic("it's agreed")
-    if left.size >= agreed.slots or not model_allows(agreed, left, name) { continue }
-    for rival in rivals(runs, agreed, runs.size, division, title) {
-      expect model_allows(agreed, left, rival)
     }
   }
 }

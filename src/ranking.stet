@@ -15,7 +15,8 @@ pub data Standing { division: Rank, title: Rank, is_held_back: Bool }
 pub Rank is Ordered
 pub Standing is Ordered
 
-const holding_now: Tick = Int.max_value()
+// The `last_held` of one that holds a slot.
+pub const holding_now: Tick = Int.max_value()
 
 // What each slot that's held adds to a load, though it's never charged. Without it, a title that's
 // barely ahead would take every slot that's free, before any of them showed in its use.
@@ -127,21 +128,6 @@ pub fn standings(book: Ledger, held_count: Size) -> List<Standing> {
       is_held_back: limits.title_access(book.runs, title, of_division).is_held_back,
     })
   })
-}
-
-// The best that a title, or a division of these titles, can do if its exports end now.
-pub fn rank_at_rest(book: Ledger, name: Str, share: shares.Share, titles: [Title]) -> Rank {
-  accounts = titles.map(title => book.account(title.name))
-  Rank {
-    score: accounts.sum(account => account.recent) / share,
-    last_held: accounts.map(account => account.last_held()).max() else usage.never_held,
-    name,
-  }
-}
-
-// Whether it's ahead until it has had a turn. One that holds a slot is still being charged.
-pub fn Rank.stays_ahead_of(self, at_rest: Rank) -> Bool {
-  @last_held != holding_now and self < at_rest
 }
 
 spec fn is_waiting(title: Text, waiting: [Ticket]) -> Bool {

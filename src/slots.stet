@@ -7,9 +7,6 @@ const last_wait = 10s
 
 pub const record_interval = 1s
 
-// An export that has run for less than this may be a short one.
-const short_export = 1s
-
 // The part of a saved Ledger that says when it was recorded.
 data LastRecord { recorded: Instant }
 
@@ -21,103 +18,6 @@ pub type Turn { ticket: Ticket, pub readonly lock: SlotLock }
 // A turn that can still be given back for nothing. The folder is still locked, so nobody has
 // charged it, and `view` is from before its start.
 pub type Offer { turn: Turn, folder_lock: io.Lock, view: View }
-
-// `turns_ahead` is the fewest turns that can come first, whichever exports end, and
-// `turns_ahead_now` is the fewest by the present ranking. Until the next start, they may count a
-// title whose waiters have just died or been suspended. See `limits.watchers` and `View.runners`
-// for the other counts.
-pub data Prospect {
-  turns_ahead: Size,
-  turns_ahead_now: Size,
-  watchers: Int,
-  runners: Size,
-  may_be_next: Bool,
-  recorded: Instant,
-}
-
-// A cheap look with no lock, so that only the waiter that's next goes on to `reserve_slot`. Fails
-// if the title is no longer agreed.
-pub fn SharedFolder.prospect(self, title: Str, previous: Prospect? = none) -> Prospect {
-  view = @look()
-  view.check_title(title)
-  has_room = view.book.free_slot(view.held) is not none and not view.holds_back(title)
-
-  // Listing and ranking a long line is the costly part, so with no slot to use, it's once a record.
-  if not has_room and previous is some(known) and known.recorded == view.book.recorded {
-    return Prospect { ..known, may_be_next: false }
-  }
-
-  tickets = @tickets()
-  (division, own) = view.book.agreement.find_title(title) else panic("it was just checked")
-  all = ranking.standings(view.book, view.held.size)
-  standing = all.first_where(one => one.title.name == title) else panic("it was just checked")
-  ahead = all.filter(one => one < standing)
-
-  // Who's held back changes with each start and end, so being held back now isn't what counts.
-  rivals = limits.rivals(view.book.runs, view.book.agreement, view.held.size, division, own)
-  asking = view.asking_titles(tickets, title)
-  ahead_now = ahead.filter(one => asking.has(one.title.name) and rivals.has(one.title.name))
-
-  // A held slot adds to a score only until its export ends, which is just when the slot falls free.
-  title_at_rest = ranking.rank_at_rest(view.book, title, own.share, [own])
-  division_at_rest = ranking.rank_at_rest(view.book, division.name, division.share, division.titles)
-  staying_ahead = ahead_now.filter(one => if one.division == standing.division {
-    one.title.stays_ahead_of(title_at_rest)
-  } else {
-    one.division.stays_ahead_of(division_at_rest)
-  })
-
-  Prospect {
-    turns_ahead: fewest_turns(staying_ahead, division.name),
-    turns_ahead_now: fewest_turns(ahead_now, division.name),
-    watchers: limits.watchers(view.book.runs, view.book.agreement, division, own),
-    runners: view.runners(division, title),
-    may_be_next: has_room and not @can_any_start(ahead, tickets),
-    recorded: view.book.recorded,
-  }
-}
-
-// One turn can send another division to the back, with all of its titles.
-fn fewest_turns(ahead: [Standing], own_division: Str) -> Size {
-  others = ahead.filter(one => one.division.name != own_division)
-  ahead.size - others.size + Set.of(others.map(one => one.division.name)).size
-}
-
-fn SharedFolder.can_any_start(self, standings: [Standing], tickets: [Ticket]) -> Bool {
-  titles = Set.of(standings.filter(one => not one.is_held_back).map(one => one.title.name))
-  tickets.any(ticket => titles.has(ticket.title) and @presence(ticket) is :awake)
-}
-
-// The titles that seem to have a waiter that's awake. It would cost too much for each waiter to ask
-// all the others, so this goes by what the last start found. If that passed over `own` too, it's
-// out of date, and a crowd that had woken together would each think that it was next.
-fn View.asking_titles(self, tickets: [Ticket], own: Str) -> Set<Text> {
-  is_stale = tickets.all(ticket => ticket.title != own or @book.was_passed_over(ticket))
-  Set.of(tickets.filter_map(ticket => {
-    if is_stale or not @book.was_passed_over(ticket) { ticket.title } else { none }
-  }))
-}
-
-// How many titles hold slots, and so may each be next when an export ends. Those whose exports may
-// be short lose most by a delay, so they don't count the rest. A title with none goes by its
-// sisters.
-fn View.runners(self, division: shares.Division, title: Str) -> Size {
-  all = Set.of(@book.runs.map(run => run.ticket.title))
-  fresh = @book.runs.filter(run => @book.recorded.uptime - run.started < short_export.micros())
-  short = Set.of(fresh.map(run => run.ticket.title))
-  is_short = if all.has(title) {
-    short.has(title)
-  } else {
-    division.titles.any(sister => short.has(sister.name))
-  }
-
-  if is_short { short.size } else { all.size }
-}
-
-fn View.holds_back(self, name: Str) -> Bool {
-  (division, title) = @book.agreement.find_title(name) else panic("the caller has checked it")
-  limits.access(@book.runs, @book.agreement, @held.size, division, title).is_held_back
-}
 
 // Takes a slot if one is free and this export is next.
 pub fn SharedFolder.reserve_slot(self, place: Place) -> Offer? {

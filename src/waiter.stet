@@ -3,17 +3,9 @@ import io
 import sockets
 import unix { Process, ProcessControl, SignalKind }
 import ./byte_lock
-import ./folder { Place, Prospect, SharedFolder, Turn }
-import ./ledger { Ticket }
+import ./folder { Place, SharedFolder, Turn }
+import ./pace { Pace }
 import ./slot_lock
-
-// How often the waiter that's next looks for a slot. The further back a waiter is, the less often
-// it looks, and behind the front of its title's line it looks only at that line.
-const look_interval = 25ms
-
-// Many titles may each be next when an export ends. More than this many would swamp the machine at
-// that rate, so they all slow down.
-const max_quick_watchers = 8
 
 pub type Outcome = turn(Turn) | interrupted(SignalKind)
 
@@ -25,8 +17,7 @@ pub fn wait_for_turn(
   signals: sockets.SignalQueue,
 ) -> Outcome {
   place = shared.join(title)
-  tickets = shared.tickets().filter(ticket => ticket.title == title and ticket < place.ticket)
-  wait_in_line(shared, place, Ahead { tickets }, explains, signals)
+  wait_in_line(shared, place, Pace.new(shared, place.ticket), explains, signals)
 }
 
 spec fn was_canceled() -> Bool {
@@ -36,7 +27,7 @@ spec fn was_canceled() -> Bool {
 fn wait_in_line(
   shared: SharedFolder,
   take place: Place,
-  take ahead: Ahead,
+  take pace: Pace,
   explains: Bool,
   signals: sockets.SignalQueue,
 ) -> Outcome {
@@ -50,7 +41,7 @@ fn wait_in_line(
       and not was_canceled()
   }
 
-  var owes_explanation = explains, has_warned = false, previous: Prospect? = none
+  var owes_explanation = explains, has_warned = false
   var requests = Requests {}, pause = 0s
   loop {
     invariant if was_canceled() { requests.cancel is not none }
@@ -72,27 +63,20 @@ fn wait_in_line(
     {
       shared.keep_place(edit place)
       if place.has_room {
-        distance = if ahead.distance(shared) is some(count) {
-          count
-        } else {
-          prospect = shared.prospect(place.ticket.title, previous)
-          if prospect.may_be_next and take shared.reserve_slot(place) is some(offer) {
-            // It may have been stopped and canceled at any point on the way here.
-            requests.read(signals, 0s)
-            if requests.cancel is none and not requests.suspends() {
-              turn = shared.accept(offer)
-              if requests.explain { shared.explain_self() }
-              return :turn(turn)
-            }
-
-            shared.decline(offer)
+        advice = pace.look(shared)
+        if advice.may_be_next and take shared.reserve_slot(place) is some(offer) {
+          // It may have been stopped and canceled at any point on the way here.
+          requests.read(signals, 0s)
+          if requests.cancel is none and not requests.suspends() {
+            turn = shared.accept(offer)
+            if requests.explain { shared.explain_self() }
+            return :turn(turn)
           }
 
-          previous = copy prospect
-          distance_of(prospect)
+          shared.decline(offer)
         }
 
-        pause = min(look_interval * distance, pause)
+        pause = advice.pause
       }
     } catch io.Error { reason: :full, .. } {
       shared.run_short(edit place)
@@ -107,16 +91,6 @@ fn wait_in_line(
     requests.explain = false
   }
 }
-
-// How many times `look_interval` the front of a title's line can sleep.
-fn distance_of(prospect: Prospect) -> Int {
-  min(
-    (prospect.turns_ahead_now + 1) * slowdown(prospect.watchers),
-    (prospect.turns_ahead + 1) * slowdown(max(prospect.watchers, prospect.runners)),
-  )
-}
-
-fn slowdown(watchers: Int) -> Int { max(watchers.ceil_div(max_quick_watchers), 1) }
 
 // What the signals that have been read ask of a waiter.
 type Requests {
@@ -149,31 +123,4 @@ fn suspend(edit place: Place) {
   place.fall_silent()
   pid = Process.pid()
   if pid > 1 { _ = ProcessControl.signal(pid, :stop) }  // A container's first process can't stop.
-}
-
-// The exports of a waiter's own title that came before it. The first `passed_over` weren't awake.
-type Ahead { tickets: List<Ticket>, passed_over: Size = 0 }
-
-// Counts them from the first that's awake. A thousand may have been passed over, so those are only
-// looked at again when none of the rest is awake.
-fn Ahead.distance(edit self, shared: SharedFolder) -> Size? {
-  if not @find_awake(shared) {
-    @passed_over = 0
-    if not @find_awake(shared) { return none }
-  }
-
-  @tickets.size - @passed_over
-}
-
-// Goes on to the first that's awake, and forgets those before it that have gone.
-fn Ahead.find_awake(edit self, shared: SharedFolder) -> Bool {
-  while @passed_over < @tickets.size {
-    match shared.presence(@tickets[@passed_over]) {
-      :awake => return true
-      :no_room | :silent => @passed_over += 1
-      :gone => _ = @tickets.remove(@passed_over)
-    }
-  }
-
-  false
 }
