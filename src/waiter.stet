@@ -3,11 +3,18 @@ import io
 import sockets
 import unix { Process, ProcessControl, SignalKind }
 import ./byte_lock
-import ./folder { Place, SharedFolder, Turn }
+import ./folder { Offer, Place, SharedFolder, Turn }
 import ./pace { Pace }
 import ./slot_lock
 
 pub type Outcome = turn(Turn) | interrupted(SignalKind)
+
+// An export that's in the line. `owes_explanation` is for `--why`, which is only answered if it has
+// to wait.
+type Waiter { place: Place, pace: Pace, owes_explanation: Bool, has_warned: Bool = false }
+
+// What a look for a slot found, and how long to wait before the next if that doesn't end the wait.
+type Look { offer: Offer?, pause: Duration }
 
 // With `explains`, it says why if it has to wait.
 pub fn wait_for_turn(
@@ -17,7 +24,8 @@ pub fn wait_for_turn(
   signals: sockets.SignalQueue,
 ) -> Outcome {
   place = shared.join(title)
-  wait_in_line(shared, place, Pace.new(shared, place.ticket), explains, signals)
+  own_pace = Pace.new(shared, place.ticket)
+  wait_in_line(shared, Waiter { place, pace: own_pace, owes_explanation: explains }, signals)
 }
 
 spec fn was_canceled() -> Bool {
@@ -26,9 +34,7 @@ spec fn was_canceled() -> Bool {
 
 fn wait_in_line(
   shared: SharedFolder,
-  take place: Place,
-  take pace: Pace,
-  explains: Bool,
+  take waiter: Waiter,
   signals: sockets.SignalQueue,
 ) -> Outcome {
   // No lack of room makes it give up, unless the system says that of a mere lock.
@@ -41,58 +47,74 @@ fn wait_in_line(
       and not was_canceled()
   }
 
-  var owes_explanation = explains, has_warned = false
   var requests = Requests {}, pause = 0s
   loop {
     invariant if was_canceled() { requests.cancel is not none }
 
-    requests.read(signals, replace(edit pause, 0s))
+    requests.sleep(signals, pause, edit waiter.place)
     if requests.cancel is some(signal) {
-      shared.clear_away(place.ticket)
+      shared.clear_away(waiter.place.ticket)
       return :interrupted(signal)
     }
 
-    is_suspended = requests.suspends()
-    requests = Requests { explain: requests.explain }
-    if is_suspended {
-      suspend(edit place)
-      continue
+    look = waiter.look(shared)
+    if take look.offer is some(offer) {
+      if take confirm(shared, offer, edit requests, signals) is some(turn) { return :turn(turn) }
     }
 
-    pause = folder.stamp_interval
-    {
-      shared.keep_place(edit place)
-      if place.has_room {
-        advice = pace.look(shared)
-        if advice.may_be_next and take shared.reserve_slot(place) is some(offer) {
-          // It may have been stopped and canceled at any point on the way here.
-          requests.read(signals, 0s)
-          if requests.cancel is none and not requests.suspends() {
-            turn = shared.accept(offer)
-            if requests.explain { shared.explain_self() }
-            return :turn(turn)
-          }
-
-          shared.decline(offer)
-        }
-
-        pause = advice.pause
-      }
-    } catch io.Error { reason: :full, .. } {
-      shared.run_short(edit place)
-    }
-
-    if not place.has_room and not replace(edit has_warned, true) {
-      Log.line("turns: the disk is full, so the export is still waiting")
-    }
-
-    if owes_explanation or requests.explain { shared.explain_self() }
-    owes_explanation = false
-    requests.explain = false
+    waiter.speak_up(shared, edit requests)
+    pause = look.pause
   }
 }
 
-// What the signals that have been read ask of a waiter.
+// The last check for a cancel. The waiter may have been stopped and canceled at any point on its
+// way to the slot, so it reads its signals now that it has locked it. After this it's too late.
+fn confirm(
+  shared: SharedFolder,
+  take offer: Offer,
+  edit requests: Requests,
+  signals: sockets.SignalQueue,
+) -> Turn? {
+  requests.read(signals, 0s)
+  if requests.cancel is not none or requests.suspends() {
+    shared.decline(offer)
+    return none
+  }
+
+  turn = shared.accept(offer)
+  if requests.explain { shared.explain_self() }
+  turn
+}
+
+// Keeps the waiter's place, and asks for a slot if it may be next. A full disk only delays it.
+fn Waiter.look(edit self, shared: SharedFolder) -> Look {
+  {
+    shared.keep_place(edit @place)
+    if @place.has_room {
+      advice = @pace.look(shared)
+      offer = if advice.may_be_next { shared.reserve_slot(@place) } else { none }
+      return Look { offer, pause: advice.pause }
+    }
+  } catch io.Error { reason: :full, .. } {
+    shared.run_short(edit @place)
+  }
+
+  Look { offer: none, pause: folder.stamp_interval }
+}
+
+// Says what a waiter that's still waiting has to say. It only warns of the first full disk.
+fn Waiter.speak_up(edit self, shared: SharedFolder, edit requests: Requests) {
+  if not @place.has_room and not @has_warned {
+    Log.line("turns: the disk is full, so the export is still waiting")
+    @has_warned = true
+  }
+
+  if @owes_explanation or requests.explain { shared.explain_self() }
+  @owes_explanation = false
+  requests.explain = false
+}
+
+// What the signals that have been read ask of a waiter. Each is cleared when it has been answered.
 type Requests {
   cancel: SignalKind? = none,
   suspend: Bool = false,
@@ -116,6 +138,22 @@ fn Requests.read(edit self, signals: sockets.SignalQueue, wait: Duration) {
       else => @cancel = @cancel else signal
     }
   }
+}
+
+// Waits for `pause` or a signal, and then for as long as Ctrl-Z has the waiter suspended.
+fn Requests.sleep(edit self, signals: sockets.SignalQueue, pause: Duration, edit place: Place) {
+  claim if was_canceled() or old @cancel is not none { @cancel is not none }
+
+  @read(signals, pause)
+  while @cancel is none and @suspends() {
+    @suspend = false
+    suspend(edit place)
+    @read(signals, 0s)
+  }
+
+  // A Ctrl-Z and a SIGCONT that came together have undone each other.
+  @suspend = false
+  @resume = false
 }
 
 // Ctrl-Z takes effect here, where no lock is held that others need.
