@@ -4,8 +4,8 @@ import os
 import subprocess
 import time
 
-from helpers import PROGRAM, agree, charged, ledger, read, submit, until, waiting_count
-from quota import User
+from helpers import PROGRAM, agree, charged, ledger, own_messages, read, submit, until, waiting_count
+from quota import STILL_WAITING, User
 
 PAGES, FEW = 1000, 100
 agree(2, {("news", 1): {"daily": 1, "weekly": 1}})
@@ -46,7 +46,7 @@ timed("none was short of room",
       lambda: b"no room" not in subprocess.check_output([PROGRAM, "status", "f"]), 20)
 assert all(each.wait(300) == 0 for each in short)
 assert sorted(map(int, read("log").split()[FEW:])) == list(range(PAGES))
-assert read("warnings") == "turns: the disk is full, so the export is still waiting\n" * PAGES
+assert own_messages(read("warnings")) == STILL_WAITING * PAGES
 
 running.terminate()
 running.wait(30)

@@ -6,11 +6,10 @@ import signal
 import subprocess
 import time
 
-from helpers import PROGRAM, agree, charged, ledger, read, submit, until
-from quota import User
+from helpers import PROGRAM, agree, charged, ledger, own_messages, read, submit, until
+from quota import STILL_WAITING, User
 
 agree(1, {("news", 1): {"daily": 1, "weekly": 1}})
-STILL_WAITING = b"turns: the disk is full, so the export is still waiting\n"
 
 
 def status():
@@ -46,7 +45,8 @@ for user in [User("sync"), User("rename", errno.EDQUOT)]:
         assert status().endswith(f"\nno room: pid {short.pid} (daily)\n")
         time.sleep(0.1)
     short.terminate()
-    assert short.wait(30) == -signal.SIGTERM and short.stderr.read() == STILL_WAITING
+    assert short.wait(30) == -signal.SIGTERM
+    assert own_messages(short.stderr.read().decode()) == STILL_WAITING
     assert not os.path.exists("ran") and charged("daily") == 0
 
 # A waiter that can write nothing, not even its warning, still outlasts a Ctrl-Z.

@@ -2,11 +2,15 @@
 import atexit
 import json
 import os
+import re
 import subprocess
 import time
 
 PROGRAM = os.environ["PROGRAM"]
 processes = []
+
+# A plain `stet test --scripts` makes a development build, which has no .needs file beside it.
+IS_DEVELOPMENT_BUILD = not os.path.exists(PROGRAM + ".needs")
 
 
 def turns(*arguments, stdin=""):
@@ -51,6 +55,14 @@ def read(path):
 def write(path, text):
     with open(path, "w") as file:
         file.write(text)
+
+
+def own_messages(stderr):
+    """Leaves out the line that a development build adds when a disk operation fails. For any other
+    build it leaves out nothing."""
+    if not IS_DEVELOPMENT_BUILD:
+        return stderr
+    return re.sub(r"(?m)^Disk\.\w+ failed: full \(said once an hour\)\n", "", stderr)
 
 
 def ledger():

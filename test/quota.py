@@ -17,6 +17,7 @@ CALLS = {
     "aarch64": {"seccomp": 277, "write": 68, "sync": 82, "rename": 38},
 }.get(platform.machine())
 RECEIVE, SEND = 0xC0502100, 0xC0182101
+STILL_WAITING = "turns: the disk is full, so the export is still waiting\n"
 libc = ctypes.CDLL(None, use_errno=True)
 
 
