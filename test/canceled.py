@@ -6,16 +6,11 @@ import resource
 import signal
 import time
 
-from helpers import agree, ledger, read, submit, until, waiting_count
+from helpers import agree, is_stopped, ledger, read, submit, until, waiting_count, write
 
 resource.setrlimit(resource.RLIMIT_CORE, (0, 0))
 agree(1, {("news", 1): {"daily": 1, "weekly": 1}})
-with open("page", "w") as page:
-    page.write("last good page")
-
-
-def is_stopped(waiter):
-    return read(f"/proc/{waiter.pid}/stat").rpartition(") ")[2].startswith("T")
+write("page", "last good page")
 
 
 def cancel(stop, sent, script, on_hangup=signal.SIG_DFL):

@@ -1,10 +1,9 @@
 #!/usr/bin/env python3
 """One title submits a thousand page exports before the others submit a few."""
-import os
-import subprocess
 import time
 
-from helpers import PROGRAM, agree, charged, ledger, read, submit, until, waiting_count
+from helpers import (agree, charged, ledger, print_cpu_use, read, status, submit, until,
+                     waiting_count, why)
 
 SLOTS, PAGES, FEW = 3, 1000, 20
 agree(SLOTS, {("news", 1): {"daily": 1, "weekly": 1}, ("home", 1): {"gardens": 1}}, "10s")
@@ -15,11 +14,6 @@ def export(title):
     return submit(title, f"echo + {title} >> log; sleep 0.02; echo - {title} >> log")
 
 
-def cpu_seconds(processes):
-    fields = [read(f"/proc/{each.pid}/stat").rpartition(") ")[2].split() for each in processes]
-    return sum(int(each[11]) + int(each[12]) for each in fields) / os.sysconf("SC_CLK_TCK")
-
-
 blockers = [submit("daily", "sleep 1000") for _ in range(SLOTS)]
 until(lambda: len(ledger()["runs"]) == SLOTS)
 exports = [export("daily") for _ in range(PAGES)]
@@ -28,14 +22,12 @@ exports += [export(title) for title in ["weekly", "gardens"] for _ in range(FEW)
 until(lambda: waiting_count() == len(exports))
 print(f"all had joined after {time.monotonic() - began:.1f}s")
 
-before = cpu_seconds(exports)
-time.sleep(3)
-print(f"together they use {(cpu_seconds(exports) - before) / 3:.0%} of a core while they wait")
+print_cpu_use(exports)
 
 asked = time.monotonic()
-subprocess.run([PROGRAM, "status", "f"], check=True)
-why = subprocess.check_output([PROGRAM, "why", "f", str(exports[PAGES - 1].pid)], text=True)
-assert "behind weekly" in why and "behind home" in why, why
+print(status())
+reasons = why(exports[PAGES - 1])
+assert "behind weekly" in reasons and "behind home" in reasons, reasons
 print(f"status and why took {time.monotonic() - asked:.2f}s")
 
 released = time.monotonic()

@@ -1,10 +1,9 @@
 #!/usr/bin/env python3
 """A thousand waiters have no room, and are ahead of a few that do."""
 import os
-import subprocess
 import time
 
-from helpers import PROGRAM, agree, charged, ledger, own_messages, read, submit, until, waiting_count
+from helpers import agree, charged, ledger, own_messages, read, status, submit, until, waiting_count
 from quota import STILL_WAITING, User
 
 PAGES, FEW = 1000, 100
@@ -36,14 +35,12 @@ for _ in range(5):
     before = charged("weekly")
     until(lambda: charged("weekly") > before, 5)
     assert len(os.listdir("f")) < PAGES / 4 and waiting_count() == PAGES
-status = subprocess.check_output([PROGRAM, "status", "f"], text=True)
-assert status.count("no room: ") == PAGES
+assert status().count("no room: ") == PAGES
 assert read("log").split() == ["other"] * FEW
 
 user.is_full = False
 timed("with room, one started", lambda: len(read("log").split()) > FEW, 5)
-timed("none was short of room",
-      lambda: b"no room" not in subprocess.check_output([PROGRAM, "status", "f"]), 20)
+timed("none was short of room", lambda: "no room" not in status(), 20)
 assert all(each.wait(300) == 0 for each in short)
 assert sorted(map(int, read("log").split()[FEW:])) == list(range(PAGES))
 assert own_messages(read("warnings")) == STILL_WAITING * PAGES

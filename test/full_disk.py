@@ -6,19 +6,15 @@ import signal
 import subprocess
 import time
 
-from helpers import PROGRAM, agree, charged, ledger, own_messages, read, submit, until
+from helpers import (agree, charged, is_stopped, ledger, own_messages, read, status, submit, turns,
+                     until)
 from quota import STILL_WAITING, User
 
 agree(1, {("news", 1): {"daily": 1, "weekly": 1}})
 
 
-def status():
-    return subprocess.check_output([PROGRAM, "status", "f"], text=True)
-
-
 def is_awake(waiter):
-    why = subprocess.run([PROGRAM, "why", "f", str(waiter.pid)], capture_output=True)
-    return b"has waited" in why.stdout
+    return "has waited" in turns("why", "f", str(waiter.pid)).stdout
 
 
 def hold_slot():
@@ -57,7 +53,7 @@ with open("/dev/full", "w") as full:
 other = join(submit("daily", "echo other >> order"))
 user.is_full = True
 short.send_signal(signal.SIGTSTP)
-until(lambda: read(f"/proc/{short.pid}/stat").rpartition(") ")[2].startswith("T"))
+until(lambda: is_stopped(short))
 assert f"next: pid {other.pid} (daily)" in status()
 holder.terminate()
 assert other.wait(30) == 0

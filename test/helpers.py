@@ -19,15 +19,30 @@ def turns(*arguments, stdin=""):
                           timeout=120)
 
 
-def agree(slots, divisions, half_life="1h"):
-    """Sets up the folder f. `divisions` maps (name, share) to a map of titles' shares."""
-    with open("shares", "w") as file:
-        print(f"slots {slots}\nhalf-life {half_life}", file=file)
-        for (division, share), titles in divisions.items():
-            print("division", division, share, file=file)
-            for title, title_share in titles.items():
-                print("title", title, title_share, file=file)
-    subprocess.run([PROGRAM, "agree", "f", "shares"], check=True)
+def status():
+    return printed_by("status", "f")
+
+
+def why(process):
+    return printed_by("why", "f", str(process.pid))
+
+
+def printed_by(*arguments):
+    done = turns(*arguments)
+    assert done.returncode == 0, done
+    return done.stdout
+
+
+def agree(slots, divisions, half_life="1h", limits={}):
+    """Sets up the folder f. `divisions` maps (name, share) to a map of titles' shares, and `limits`
+    maps a name to the line that goes under it."""
+    lines = [f"slots {slots}", f"half-life {half_life}"]
+    for (division, share), titles in divisions.items():
+        lines += [f"division {division} {share}", limits.get(division, "")]
+        for title, title_share in titles.items():
+            lines += [f"title {title} {title_share}", limits.get(title, "")]
+    write("shares", "\n".join(lines))
+    printed_by("agree", "f", "shares")
 
 
 def submit(title, script, **options):
@@ -75,6 +90,25 @@ def charged(title):
 
 def waiting_count():
     return len(os.listdir("f/waiting"))
+
+
+def stat_fields(process):
+    """Returns what follows the name in a process's stat file, or nothing if it has gone."""
+    return read(f"/proc/{process.pid}/stat").rpartition(") ")[2].split()
+
+
+def is_stopped(process):
+    return stat_fields(process)[:1] == ["T"]
+
+
+def print_cpu_use(waiters):
+    def cpu_seconds():
+        ticks = sum(int(fields[11]) + int(fields[12]) for fields in map(stat_fields, waiters))
+        return ticks / os.sysconf("SC_CLK_TCK")
+
+    before = cpu_seconds()
+    time.sleep(3)
+    print(f"together they use {(cpu_seconds() - before) / 3:.0%} of a core while they wait")
 
 
 @atexit.register

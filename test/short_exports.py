@@ -5,7 +5,7 @@ import shutil
 import signal
 import time
 
-from helpers import agree, ledger, read, submit, until, waiting_count
+from helpers import agree, is_stopped, ledger, read, submit, until, waiting_count, write
 
 RIVALS = [f"t{number + 1}" for number in range(40)]
 SISTERS = {("news", 1): {title: 1 for title in ["pages", *RIVALS]}}
@@ -17,8 +17,7 @@ def time_pages(divisions, rivals, are_suspended=False):
     book = ledger()
     for title in ["pages"] if are_suspended else RIVALS:
         book["accounts"][title] = {"total": 30_000_000, "recent": 30_000_000}
-    with open("f/ledger.json", "w") as file:
-        json.dump(book, file)
+    write("f/ledger.json", json.dumps(book))
 
     holder = submit("pages", "sleep 1000")
     until(lambda: ledger()["runs"])
@@ -27,7 +26,7 @@ def time_pages(divisions, rivals, are_suspended=False):
     until(lambda: waiting_count() == len(pages + waiters))
     for waiter in waiters if are_suspended else []:
         waiter.send_signal(signal.SIGTSTP)
-        until(lambda: read(f"/proc/{waiter.pid}/stat").rpartition(") ")[2].startswith("T"))
+        until(lambda: is_stopped(waiter))
 
     began = time.monotonic()
     holder.terminate()

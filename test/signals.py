@@ -8,14 +8,9 @@ import subprocess
 import termios
 import time
 
-from helpers import PROGRAM, agree, charged, ledger, read, submit, until, waiting_count
+from helpers import agree, charged, is_stopped, ledger, read, submit, until, waiting_count, why
 
 agree(1, {("news", 1): {"daily": 1, "weekly": 1, "monthly": 1}})
-
-
-def state(pid):
-    return read(f"/proc/{pid}/stat").rpartition(") ")[2][:1]
-
 
 # After a kill -9, the next export doesn't start until all of this one has gone, even a process
 # that left its session. The killed one is charged no further.
@@ -37,8 +32,8 @@ until(lambda: os.path.exists("holding"))
 sleeper = submit("monthly", "echo sleeper >> order")
 until(lambda: waiting_count() == 1)
 sleeper.send_signal(signal.SIGTSTP)
-until(lambda: state(sleeper.pid) == "T")
-assert b"is suspended" in subprocess.check_output([PROGRAM, "why", "f", str(sleeper.pid)])
+until(lambda: is_stopped(sleeper))
+assert "is suspended" in why(sleeper)
 later = submit("monthly", "echo later >> order")
 holder.send_signal(signal.SIGTSTP)
 assert b"can't be suspended" in holder.stderr.readline()
@@ -60,9 +55,9 @@ for first_two in itertools.product([signal.SIGTSTP, signal.SIGCONT], repeat=2):
         time.sleep(0.05)
         hurried.send_signal(sent)
     time.sleep(1)
-    assert state(hurried.pid) != "T", first_two
+    assert not is_stopped(hurried), first_two
 hurried.send_signal(signal.SIGTSTP)
-until(lambda: state(hurried.pid) == "T")
+until(lambda: is_stopped(hurried))
 hurried.send_signal(signal.SIGCONT)
 os.close(folder)
 assert hurried.wait(30) == 0
