@@ -11,6 +11,7 @@ import server/scenarios {
 }
 import ./export { Caller }
 import ./ledger { Ledger }
+import ./scenes/samples { Shares, equal_magazines, magazines, numbered_titles }
 
 with scenarios
 with Caller = NoDescriptors {}
@@ -23,18 +24,6 @@ NoDescriptors is Caller {
 
 const boot_file = "/proc/sys/kernel/random/boot_id"
 
-fn shares_text(slots: Int) -> Text {
-  """
-    slots {slots}
-    half-life 1h
-    division news 3
-      title daily 2
-      title weekly 1
-    division home 1
-      title gardens 1
-    """
-}
-
 // An export of 1.5s, which exits with 99 if another like it is running.
 fn lone_export(_program: Str) -> u8 {
   _lock = io.lock("alone", 0s) catch e {
@@ -45,20 +34,33 @@ fn lone_export(_program: Str) -> u8 {
   0
 }
 
-// Plays a scene in which the folder "f" has been set up with this many slots.
-fn with_slots(slots: Int, scene: fn()) {
+// No scene waits this long for an export.
+const until_ended = 1h
+
+// Plays a scene in which these shares have been agreed in the folder "f". The program `export`
+// takes `export_length`, and there are others called `quick`, `short` and `long`.
+fn with_shares(agreed: Shares, export_length: Duration, scene: fn()) {
   scenarios.run(
     main,
     autostart: false,
     files: [(boot_file, "first\n")],
     other_programs: lone_export,
     () => {
-      Exec.register("export", Script { steps: [:sleep(10s)] })
-      write_file("shares", shares_text(slots))
-      expect run_command("agree f shares") == CommandResult {}
+      set_length("export", export_length)
+      Exec.register("quick", Script {})
+      set_length("short", 100ms)
+      set_length("long", until_ended)
+      expect agree_on(agreed) == CommandResult {}
       scene()
     },
   )
+}
+
+// The usual scene, in which an export takes ten seconds.
+fn with_slots(slots: Int, scene: fn()) { with_shares(magazines(slots), 10s, scene) }
+
+fn set_length(program: Str, length: Duration) {
+  Exec.register(program, Script { steps: [:sleep(length)] })
 }
 
 fn saved() -> Ledger {
@@ -67,16 +69,14 @@ fn saved() -> Ledger {
 
 test "shares can be agreed, and agreed again" {
   with_slots(1, () => {
-    write_file("shares", shares_text(3))
-    expect run_command("agree f shares") == CommandResult {}
+    expect agree_on(magazines(3)) == CommandResult {}
     expect saved().agreement.slots == 3 and read_file("f/slots/3") == ""
   })
 }
 
 test "a mistake in the shares changes nothing" {
   with_slots(1, () => {
-    write_file("shares", "slots 2\nslots 3")
-    expect run_command("agree f shares")
+    expect agree_on_text("slots 2\nslots 3")
       == CommandResult { exit_code: 1, stderr: "turns: \"shares\": line 2: this is set twice\n" }
     expect saved().agreement.slots == 1
   })
@@ -155,7 +155,7 @@ test "a division and a title may share a name" {
   })
 }
 
-// Starts an export that takes ten seconds, and gives it time to join.
+// Starts an export, and gives it time to join.
 fn submit(title: Str, label: Str = "page") -> HostProcess {
   process = start_command("run f {title} export {label}")
   wait(100ms)
@@ -286,7 +286,6 @@ test "a waiter that's far back in the line isn't taken for a suspended one" {
 
 test "a slot isn't left idle for a long line of waiters that are passed over" {
   with_slots(1, () => {
-    Exec.register("quick", Script {})
     first = submit("daily")
     scenarios.main_host().run_function(() => {
       shared = SharedFolder.open_to_edit("f")
@@ -469,7 +468,9 @@ test "a waiter explains itself with --why or at SIGUSR1, and goes on waiting" {
   })
 }
 
-fn agree_on(text: Str) -> CommandResult {
+fn agree_on(agreed: Shares) -> CommandResult { agree_on_text(agreed.text()) }
+
+fn agree_on_text(text: Str) -> CommandResult {
   write_file("shares", text)
   run_command("agree f shares")
 }
@@ -478,7 +479,7 @@ test "a title can only be dropped once its exports are done, and keeps its histo
   with_slots(1, () => {
     all = [submit("daily"), submit("weekly")]
     title = each("daily", "weekly")
-    without = shares_text(1).replace(title, "other")
+    without = magazines(1).replaced(title, "other")
     expect agree_on(without) == CommandResult {
       exit_code: 1,
       stderr: "turns: \"{title}\" can't be dropped while it has exports\n",
@@ -487,7 +488,7 @@ test "a title can only be dropped once its exports are done, and keeps its histo
     expect_success(all)
     expect agree_on(without).exit_code == 0
     expect run_command("run f {title} export").exit_code == 125
-    expect agree_on(shares_text(1)).exit_code == 0 and charged_seconds(title) == 10
+    expect agree_on(magazines(1)).exit_code == 0 and charged_seconds(title) == 10
   })
 }
 
@@ -495,7 +496,7 @@ test "a title can't be dropped while its waiter is suspended, but can once that'
   with_slots(1, () => {
     _running = submit("daily")
     waiter = submit("weekly")
-    without = shares_text(1).replace("weekly", "other")
+    without = magazines(1).replaced("weekly", "other")
     waiter.signal(:stop)
     wait(6s)
     expect agree_on(without).exit_code == 1
@@ -507,18 +508,13 @@ test "a title can't be dropped while its waiter is suspended, but can once that'
 
 test "a slot isn't left idle while many divisions take turns" {
   set_time_limit(120s)
-  with_slots(1, () => {
-    Exec.register("quick", Script {})
-    var text = shares_text(1), titles = List<Text>()
-    for division in 0..4 {
-      text.add("\ndivision d{division} 1")
-      for title in 0..12 {
-        titles.push("t{division}-{title}")
-        text.add("\ntitle t{division}-{title} 1")
-      }
-    }
+  titles = numbered_titles(48)
+  var agreed = magazines(1)
+  for number in 0..4 {
+    agreed = agreed.division("d{number}").titles(titles[12 * number..12 * (number + 1)])
+  }
 
-    expect agree_on(text).exit_code == 0
+  with_shares(agreed, 10s, () => {
     first = submit("daily")
     all = titles.map(title => start_command("run f {title} quick"))
     expect_success([first])
@@ -533,7 +529,6 @@ test "a slot isn't left idle while many divisions take turns" {
 test "each running export costs the same few file operations, however many slots there are" {
   slots = each(1, 4, 16, 48)
   with_slots(slots, () => {
-    Exec.register("long", Script { steps: [:sleep(1h)] })
     for _ in 0..slots { _ = start_command("run f daily long") }
     wait(10s)
     expect saved().runs.size == slots
@@ -548,12 +543,12 @@ test "waiters follow a change in the number of slots" {
     first = submit("daily")
     wait(5s)
     rest = [submit("daily"), submit("daily")]
-    expect agree_on(shares_text(2)).exit_code == 0
+    expect agree_on(magazines(2)).exit_code == 0
     wait(1s)
     expect started().size == 2
 
     // Slot 1 is free again, but the export in slot 2 is all that's now allowed.
-    expect agree_on(shares_text(1)).exit_code == 0
+    expect agree_on(magazines(1)).exit_code == 0
     expect_success([first])
     wait(1s)
     expect started().size == 2
@@ -587,7 +582,6 @@ test "an export that's killed in the middle of a record isn't charged past its d
 
 test "a killed export never looks alive while its slot is taken again" {
   with_slots(1, () => {
-    Exec.register("quick", Script {})
     submit("daily").signal(:kill)
     wait(1m)
     interrupt("run f weekly quick", each(1..=100), 100, () => {
@@ -600,7 +594,7 @@ test "a killed export never looks alive while its slot is taken again" {
 
 test "an export that's held up at any point doesn't undo what another recorded" {
   with_slots(2, () => {
-    Exec.register("brief", Script { steps: [:sleep(1500ms)] })
+    set_length("brief", 1500ms)
     interrupt("run f daily brief", each(1..=130), 130, () => {
       expect run_command("run f weekly brief") == CommandResult {}
     })
@@ -702,7 +696,7 @@ test "wherever the disk fills, every export that has joined runs just once" {
 
 test "whatever fails, the shares are the old ones or the new ones" {
   with_slots(1, () => {
-    write_file("shares", shares_text(2))
+    write_file("shares", magazines(2).text())
     scenarios.check_all_or_nothing("agree {each("f", "new")} shares", reads: [
       "status f", "status new",
     ])
@@ -782,16 +776,13 @@ test "five seconds after there's room, the order is the usual one" {
 
 test "a long line finds out all together that it has no room" {
   set_time_limit(120s)
-  with_slots(1, () => {
-    Exec.register("long", Script { steps: [:sleep(1h)] })
-    var text = shares_text(1)
-    for number in 0..20 { text.add("\ntitle t{number} 1") }
-    expect agree_on(text).exit_code == 0
+  titles = numbered_titles(20)
+  with_shares(magazines(1).titles(titles), 10s, () => {
     running = start_command("run f daily long")
     wait(1s)
     is_one_title = each(true, false)
     waiters = List.filled_by(60, number => {
-      start_command("run f t{if is_one_title { 0 } else { number % 20 }} export")
+      start_command("run f {titles[if is_one_title { 0 } else { number % 20 }]} export")
     })
 
     wait(3s)
@@ -870,7 +861,7 @@ const limited_shares = """
 
 test "status lists the limits in the order of the shares" {
   with_slots(1, () => {
-    expect agree_on(limited_shares) == CommandResult {}
+    expect agree_on_text(limited_shares) == CommandResult {}
     expect run_command("status f").stdout == """
       slots: 0 of 4 held
       half-life: 1h0m0s
@@ -892,56 +883,46 @@ test "status lists the limits in the order of the shares" {
   })
 }
 
-// Every share is 1. The arguments are the lines under each division and title.
-fn shares_with(
-  slots: Int,
-  news: Str = "",
-  daily: Str = "",
-  weekly: Str = "",
-  gardens: Str = "",
-) -> Text {
-  """
-    slots {slots}
-    half-life 1h
-    division news 1\n{news}
-    title daily 1\n{daily}
-    title weekly 1\n{weekly}
-    division home 1
-    title gardens 1\n{gardens}
-    """
-}
-
 fn expect_refusal(text: Str, reason: Str) {
   before = read_file("f/ledger.json")
   refused = CommandResult { exit_code: 1, stderr: "turns: \"shares\": {reason}\n" }
-  expect agree_on(text) == refused and run_command("agree new shares") == refused
+  expect agree_on_text(text) == refused and run_command("agree new shares") == refused
   expect read_file("f/ledger.json") == before and not names_in(".").has("new")
 }
 
 test "limits that make no sense are refused, and change nothing" {
   with_slots(1, () => {
     expect_refusal(
-      shares_with(3, news: "keep 2", gardens: "keep 2"),
+      equal_magazines(3).under("news", "keep 2").under("gardens", "keep 2").text(),
       "4 slots are kept, out of only 3",
     )
     expect_refusal(
-      shares_with(2, daily: "keep 1", weekly: "keep 1"),
+      equal_magazines(2).under("daily", "keep 1").under("weekly", "keep 1").text(),
       `"gardens" couldn't start, even with nothing running`,
     )
     expect_refusal(
-      shares_with(5, news: "at-most 2", daily: "keep 2", weekly: "keep 1"),
+      equal_magazines(5)
+        .under("news", "at-most 2")
+        .under("daily", "keep 2")
+        .under("weekly", "keep 1")
+        .text(),
       "the titles of news keep 3 slots, but it has a cap of 2",
     )
     expect_refusal(
-      shares_with(5, news: "at-most 2", daily: "keep 2"),
+      equal_magazines(5).under("news", "at-most 2").under("daily", "keep 2").text(),
       `"weekly" couldn't start, even with nothing running`,
     )
     expect_refusal(
-      shares_with(5, daily: "keep 3\nat-most 2"),
+      equal_magazines(5).under("daily", "keep 3").under("daily", "at-most 2").text(),
       `"daily" keeps 3 slots, but has a cap of 2`,
     )
     expect_refusal(
-      shares_with(4, news: "at-most 3", daily: "at-most 2\nkeep 1\nat-most 2"),
+      equal_magazines(4)
+        .under("news", "at-most 3")
+        .under("daily", "at-most 2")
+        .under("daily", "keep 1")
+        .under("daily", "at-most 2")
+        .text(),
       "line 8: this is set twice",
     )
   })
@@ -949,7 +930,12 @@ test "limits that make no sense are refused, and change nothing" {
 
 test "a ledger with limits that would be refused is damaged" {
   with_slots(1, () => {
-    expect agree_on(shares_with(3, daily: "keep 1", gardens: "keep 1\nat-most 1")).exit_code == 0
+    expect agree_on(
+      equal_magazines(3)
+        .under("daily", "keep 1")
+        .under("gardens", "keep 1")
+        .under("gardens", "at-most 1")
+    ).exit_code == 0
     sound = read_file("f/ledger.json") else panic("it was just saved")
     write_file("f/ledger.json", sound.replace(`"keep":1`, `"keep":2`))
     expect_damage(`"gardens" keeps 2 slots, but has a cap of 1`)
@@ -961,15 +947,6 @@ test "a ledger with limits that would be refused is damaged" {
     bad_cap = each("0", "1001", `1,"at_most":2`)
     write_file("f/ledger.json", sound.replace(`"at_most":1`, `"at_most":` + bad_cap))
     expect run_command("status f").stderr.starts_with(`turns: "f/ledger.json" is damaged`)
-  })
-}
-
-// Plays a scene under these shares, whose exports run until they're ended.
-fn with_shares(text: Str, scene: fn()) {
-  with_slots(1, () => {
-    Exec.register("export", Script { steps: [:sleep(1h)] })
-    expect agree_on(text) == CommandResult {}
-    scene()
   })
 }
 
@@ -998,7 +975,7 @@ fn own_reason(process: HostProcess) -> Text {
 }
 
 test "a title at its cap is held back, and keeps its place" {
-  with_shares(shares_with(3, daily: "at-most 2"), () => {
+  with_shares(equal_magazines(3).under("daily", "at-most 2"), until_ended, () => {
     earlier = submit("weekly", "earlier")
     wait(10m)
     end(earlier)
@@ -1006,8 +983,8 @@ test "a title at its cap is held back, and keeps its place" {
     daily = submit_five("daily")
     expect started() == ["earlier", "d1", "d2"]
     expect turn_of("daily") == "held" and not run_command("status f").stdout.contains("next:")
-    expect ask_why(8) == """
-      pid 4000008 (daily) has waited 0.3s, and is held back by the cap on title daily.
+    expect ask_why(7) == """
+      pid 4000007 (daily) has waited 0.3s, and is held back by the cap on title daily.
       slots: 2 of 3 held
       line: 0 earlier exports of daily waiting
 
@@ -1025,9 +1002,9 @@ test "a title at its cap is held back, and keeps its place" {
 }
 
 test "a title that keeps a slot never waits for another's export" {
-  with_shares(shares_with(2, weekly: "keep 1"), () => {
-    Exec.register("page", Script { steps: [:sleep(2s)] })
-    Exec.register("short", Script { steps: [:sleep(200ms)] })
+  with_shares(equal_magazines(2).under("weekly", "keep 1"), until_ended, () => {
+    set_length("page", 2s)
+    set_length("short", 200ms)
     daily = List.filled_by(10, _ => start_command("run f daily page"))
     while daily.any(process => process.exit_code() is none) {
       expect start_command("run f weekly short").wait_for_exit(400ms) == 0
@@ -1039,45 +1016,54 @@ test "a title that keeps a slot never waits for another's export" {
 }
 
 test "room is left for a sister under a division's cap" {
-  with_shares(shares_with(4, news: "at-most 2", weekly: "keep 1"), () => {
-    daily = submit_five("daily")
-    gardens = submit_five("gardens")
-    expect started() == ["d1", "g1", "g2"]
-    expect own_reason(daily[1])
-      == " and is held back by what's kept for weekly under the cap on division news."
-    expect own_reason(gardens[2]) == " and is held back by what's kept for weekly."
+  with_shares(
+    equal_magazines(4).under("news", "at-most 2").under("weekly", "keep 1"),
+    until_ended,
+    () => {
+      daily = submit_five("daily")
+      gardens = submit_five("gardens")
+      expect started() == ["d1", "g1", "g2"]
+      expect own_reason(daily[1])
+        == " and is held back by what's kept for weekly under the cap on division news."
+      expect own_reason(gardens[2]) == " and is held back by what's kept for weekly."
 
-    _weekly = submit("weekly", "w1")
-    expect started() == ["d1", "g1", "g2", "w1"]
-    expect own_reason(daily[2]) == " and is held back by the cap on division news."
+      _weekly = submit("weekly", "w1")
+      expect started() == ["d1", "g1", "g2", "w1"]
+      expect own_reason(daily[2]) == " and is held back by the cap on division news."
 
-    // No slot is free, but gardens could have one.
-    expect turn_of("daily") == "held" and turn_of("gardens") == "1"
-    expect own_reason(gardens[3]).ends_with(" (gardens) is next.")
-  })
+      // No slot is free, but gardens could have one.
+      expect turn_of("daily") == "held" and turn_of("gardens") == "1"
+      expect own_reason(gardens[3]).ends_with(" (gardens) is next.")
+    },
+  )
 }
 
 test "a title's kept slot is among its division's, and isn't charged while it's empty" {
-  with_shares(shares_with(3, news: "keep 2", weekly: "keep 1"), () => {
-    gardens = submit_five("gardens")
-    expect own_reason(gardens[1]) == " and is held back by what's kept for news, weekly."
-    _daily = submit_five("daily")
-    wait(10s)
-    expect started() == ["g1", "d1"]
+  with_shares(
+    equal_magazines(3).under("news", "keep 2").under("weekly", "keep 1"),
+    until_ended,
+    () => {
+      gardens = submit_five("gardens")
+      expect own_reason(gardens[1]) == " and is held back by what's kept for news, weekly."
+      _daily = submit_five("daily")
+      wait(10s)
+      expect started() == ["g1", "d1"]
 
-    status = run_command("status f").stdout
-    expect status.starts_with("slots: 2 of 3 held\n")
-    expect status.lines()
-      .map(line => line.words().list().join(" "))
-      .has("weekly 1 0 0 0.0s 0.0s 0.000s")
-  })
+      status = run_command("status f").stdout
+      expect status.starts_with("slots: 2 of 3 held\n")
+      expect status.lines()
+        .map(line => line.words().list().join(" "))
+        .has("weekly 1 0 0 0.0s 0.0s 0.000s")
+    },
+  )
 }
 
 test "new limits interrupt nothing, and apply from the next start" {
-  with_shares(shares_with(3), () => {
+  with_shares(equal_magazines(3), until_ended, () => {
     running = List.filled_by(3, _ => submit("daily", "old"))
     _waiting = [submit("daily", "d"), submit("weekly", "w"), submit("gardens", "g")]
-    expect agree_on(shares_with(3, weekly: "keep 1", gardens: "keep 1")) == CommandResult {}
+    expect agree_on(equal_magazines(3).under("weekly", "keep 1").under("gardens", "keep 1"))
+      == CommandResult {}
     wait(2s)
     expect saved().slots_held_by("daily") == 3 and turn_of("daily") == "held"
 
@@ -1090,37 +1076,33 @@ test "new limits interrupt nothing, and apply from the next start" {
 }
 
 test "in any order, exports that arrive together stay under a cap" {
-  with_shares(shares_with(3, news: "at-most 1"), () => {
+  with_shares(equal_magazines(3).under("news", "at-most 1"), until_ended, () => {
     titles: [Str] = ["daily", "daily", "weekly"]
     expect simulate(only: [], () => run_together(titles)) == List.filled(3, CommandResult {})
   })
 }
 
-// Adds forty titles in a division with a very large share. Returns their names.
-fn agree_with_forty(text: Str, limit: Str = "") -> List<Text> {
-  titles = List.filled_by(40, number => "a{number}")
-  listed = titles.map(title => "\ntitle {title} 1").join("")
-  expect agree_on("{text}\ndivision annuals 10000\n{limit}{listed}") == CommandResult {}
-  titles
+// The rivals are in a division with a very large share, so they rank ahead of the magazines.
+fn magazines_and_annuals() -> Shares {
+  equal_magazines(2).division("annuals", 10_000).titles(rivals)
 }
 
 fn expect_prompt_turns(title: Str) {
-  Exec.register("short", Script { steps: [:sleep(100ms)] })
   began = Clock.monotonic()
   expect_success(List.filled_by(10, _ => start_command("run f {title} short")))
   expect Clock.monotonic() - began < 200ms * 10
 }
 
 test "a slot isn't left idle for titles that are ahead but held back" {
-  with_shares(shares_with(2), () => {
+  with_shares(equal_magazines(2), until_ended, () => {
     earlier = submit("daily")
     wait(1m)
     end(earlier)
 
     // Either they're at a cap, or the slot that daily gives back is kept for it.
-    (news, daily, limit) = each(("", "", "at-most 1"), ("keep 1", "", ""), ("", "keep 1", ""))
-    titles = agree_with_forty(shares_with(2, news: news, daily: daily), limit)
-    _waiting = titles.map(title => start_command("run f {title} export"))
+    (owner, limit) = each(("annuals", "at-most 1"), ("news", "keep 1"), ("daily", "keep 1"))
+    expect agree_on(magazines_and_annuals().under(owner, limit)) == CommandResult {}
+    _waiting = rivals.map(title => start_command("run f {title} export"))
     wait(2s)
     expect_prompt_turns("daily")
     expect saved().runs.size == 1
@@ -1128,21 +1110,20 @@ test "a slot isn't left idle for titles that are ahead but held back" {
 }
 
 test "titles that are held back don't all keep looking at the free slot" {
-  with_shares(shares_with(2), () => {
-    titles = agree_with_forty(shares_with(2), "at-most 1")
-    _waiting = titles.map(title => start_command("run f {title} export"))
+  with_shares(magazines_and_annuals().under("annuals", "at-most 1"), until_ended, () => {
+    _waiting = rivals.map(title => start_command("run f {title} export"))
     wait(3s)
     before = sim.file_operations()
     wait(4s)
-    expect (sim.file_operations() - before) / (4 * titles.size) <= 100
+    expect (sim.file_operations() - before) / (4 * rivals.size) <= 100
   })
 }
 
 test "many titles at their caps don't all keep looking at the slots" {
-  with_shares(shares_with(2), () => {
-    titles = List.filled_by(24, number => "a{number}")
-    listed = titles.map(title => "\ntitle {title} 1\nat-most 1").join("")
-    expect agree_on(shares_with(25) + listed) == CommandResult {}
+  titles = numbered_titles(24)
+  var agreed = equal_magazines(25).titles(titles)
+  for title in titles { agreed = agreed.under(title, "at-most 1") }
+  with_shares(agreed, until_ended, () => {
     running = titles.map(title => start_command("run f {title} export"))
     wait(3s)
     _waiting = titles.map(title => start_command("run f {title} export next"))
@@ -1182,23 +1163,14 @@ fn with_old_history(scene: fn()) {
   })
 }
 
-const relaunch = """
-  slots 2
-  half-life 1h
-  division news 3
-    title daily 2
-    title weekend 1
-      formerly weekly
-      keep 1
-  division home 1
-    title gardens 1
-    title kitchens 1
-  """
+fn relaunch() -> Shares {
+  magazines(2).titles(["kitchens"]).renamed("weekly", "weekend").under("weekend", "keep 1")
+}
 
 test "a renamed title keeps its history, however often that's agreed, but not its old name" {
   with_old_history(() => {
     for _ in 0..2 {
-      expect agree_on(relaunch) == CommandResult {}
+      expect agree_on(relaunch()) == CommandResult {}
       expect run_command("status f").stdout == """
         slots: 0 of 2 held
         half-life: 1h0m0s
@@ -1223,7 +1195,7 @@ test "a renamed title keeps its history, however often that's agreed, but not it
 
 test "a title takes over several others, from any division or dropped long ago" {
   with_old_history(() => {
-    expect agree_on("""
+    expect agree_on_text("""
       slots 2
       half-life 1h
       division news 3
@@ -1276,7 +1248,7 @@ test "a history that two titles would both have is refused, and nothing moves" {
     )
 
     before = read_file("f/ledger.json")
-    expect agree_on("{relaunch}\n{line}")
+    expect agree_on(relaunch().under("kitchens", line))
       == CommandResult { exit_code: 1, stderr: "turns: \"shares\": line 11: {reason}\n" }
     expect read_file("f/ledger.json") == before
 
@@ -1286,7 +1258,7 @@ test "a history that two titles would both have is refused, and nothing moves" {
 }
 
 fn use_slot(title: Str, length: Duration) {
-  Exec.register("timed", Script { steps: [:sleep(length)] })
+  set_length("timed", length)
   expect run_command("run f {title} timed earlier") == CommandResult {}
 }
 
@@ -1302,18 +1274,14 @@ fn use_of(name: Str) -> (Int, Int, Int) {
   (seconds[0], seconds[1], seconds[2])
 }
 
-fn renamed(text: Str, from: Str, to: Str) -> Text {
-  text.replace("title {from} 1", "title {to} 1\nformerly {from}")
-}
-
 test "a renamed title still waits for a sister that has used less" {
-  with_shares(shares_with(1), () => {
+  with_shares(equal_magazines(1), until_ended, () => {
     use_slot("weekly", 3s)
     use_slot("daily", 1s)
 
     // The second name would win a tie.
     name = each("weekend", "best")
-    expect agree_on(renamed(shares_with(1), "weekly", name)) == CommandResult {}
+    expect agree_on(equal_magazines(1).renamed("weekly", name)) == CommandResult {}
     expect use_of(name) == (3, 3, 3) and use_of("news") == (4, 4, 4)
 
     gardens = submit("gardens", "g")
@@ -1324,11 +1292,10 @@ test "a renamed title still waits for a sister that has used less" {
 }
 
 test "history that's taken over changes division, is added to and fades" {
-  with_shares(shares_with(1), () => {
+  with_shares(equal_magazines(1), until_ended, () => {
     use_slot("gardens", 2s)
     use_slot("daily", 1s)
-    folded =
-      shares_with(1).replace("gardens", "kitchens").replace("daily 1", "daily 1\nformerly gardens")
+    folded = equal_magazines(1).under("daily", "formerly gardens").replaced("gardens", "kitchens")
     expect agree_on(folded) == CommandResult {}
     expect use_of("daily") == (3, 3, 3)
       and use_of("news") == (3, 3, 3)
@@ -1339,19 +1306,19 @@ test "history that's taken over changes division, is added to and fades" {
 
     // The history stays where it went, even if the line is removed and the old name comes back.
     wait(1h)
-    expect agree_on(shares_with(1)) == CommandResult {}
+    expect agree_on(equal_magazines(1)) == CommandResult {}
     expect use_of("daily") == (4, 2, 2) and use_of("gardens") == (0, 0, 0)
   })
 }
 
 test "a title can't be renamed while it has exports, but can take over another" {
-  with_shares(shares_with(1), () => {
+  with_shares(equal_magazines(1), until_ended, () => {
     use_slot("gardens", 2s)
     running = submit("daily")
     waiting = submit("weekly")
-    folded = shares_with(1, daily: "formerly gardens").replace("title gardens", "title kitchens")
+    folded = equal_magazines(1).under("daily", "formerly gardens").replaced("gardens", "kitchens")
     title = each("daily", "weekly")
-    expect agree_on(renamed(folded, title, "other")) == CommandResult {
+    expect agree_on(folded.renamed(title, "other")) == CommandResult {
       exit_code: 1,
       stderr: "turns: \"{title}\" can't be dropped while it has exports\n",
     }
@@ -1359,7 +1326,8 @@ test "a title can't be renamed while it has exports, but can take over another" 
     expect saved().accounts.keys() == ["gardens", "daily"] and saved().account("daily").total == 0
 
     // Daily has been charged nothing yet, but it has run.
-    expect agree_on(shares_with(1, weekly: "formerly daily")).stderr.contains("still a title")
+    expect agree_on(equal_magazines(1).under("weekly", "formerly daily")).stderr
+      .contains("still a title")
 
     expect agree_on(folded) == CommandResult {}
     wait(3s)
@@ -1370,14 +1338,14 @@ test "a title can't be renamed while it has exports, but can take over another" 
 
 test "whatever fails, a rename and its history are saved together" {
   with_old_history(() => {
-    write_file("shares", relaunch)
+    write_file("shares", relaunch().text())
     scenarios.check_all_or_nothing("agree f shares", reads: ["status f"])
   })
 }
 
 test "in any order, two agreements and an export count a history once" {
   with_old_history(() => {
-    write_file("shares", relaunch.replace("daily 2", "daily 2\nformerly Top 10"))
+    write_file("shares", relaunch().under("daily", "formerly Top 10").text())
     commands: [Str] = ["agree f shares", "run f daily lone", "agree f shares"]
     results = simulate(only: [], () => tasks.map(commands, command => run_command(command)))
     expect results == List.filled(3, CommandResult {})
@@ -1386,32 +1354,21 @@ test "in any order, two agreements and an export count a history once" {
   })
 }
 
-// With a half-life of a second, scores soon fade to 0. The titles are sisters, or else each is
-// alone in a division of its own name.
-fn fading_shares(titles: [Str], share: Int, are_sisters: Bool) -> Text {
-  var text = "slots 1\nhalf-life 1s"
-  if are_sisters { text.add("\ndivision news 1") }
-  for title in titles {
-    if not are_sisters { text.add("\ndivision {title} {share}") }
-    text.add("\ntitle {title} {share}")
-  }
-
-  text
-}
+// With this half-life, scores soon fade to 0, and so tie.
+const fading = Shares { half_life: 1s }
 
 test "twelve equal titles all have a turn before any has a second" {
-  titles = "a b c d e f g h i j k l".words().list()
-  with_shares(fading_shares(titles, 1, are_sisters: true), () => {
-    Exec.register("export", Script { steps: [:sleep(3s)] })
+  titles: List<Text> = ["a", "b", "c", "d", "e", "f", "g", "h", "i", "j", "k", "l"]
+  with_shares(fading.peers(titles, are_sisters: true), 3s, () => {
     expect_success(titles.flat_map(title => [submit(title, title), submit(title, title)]))
     expect started().join("") == "abcdefghijkl".repeat(2)
   })
 }
 
 test "a tie goes to one that has never had a slot, and then to the longest without one" {
-  titles: [Str] = ["daily", "gardens", "weekly", "zoo"]
-  with_shares(fading_shares(titles + ["fifth"], 10_000, are_sisters: each(true, false)), () => {
-    Exec.register("export", Script { steps: [:sleep(10s)] })
+  titles: List<Text> = ["daily", "gardens", "weekly", "zoo"]
+  agreed = fading.peers(titles + ["fifth"], are_sisters: each(true, false), share: 10_000)
+  with_shares(agreed, 10s, () => {
     for title in ["weekly", "gardens", "daily"] { use_slot(title, 200ms) }
     holder = submit("fifth")
     expect_success(titles.map(title => submit(title, title)) + [holder])
@@ -1429,14 +1386,13 @@ fn reasons_behind(titles: [Str]) -> Text {
 }
 
 test "why says what settled a tie, and that outlasts a restart and a rename" {
-  are_sisters = each(true, false)
-  text = fading_shares(["daily", "gardens", "weekly", "zoo"], 1, are_sisters)
-  with_shares(text, () => {
+  agreed = fading.peers(["daily", "gardens", "weekly", "zoo"], are_sisters: each(true, false))
+  with_shares(agreed, until_ended, () => {
     for title in ["weekly", "gardens"] { use_slot(title, 200ms) }
     wait(1m)
     write_file(boot_file, "second")
     scenarios.move_clock(-24h)
-    expect agree_on(renamed(text, "gardens", "annual")) == CommandResult {}
+    expect agree_on(agreed.renamed("gardens", "annual")) == CommandResult {}
     expect reasons_behind(["weekly", "zoo", "annual"]).contains(
       "behind zoo (a tie, settled by its never having had a slot), "
         + "weekly (a tie, settled by its having gone longer without a slot)\n"
@@ -1446,9 +1402,9 @@ test "why says what settled a tie, and that outlasts a restart and a rename" {
 
 test "in an earlier version's folder, the titles that were charged last held a slot together" {
   with_old_history(() => {
-    Exec.register("export", Script { steps: [:sleep(1h)] })
-    text = fading_shares(["daily", "gardens", "kitchens", "weekly", "zoo"], 1, true)
-    expect agree_on(text) == CommandResult {}
+    set_length("export", until_ended)
+    agreed = fading.peers(["daily", "gardens", "kitchens", "weekly", "zoo"], are_sisters: true)
+    expect agree_on(agreed) == CommandResult {}
     use_slot("gardens", 200ms)
     wait(1m)
     expect reasons_behind(["gardens", "kitchens", "zoo", "weekly"]).contains(
@@ -1485,11 +1441,10 @@ test "a waiter that's canceled while it's stopped, at any point, starts nothing 
   })
 }
 
-// pages and its forty rivals, which are its sisters or else each in a division of its own.
-fn with_rivals(are_sisters: Bool, scene: fn([Text])) {
-  rivals = List.filled_by(40, number => "t{number + 1}")
-  text = fading_shares(rivals.map(title => title[..]) + ["pages"], 1, are_sisters)
-  with_shares(text.replace("half-life 1s", "half-life 1h"), () => scene(rivals))
+const rivals: List<Text> = numbered_titles(40)
+
+fn pages_and_rivals(slots: Int, are_sisters: Bool) -> Shares {
+  Shares { slots }.peers(rivals + ["pages"], are_sisters)
 }
 
 // Gives each of these titles 30 seconds of recent use.
@@ -1501,7 +1456,6 @@ fn give_history(titles: [Text]) {
 
 // Submits forty exports of 0.1s for pages, and ends the holder. Alone, they take about 5s.
 fn expect_prompt_pages(holder: HostProcess) {
-  Exec.register("short", Script { steps: [:sleep(100ms)] })
   earlier = started().size
   pages = List.filled_by(40, _ => start_command("run f pages short pages"))
   wait(1s)
@@ -1513,7 +1467,7 @@ fn expect_prompt_pages(holder: HostProcess) {
 }
 
 test "short exports follow each other at once, while forty rivals wait behind them" {
-  with_rivals(are_sisters: each(true, false), rivals => {
+  with_shares(pages_and_rivals(1, are_sisters: each(true, false)), until_ended, () => {
     give_history(rivals)
     holder = submit("pages")
     for title in rivals { _ = start_command("run f {title} export rival") }
@@ -1522,7 +1476,7 @@ test "short exports follow each other at once, while forty rivals wait behind th
 }
 
 test "short exports follow each other at once, while forty rivals are ahead but suspended" {
-  with_rivals(are_sisters: each(true, false), rivals => {
+  with_shares(pages_and_rivals(1, are_sisters: each(true, false)), until_ended, () => {
     give_history(["pages"])
     holder = submit("pages")
     waiters = rivals.map(title => start_command("run f {title} export rival"))
@@ -1535,9 +1489,8 @@ test "short exports follow each other at once, while forty rivals are ahead but 
 
 test "short exports follow each other at once, while forty rivals hold other slots" {
   set_time_limit(120s)
-  with_rivals(are_sisters: each(true, false), rivals => {
+  with_shares(pages_and_rivals(41, are_sisters: each(true, false)), until_ended, () => {
     give_history(rivals)
-    expect agree_on((read_file("shares") else "").replace("slots 1", "slots 41")).exit_code == 0
     holder = submit("pages")
     for title in rivals { _ = start_command("run f {title} export rival") }
     while saved().runs.size < 41 { wait(1s) }
@@ -1547,7 +1500,7 @@ test "short exports follow each other at once, while forty rivals hold other slo
 }
 
 test "rivals that were passed over don't all keep looking once they're continued" {
-  with_rivals(are_sisters: true, rivals => {
+  with_shares(pages_and_rivals(1, are_sisters: true), until_ended, () => {
     holder = submit("pages")
     waiters = rivals.map(title => start_command("run f {title} export rival"))
     wait(1s)
@@ -1566,8 +1519,7 @@ test "rivals that were passed over don't all keep looking once they're continued
 }
 
 test "many titles that hold slots don't all keep looking at them" {
-  with_rivals(are_sisters: each(true, false), rivals => {
-    expect agree_on((read_file("shares") else "").replace("slots 1", "slots 24")).exit_code == 0
+  with_shares(pages_and_rivals(24, are_sisters: each(true, false)), until_ended, () => {
     for _ in 0..2 {
       for title in rivals[..24] { _ = start_command("run f {title} export") }
       wait(3s)
@@ -1589,7 +1541,7 @@ test "a limit or a former name on its owner's line is refused, and changes nothi
     )
 
     expect_refusal(
-      shares_text(2).replace(line, "{line} {tail}"),
+      magazines(2).text().replace(line, "{line} {tail}"),
       "line {number}: keep, at-most or formerly belongs on a line of its own",
     )
   })
@@ -1597,7 +1549,7 @@ test "a limit or a former name on its owner's line is refused, and changes nothi
 
 test "other names may have numbers and the words for limits" {
   with_slots(2, () => {
-    expect agree_on("""
+    expect agree_on_text("""
       slots 2
       half-life 1h
       division keep fit 3
@@ -1629,7 +1581,8 @@ test "a folder that already has a limit in a name still works, and the title can
   with_slots(1, () => {
     edit_ledger([("home 1 at-most", ["weekly 1 keep"])])
     expect run_command("run f 'weekly 1 keep' -- export") == CommandResult {}
-    expect agree_on(shares_with(1, weekly: "formerly weekly 1 keep")) == CommandResult {}
+    expect agree_on(equal_magazines(1).under("weekly", "formerly weekly 1 keep"))
+      == CommandResult {}
     expect charged_seconds("weekly") == 10
   })
 }
@@ -1640,8 +1593,7 @@ const still_running = CommandResult {
 }
 
 test "starting afresh is refused until a running export has ended" {
-  with_shares(shares_with(2, daily: "at-most 1"), () => {
-    Exec.register("export", Script { steps: [:sleep(10s)] })
+  with_shares(equal_magazines(2).under("daily", "at-most 1"), 10s, () => {
     running = submit("daily")
     remove_file("f/ledger.json")
     expect run_command("agree f shares") == still_running and read_file("f/ledger.json") is none
@@ -1655,7 +1607,7 @@ test "starting afresh is refused until a running export has ended" {
 type Fates = List<(Bool, Bool)> where 1 <= it.size <= 4
 
 test "a new ledger is written just when no export is running" (fates: Fates, new_slots: u8) {
-  with_shares(shares_with(fates.size), () => {
+  with_shares(equal_magazines(fates.size), until_ended, () => {
     exports = fates.map(_ => submit("daily"))
     remove_file("f/ledger.json")
     write_file("f/slots/stray", "")
@@ -1666,7 +1618,7 @@ test "a new ledger is written just when no export is running" (fates: Fates, new
     }
 
     wait(1s)
-    outcome = agree_on(shares_with(new_slots % 5 + 1))
+    outcome = agree_on(equal_magazines(new_slots % 5 + 1))
     if fates.any(fate => fate.0) {
       expect outcome == still_running and read_file("f/ledger.json") is none
     } else {
