@@ -11,6 +11,7 @@ import server/scenarios {
 }
 import ./export { Caller }
 import ./ledger { Ledger }
+import ./usage { Instant }
 import ./scenes/samples { Shares, equal_magazines, magazines, numbered_titles }
 
 with scenarios
@@ -92,24 +93,35 @@ test "a damaged ledger is reported, and not replaced" {
   })
 }
 
-// Writes a ledger as a person might. Each division is a name and its titles.
-fn edit_ledger(divisions: [(Text, List<Text>)]) {
-  listed = divisions.map(((name, titles)) => shares.Division {
-    name,
-    share: 3,
-    titles: titles.map(title => shares.Title {
-      name: title,
-      share: if title == "weekly" { 1 } else { 2 },
-    }),
+// A name, its total and its recent use.
+type Use = (Text, Duration, Duration)
+
+// Writes a ledger by hand, as the first version of `turns` would: with no limits, and no note of
+// when a title last held a slot. Unless it's told when, that was before a restart a year ago.
+fn write_ledger(agreed: Shares, used: [Use] = [], recorded: Instant? = none) {
+  divisions = agreed.divisions.map(division => {
+    titles = division.titles.map(title => "\{{name_and_share(title.name, title.share)}}")
+    "\{{name_and_share(division.name, division.share)},\"titles\":[{titles.join(",")}]}"
   })
 
-  agreement = json.encode(shares.Agreement { slots: 1, half_life: 1h, divisions: listed })
-  recorded = `{"boot":"an earlier boot","uptime":1000000,"date":"2027-01-01T00:00:00Z"}`
+  accounts = used.map(((name, total, recent)) => {
+    "\"{name}\":\{\"total\":{total.micros()},\"recent\":{recent.micros()}}"
+  })
+
+  at = recorded
+    else Instant { boot: "an earlier boot", uptime: 1_000_000, date: Clock.now() - 8760h }
   write_file(
     "f/ledger.json",
-    `{"agreement":` + agreement + `,"recorded":` + recorded + `,"runs":[],"accounts":{}}`,
+    """
+      \{"agreement":\{"slots":{agreed.slots},"half_life":{agreed.half_life.seconds()},
+      "divisions":[{divisions.join(",")}]},
+      "recorded":\{"boot":"{at.boot}","uptime":{at.uptime},"date":"{time.format(at.date)}"},
+      "runs":[],"accounts":\{{accounts.join(",")}}}
+      """,
   )
 }
+
+fn name_and_share(name: Str, share: Int) -> Text { "\"name\":\"{name}\",\"share\":{share}" }
 
 fn expect_repeat(name: Str) { expect_damage("{name} is listed twice") }
 
@@ -126,18 +138,19 @@ fn expect_damage(reason: Str) {
 
 test "a ledger that lists a title or a division twice is damaged" {
   with_slots(1, () => {
-    edit_ledger([("news", ["daily", "weekly"]), ("home", ["daily"])])
+    news = Shares {}.division("news")
+    write_ledger(news.titles(["daily", "weekly"]).division("home").titles(["daily"]))
     expect_repeat("daily")
-    edit_ledger([("news", ["daily", "weekly", "daily"])])
+    write_ledger(news.titles(["daily", "weekly", "daily"]))
     expect_repeat("daily")
-    edit_ledger([("news", ["daily"]), ("news", ["weekly"])])
+    write_ledger(news.titles(["daily"]).division("news").titles(["weekly"]))
     expect_repeat("news")
   })
 }
 
 test "a division and a title may share a name" {
   with_slots(1, () => {
-    edit_ledger([("news", ["news", "weekly"])])
+    write_ledger(Shares {}.division("news", 3).titles(["news"], 2).titles(["weekly"]))
     expect run_command("status f") == CommandResult {
       stdout: """
         slots: 0 of 1 held
@@ -299,9 +312,7 @@ test "a slot isn't left idle for a long line of waiters that are passed over" {
 
       all = List.filled_by(10, _ => start_command("run f daily quick"))
       expect_success([first])
-      began = Clock.monotonic()
-      expect_success(all)
-      expect Clock.monotonic() - began < 100ms * all.size
+      expect time_to_finish(all) < 100ms * all.size
     })
   })
 }
@@ -516,13 +527,11 @@ test "a slot isn't left idle while many divisions take turns" {
 
   with_shares(agreed, 10s, () => {
     first = submit("daily")
-    all = titles.map(title => start_command("run f {title} quick"))
+    all = submit_together(titles, "quick")
     expect_success([first])
-    began = Clock.monotonic()
-    expect_success(all)
 
     // A turn takes two saves of 16ms, and the next waiter looks within 25ms.
-    expect Clock.monotonic() - began < 57ms * titles.size
+    expect time_to_finish(all) < 57ms * titles.size
   })
 }
 
@@ -532,9 +541,7 @@ test "each running export costs the same few file operations, however many slots
     for _ in 0..slots { _ = start_command("run f daily long") }
     wait(10s)
     expect saved().runs.size == slots
-    before = sim.file_operations()
-    wait(5s)
-    expect (sim.file_operations() - before) / (5 * slots) <= 40
+    expect file_operation_rate(slots, seconds: 5) <= 40
   })
 }
 
@@ -792,9 +799,7 @@ test "a long line finds out all together that it has no room" {
     for waiter in waiters { expect waiter.stderr() == still_waiting }
 
     // Nor does each of them then keep looking at all the others.
-    before = sim.file_operations()
-    wait(4s)
-    expect (sim.file_operations() - before) / (4 * waiters.size) <= 25
+    expect file_operation_rate(waiters.size, seconds: 4) <= 25
   })
 }
 
@@ -1087,10 +1092,36 @@ fn magazines_and_annuals() -> Shares {
   equal_magazines(2).division("annuals", 10_000).titles(rivals)
 }
 
-fn expect_prompt_turns(title: Str) {
+// Submits exports of 0.1s for a title, and expects them to have all the next turns, and to be done
+// within `limit`. If there's a `holder`, they form a line behind it, and are timed from its end.
+fn expect_prompt_turns(title: Str, count: Size, limit: Duration, holder: HostProcess? = none) {
+  earlier = Exec.calls.size
+  exports = List.filled_by(count, _ => start_command("run f {title} short prompt"))
+  if holder is some(process) {
+    wait(1s)
+    end(process)
+  }
+
+  expect time_to_finish(exports) < limit
+  expect started()[earlier..earlier + count].all(label => label == "prompt")
+}
+
+fn time_to_finish(processes: [HostProcess]) -> Duration {
   began = Clock.monotonic()
-  expect_success(List.filled_by(10, _ => start_command("run f {title} short")))
-  expect Clock.monotonic() - began < 200ms * 10
+  expect_success(processes)
+  Clock.monotonic() - began
+}
+
+// Waits this many seconds, and returns the file operations per second for each of the processes.
+fn file_operation_rate(processes: Int, seconds: Int) -> Int {
+  before = sim.file_operations()
+  wait(1s * seconds)
+  (sim.file_operations() - before) / (seconds * processes)
+}
+
+// Starts an export for each title, all at once.
+fn submit_together(titles: [Text], program: Str = "export") -> List<HostProcess> {
+  titles.map(title => start_command("run f {title} {program} page"))
 }
 
 test "a slot isn't left idle for titles that are ahead but held back" {
@@ -1102,20 +1133,18 @@ test "a slot isn't left idle for titles that are ahead but held back" {
     // Either they're at a cap, or the slot that daily gives back is kept for it.
     (owner, limit) = each(("annuals", "at-most 1"), ("news", "keep 1"), ("daily", "keep 1"))
     expect agree_on(magazines_and_annuals().under(owner, limit)) == CommandResult {}
-    _waiting = rivals.map(title => start_command("run f {title} export"))
+    _waiting = submit_together(rivals)
     wait(2s)
-    expect_prompt_turns("daily")
+    expect_prompt_turns("daily", 10, 2s)
     expect saved().runs.size == 1
   })
 }
 
 test "titles that are held back don't all keep looking at the free slot" {
   with_shares(magazines_and_annuals().under("annuals", "at-most 1"), until_ended, () => {
-    _waiting = rivals.map(title => start_command("run f {title} export"))
+    _waiting = submit_together(rivals)
     wait(3s)
-    before = sim.file_operations()
-    wait(4s)
-    expect (sim.file_operations() - before) / (4 * rivals.size) <= 100
+    expect file_operation_rate(rivals.size, seconds: 4) <= 100
   })
 }
 
@@ -1124,15 +1153,13 @@ test "many titles at their caps don't all keep looking at the slots" {
   var agreed = equal_magazines(25).titles(titles)
   for title in titles { agreed = agreed.under(title, "at-most 1") }
   with_shares(agreed, until_ended, () => {
-    running = titles.map(title => start_command("run f {title} export"))
+    running = submit_together(titles)
     wait(3s)
-    _waiting = titles.map(title => start_command("run f {title} export next"))
+    _waiting = submit_together(titles)
     wait(1s)
-    before = sim.file_operations()
-    wait(2s)
 
     // At the full rate, each would make about 4000 a second.
-    expect (sim.file_operations() - before) / (2 * titles.size) <= 1600
+    expect file_operation_rate(titles.size, seconds: 2) <= 1600
 
     end(running[23])
     wait(100ms)
@@ -1143,21 +1170,14 @@ test "many titles at their caps don't all keep looking at the slots" {
 // Plays a scene in a folder that an earlier version wrote, whose recent use has long since faded.
 fn with_old_history(scene: fn()) {
   with_slots(2, () => {
-    write_file(
-      "f/ledger.json",
-      `{"agreement":{"slots":2,"half_life":3600,"divisions":[`
-        + `{"name":"news","share":3,"titles":[{"name":"daily","share":2},{"name":"weekly","share":1}]},`
-        + `{"name":"home","share":1,"titles":[{"name":"gardens","share":1},{"name":"kitchens","share":1}]}]},`
-        + `"recorded":{"boot":"an earlier boot","uptime":1000000,"date":"`
-        + time.format(Clock.now() - 8760h)
-        + `"},`
-        + `"runs":[],"accounts":{"daily":{"total":100000000,"recent":50000000},`
-        + `"weekly":{"total":300000000,"recent":150000000},`
-        + `"gardens":{"total":40000000,"recent":20000000},`
-        + `"kitchens":{"total":7000000,"recent":3500000},`
-        + `"Top 10":{"total":25000000,"recent":12500000},`
-        + `"top 10":{"total":1000000000,"recent":500000000}}}`,
-    )
+    write_ledger(magazines(2).titles(["kitchens"]), [
+      ("daily", 100s, 50s),
+      ("weekly", 300s, 150s),
+      ("gardens", 40s, 20s),
+      ("kitchens", 7s, 3500ms),
+      ("Top 10", 25s, 12500ms),
+      ("top 10", 1000s, 500s),
+    ])
 
     scene()
   })
@@ -1443,66 +1463,50 @@ test "a waiter that's canceled while it's stopped, at any point, starts nothing 
 
 const rivals: List<Text> = numbered_titles(40)
 
-fn pages_and_rivals(slots: Int, are_sisters: Bool) -> Shares {
-  Shares { slots }.peers(rivals + ["pages"], are_sisters)
+// Plays a scene with pages and its rivals, in which the `heavy` titles have just used 30 seconds.
+fn with_rivals(slots: Int, are_sisters: Bool, heavy: [Text], scene: fn()) {
+  agreed = Shares { slots }.peers(rivals + ["pages"], are_sisters)
+  with_shares(agreed, until_ended, () => {
+    write_ledger(agreed, heavy.map(title => (title, 30s, 30s)), saved().recorded)
+    scene()
+  })
 }
 
-// Gives each of these titles 30 seconds of recent use.
-fn give_history(titles: [Text]) {
-  listed = titles.map(title => `"` + title + `":{"total":30000000,"recent":30000000}`).join(",")
-  before = read_file("f/ledger.json") else panic("shares have been agreed")
-  write_file("f/ledger.json", before.replace(`"accounts":{}`, `"accounts":{` + listed + "}"))
-}
-
-// Submits forty exports of 0.1s for pages, and ends the holder. Alone, they take about 5s.
-fn expect_prompt_pages(holder: HostProcess) {
-  earlier = started().size
-  pages = List.filled_by(40, _ => start_command("run f pages short pages"))
-  wait(1s)
-  end(holder)
-  began = Clock.monotonic()
-  expect_success(pages)
-  expect Clock.monotonic() - began < 7500ms
-  expect started()[earlier..earlier + 40].all(label => label == "pages")
-}
-
+// Alone, the forty exports in these three tests take about 5s.
 test "short exports follow each other at once, while forty rivals wait behind them" {
-  with_shares(pages_and_rivals(1, are_sisters: each(true, false)), until_ended, () => {
-    give_history(rivals)
+  with_rivals(1, are_sisters: each(true, false), heavy: rivals, () => {
     holder = submit("pages")
-    for title in rivals { _ = start_command("run f {title} export rival") }
-    expect_prompt_pages(holder)
+    _ = submit_together(rivals)
+    expect_prompt_turns("pages", 40, 7500ms, holder)
   })
 }
 
 test "short exports follow each other at once, while forty rivals are ahead but suspended" {
-  with_shares(pages_and_rivals(1, are_sisters: each(true, false)), until_ended, () => {
-    give_history(["pages"])
+  with_rivals(1, are_sisters: each(true, false), heavy: ["pages"], () => {
     holder = submit("pages")
-    waiters = rivals.map(title => start_command("run f {title} export rival"))
+    waiters = submit_together(rivals)
     wait(1s)
     for waiter in waiters { waiter.signal(:stop) }
     wait(5s)
-    expect_prompt_pages(holder)
+    expect_prompt_turns("pages", 40, 7500ms, holder)
   })
 }
 
 test "short exports follow each other at once, while forty rivals hold other slots" {
   set_time_limit(120s)
-  with_shares(pages_and_rivals(41, are_sisters: each(true, false)), until_ended, () => {
-    give_history(rivals)
+  with_rivals(41, are_sisters: each(true, false), heavy: rivals, () => {
     holder = submit("pages")
-    for title in rivals { _ = start_command("run f {title} export rival") }
+    _ = submit_together(rivals)
     while saved().runs.size < 41 { wait(1s) }
-    for title in rivals { _ = start_command("run f {title} export rival") }
-    expect_prompt_pages(holder)
+    _ = submit_together(rivals)
+    expect_prompt_turns("pages", 40, 7500ms, holder)
   })
 }
 
 test "rivals that were passed over don't all keep looking once they're continued" {
-  with_shares(pages_and_rivals(1, are_sisters: true), until_ended, () => {
+  with_rivals(1, are_sisters: true, heavy: [], () => {
     holder = submit("pages")
-    waiters = rivals.map(title => start_command("run f {title} export rival"))
+    waiters = submit_together(rivals)
     wait(1s)
     for waiter in waiters { waiter.signal(:stop) }
     wait(5s)
@@ -1512,23 +1516,19 @@ test "rivals that were passed over don't all keep looking once they're continued
 
     for waiter in waiters { waiter.signal(:cont) }
     wait(1s)
-    before = sim.file_operations()
-    wait(4s)
-    expect (sim.file_operations() - before) / (4 * rivals.size) <= 100
+    expect file_operation_rate(rivals.size, seconds: 4) <= 100
   })
 }
 
 test "many titles that hold slots don't all keep looking at them" {
-  with_shares(pages_and_rivals(24, are_sisters: each(true, false)), until_ended, () => {
+  with_rivals(24, are_sisters: each(true, false), heavy: [], () => {
     for _ in 0..2 {
-      for title in rivals[..24] { _ = start_command("run f {title} export") }
+      _ = submit_together(rivals[..24])
       wait(3s)
     }
 
     // At the full rate, each would make about 4000 a second.
-    before = sim.file_operations()
-    wait(2s)
-    expect saved().runs.size == 24 and (sim.file_operations() - before) / (2 * 24) <= 1600
+    expect file_operation_rate(24, seconds: 2) <= 1600 and saved().runs.size == 24
   })
 }
 
@@ -1579,7 +1579,7 @@ test "other names may have numbers and the words for limits" {
 
 test "a folder that already has a limit in a name still works, and the title can be renamed" {
   with_slots(1, () => {
-    edit_ledger([("home 1 at-most", ["weekly 1 keep"])])
+    write_ledger(Shares {}.division("home 1 at-most", 3).titles(["weekly 1 keep"], 2))
     expect run_command("run f 'weekly 1 keep' -- export") == CommandResult {}
     expect agree_on(equal_magazines(1).under("weekly", "formerly weekly 1 keep"))
       == CommandResult {}
