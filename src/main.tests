@@ -1,8 +1,7 @@
-// These tests run the real main on a simulated machine.
+// What the tests in scenes/ share. Those run the real main on a simulated machine, and have a file
+// for each subject.
 import exec { Exec, Script }
-import io
 import json
-import shlex
 import sim
 import tasks
 import time
@@ -11,36 +10,28 @@ import server/scenarios {
 }
 import ./export { Caller }
 import ./ledger { Ledger }
-import ./usage { Instant }
 import ./scenes/samples { Shares, equal_magazines, magazines, numbered_titles }
+import ./usage { Instant }
 
 with scenarios
 with Caller = NoDescriptors {}
 
-type NoDescriptors {}
+pub data NoDescriptors {}
 
-NoDescriptors is Caller {
+pub NoDescriptors is Caller {
   fn descriptor(self, _number: Setting) -> Caller.descriptor { :unused }
 }
 
-const boot_file = "/proc/sys/kernel/random/boot_id"
+// Setting the scene.
 
-// An export of 1.5s, which exits with 99 if another like it is running.
-fn lone_export(_program: Str) -> u8 {
-  _lock = io.lock("alone", 0s) catch e {
-    return if e.reason is :busy { 99 } else { 1 }
-  }
-
-  _ = tasks.sleep(1500ms)
-  0
-}
+pub const boot_file = "/proc/sys/kernel/random/boot_id"
 
 // No scene waits this long for an export.
-const until_ended = 1h
+pub const until_ended = 1h
 
 // Plays a scene in which these shares have been agreed in the folder "f". The program `export`
 // takes `export_length`, and there are others called `quick`, `short` and `long`.
-fn with_shares(agreed: Shares, export_length: Duration, scene: fn()) {
+pub fn with_shares(agreed: Shares, export_length: Duration, scene: fn()) {
   scenarios.run(
     main,
     autostart: false,
@@ -58,14 +49,152 @@ fn with_shares(agreed: Shares, export_length: Duration, scene: fn()) {
 }
 
 // The usual scene, in which an export takes ten seconds.
-fn with_slots(slots: Int, scene: fn()) { with_shares(magazines(slots), 10s, scene) }
+pub fn with_slots(slots: Int, scene: fn()) { with_shares(magazines(slots), 10s, scene) }
 
-fn set_length(program: Str, length: Duration) {
+// Plays a scene in a folder that an earlier version wrote, whose recent use has long since faded.
+pub fn with_old_history(scene: fn()) {
+  with_slots(2, () => {
+    write_ledger(magazines(2).titles(["kitchens"]), [
+      ("daily", 100s, 50s),
+      ("weekly", 300s, 150s),
+      ("gardens", 40s, 20s),
+      ("kitchens", 7s, 3500ms),
+      ("Top 10", 25s, 12500ms),
+      ("top 10", 1000s, 500s),
+    ])
+
+    scene()
+  })
+}
+
+pub fn set_length(program: Str, length: Duration) {
   Exec.register(program, Script { steps: [:sleep(length)] })
 }
 
-fn saved() -> Ledger {
+// An export of 1.5s, which exits with 99 if another like it is running.
+fn lone_export(_program: Str) -> u8 {
+  _lock = io.lock("alone", 0s) catch e {
+    return if e.reason is :busy { 99 } else { 1 }
+  }
+
+  _ = tasks.sleep(1500ms)
+  0
+}
+
+// A name, its total and its recent use.
+pub type Use = (Text, Duration, Duration)
+
+// Writes a ledger by hand, as the first version of `turns` would: with no limits, and no note of
+// when a title last held a slot. Unless it's told when, that was before a restart a year ago.
+pub fn write_ledger(agreed: Shares, used: [Use] = [], recorded: Instant? = none) {
+  divisions = agreed.divisions.map(division => {
+    titles = division.titles.map(title => "\{{name_and_share(title.name, title.share)}}")
+    "\{{name_and_share(division.name, division.share)},\"titles\":[{titles.join(",")}]}"
+  })
+
+  accounts = used.map(((name, total, recent)) => {
+    "\"{name}\":\{\"total\":{total.micros()},\"recent\":{recent.micros()}}"
+  })
+
+  at = recorded
+    else Instant { boot: "an earlier boot", uptime: 1_000_000, date: Clock.now() - 8760h }
+  write_file(
+    "f/ledger.json",
+    """
+      \{"agreement":\{"slots":{agreed.slots},"half_life":{agreed.half_life.seconds()},
+      "divisions":[{divisions.join(",")}]},
+      "recorded":\{"boot":"{at.boot}","uptime":{at.uptime},"date":"{time.format(at.date)}"},
+      "runs":[],"accounts":\{{accounts.join(",")}}}
+      """,
+  )
+}
+
+fn name_and_share(name: Str, share: Int) -> Text { "\"name\":\"{name}\",\"share\":{share}" }
+
+pub fn make_room() {
+  scenarios.main_host().edit_disk(disk => {
+    disk.fullness = :not_full
+    disk.free_bytes = 1_000_000
+  })
+}
+
+// Acting in it.
+
+pub fn agree_on(agreed: Shares) -> CommandResult { agree_on_text(agreed.text()) }
+
+pub fn agree_on_text(text: Str) -> CommandResult {
+  write_file("shares", text)
+  run_command("agree f shares")
+}
+
+// Starts an export, and gives it time to join.
+pub fn submit(title: Str, label: Str = "page") -> HostProcess {
+  process = start_command("run f {title} export {label}")
+  wait(100ms)
+  process
+}
+
+// Starts an export for each title, all at once.
+pub fn submit_together(titles: [Text], program: Str = "export") -> List<HostProcess> {
+  titles.map(title => start_command("run f {title} {program} page"))
+}
+
+pub fn use_slot(title: Str, length: Duration) {
+  set_length("timed", length)
+  expect run_command("run f {title} timed earlier") == CommandResult {}
+}
+
+// A disk that the simulation fills would stay full for ever, so this makes room after a while.
+pub fn run_together(titles: [Str]) -> List<CommandResult> {
+  (results, _) = tasks.race(
+    () => tasks.map(titles, title => run_command("run f {title} lone")),
+    () => while tasks.sleep(10s) is :woke { make_room() },
+  )
+
+  results
+}
+
+pub fn end(process: HostProcess) {
+  process.signal(:term)
+  expect process.wait_for_exit(1s) == 143
+  wait(100ms)
+}
+
+// Seeing what happened.
+
+pub fn saved() -> Ledger {
   json.decode_saved<Ledger>(read_file("f/ledger.json") else "") catch e { panic("{e}") }
+}
+
+pub fn charged_seconds(title: Str) -> Int { saved().account(title).total / 1_000_000 }
+
+pub fn started() -> List<Text> { Exec.calls.map(call => call[1]) }
+
+// A scene numbers its processes in order, and an export's own process takes a number too.
+pub fn ask_why(process_number: Int) -> Text {
+  run_command("why f {4_000_000 + process_number}").stdout
+}
+
+pub fn names_in(folder: Path) -> List<Text> {
+  scenarios.main_host().run_function(() => io.list_names(folder))
+}
+
+// Waits this many seconds, and returns the file operations per second for each of the processes.
+pub fn file_operation_rate(processes: Int, seconds: Int) -> Int {
+  before = sim.file_operations()
+  wait(1s * seconds)
+  (sim.file_operations() - before) / (seconds * processes)
+}
+
+pub fn expect_success(processes: [HostProcess]) {
+  for process in processes { expect process.wait_for_exit(10m) == 0 }
+}
+
+pub fn expect_refusal(text: Str, reason: Str) {
+  before = read_file("f/ledger.json")
+  refused = CommandResult { exit_code: 1, stderr: "turns: \"shares\": {reason}\n" }
+  expect agree_on_text(text) == refused and run_command("agree new shares") == refused
+  expect read_file("f/ledger.json") == before and not names_in(".").has("new")
 }
 
 test "shares can be agreed, and agreed again" {
@@ -92,36 +221,6 @@ test "a damaged ledger is reported, and not replaced" {
     expect read_file("f/ledger.json") == "\{"
   })
 }
-
-// A name, its total and its recent use.
-type Use = (Text, Duration, Duration)
-
-// Writes a ledger by hand, as the first version of `turns` would: with no limits, and no note of
-// when a title last held a slot. Unless it's told when, that was before a restart a year ago.
-fn write_ledger(agreed: Shares, used: [Use] = [], recorded: Instant? = none) {
-  divisions = agreed.divisions.map(division => {
-    titles = division.titles.map(title => "\{{name_and_share(title.name, title.share)}}")
-    "\{{name_and_share(division.name, division.share)},\"titles\":[{titles.join(",")}]}"
-  })
-
-  accounts = used.map(((name, total, recent)) => {
-    "\"{name}\":\{\"total\":{total.micros()},\"recent\":{recent.micros()}}"
-  })
-
-  at = recorded
-    else Instant { boot: "an earlier boot", uptime: 1_000_000, date: Clock.now() - 8760h }
-  write_file(
-    "f/ledger.json",
-    """
-      \{"agreement":\{"slots":{agreed.slots},"half_life":{agreed.half_life.seconds()},
-      "divisions":[{divisions.join(",")}]},
-      "recorded":\{"boot":"{at.boot}","uptime":{at.uptime},"date":"{time.format(at.date)}"},
-      "runs":[],"accounts":\{{accounts.join(",")}}}
-      """,
-  )
-}
-
-fn name_and_share(name: Str, share: Int) -> Text { "\"name\":\"{name}\",\"share\":{share}" }
 
 fn expect_repeat(name: Str) { expect_damage("{name} is listed twice") }
 
@@ -168,78 +267,6 @@ test "a division and a title may share a name" {
   })
 }
 
-// Starts an export, and gives it time to join.
-fn submit(title: Str, label: Str = "page") -> HostProcess {
-  process = start_command("run f {title} export {label}")
-  wait(100ms)
-  process
-}
-
-fn started() -> List<Text> { Exec.calls.map(call => call[1]) }
-
-fn charged_seconds(title: Str) -> Int { saved().account(title).total / 1_000_000 }
-
-fn expect_success(processes: [HostProcess]) {
-  for process in processes { expect process.wait_for_exit(10m) == 0 }
-}
-
-test "an export gets its arguments, is charged as it goes, and passes on its exit code" {
-  with_slots(1, () => {
-    Exec.register("failing", Script { code: 3, steps: [:sleep(10s)] })
-    process = start_command("run f daily -- failing -o --help")
-    wait(4500ms)
-    expect charged_seconds("daily") == 4
-    expect process.wait_for_exit(1m) == 3
-    expect charged_seconds("daily") == 10 and saved().runs.is_empty()
-    expect Exec.calls == [["failing", "-o", "--help"]]
-  })
-}
-
-test "a command that follows the title with no -- keeps its own options" {
-  with_slots(1, () => {
-    expect run_command("run f daily export -h 600") == CommandResult {}
-    expect run_command("run f daily export --why -- -page") == CommandResult {}
-    expect Exec.calls == [["export", "-h", "600"], ["export", "--why", "--", "-page"]]
-  })
-}
-
-type Picks = List<u8> where it.size <= 5
-
-test "however the line begins, an export gets all that follows its program" (picks: Picks) {
-  words: [Text] = ["page", "", "-", "--", "--why", "-h", "--help", "--version", "-o", "-3", "daily"]
-  command: List<Text> = ["export"] + picks.map(pick => words[Int(pick) % words.size])
-  beginning = each(
-    "f daily",
-    "f daily --",
-    "f -- daily",
-    "-- f daily",
-    "--why f daily",
-    "f --why daily --",
-    "f daily --why --",
-  )
-
-  with_slots(1, () => {
-    expect run_command("run {beginning} {shlex.join(command)}") == CommandResult {}
-    expect Exec.calls == [command]
-  })
-}
-
-test "a line with no program, or with an unknown option before it, runs nothing" {
-  with_slots(1, () => {
-    rest = each("", "daily", "daily --", "daily --why", "--wyh daily export", "daily -o -- export")
-    expect run_command("run f {rest}").exit_code == 2 and Exec.calls.is_empty()
-  })
-}
-
-test "an export runs with a warning if its lock has to replace a descriptor" {
-  with_slots(1, () => {
-    Caller.descriptor.answer_next(:uncopyable)
-    expect run_command("run f daily export") == CommandResult {
-      stderr: "turns: the export doesn't get your descriptor 3, since its slot's lock is there\n",
-    }
-  })
-}
-
 test "a late sister doesn't wait behind a title's whole line" {
   with_slots(1, () => {
     var all = List<HostProcess>()
@@ -248,33 +275,6 @@ test "a late sister doesn't wait behind a title's whole line" {
     all.push(submit("gardens", "g1"))
     expect_success(all)
     expect started() == ["d1", "g1", "w1", "d2", "d3", "d4"]
-  })
-}
-
-test "a killed export is charged through its last record, and its slot is used again" {
-  with_slots(1, () => {
-    victim = submit("daily")
-    wait(3500ms)
-    victim.signal(:kill)
-    recorded = saved().account("daily").total
-    wait(1m)
-    expect_success([submit("weekly")])
-    expect saved().account("daily").total == recorded and charged_seconds("daily") == 3
-  })
-}
-
-test "a waiter that's killed or stopped doesn't keep a slot empty" {
-  with_slots(1, () => {
-    running = submit("daily", "running")
-    killed = submit("gardens", "killed")
-    stopped = submit("gardens", "stopped")
-    last = submit("gardens", "last")
-    killed.signal(:kill)
-    stopped.signal(:stop)
-    wait(10s)
-    expect started() == ["running", "last"]
-    stopped.signal(:cont)
-    expect_success([running, last, stopped])
   })
 }
 
@@ -315,175 +315,6 @@ test "a slot isn't left idle for a long line of waiters that are passed over" {
       expect time_to_finish(all) < 100ms * all.size
     })
   })
-}
-
-test "while a frozen process has the folder, nothing starts and signals still work" {
-  with_slots(2, () => {
-    running = submit("daily", "running")
-    scenarios.main_host().run_function(() => {
-      _lock = io.lock("f/")
-      leaving = submit("gardens", "leaving")
-      _staying = submit("weekly", "staying")
-      wait(6s)
-      expect not run_command("status f").stdout.contains("suspended")
-      for process in [leaving, running] { process.signal(:term) }
-      expect leaving.wait_for_exit(1s) == 143
-      wait(1s)
-      expect started() == ["running"] and Exec.signal called
-    })
-
-    // The signal ended the export, which is charged for all the time that it kept its slot.
-    expect running.wait_for_exit(1s) == 143
-    wait(1s)
-    expect started() == ["running", "staying"] and charged_seconds("daily") == 7
-  })
-}
-
-test "setting the date changes no charge" {
-  with_slots(1, () => {
-    process = submit("daily")
-    wait(2s)
-    scenarios.move_clock(each(-24h, 24h))
-    expect_success([process])
-    expect charged_seconds("daily") == 10 and saved().account("daily").recent > 9_900_000
-  })
-}
-
-test "an export that can't run is refused before it waits" {
-  with_slots(1, () => {
-    Exec.only_scripts = true
-    _running = submit("daily")
-    expect run_command("run f annual export")
-      == CommandResult { exit_code: 125, stderr: "turns: \"annual\" has no agreed share\n" }
-    expect run_command("run f daily exprot") == CommandResult {
-      exit_code: 127,
-      stderr: "turns: can't run exprot: no such file or folder\n",
-    }
-
-    expect run_command("run elsewhere daily export").exit_code == 125
-    expect charged_seconds("daily") == 0
-  })
-}
-
-test "a signal takes a waiter out of the line, and ends a running export with its full charge" {
-  with_slots(1, () => {
-    running = submit("daily", "running")
-    waiting = submit("weekly", "waiting")
-    wait(2500ms)
-    signal = each(unix.SignalKind.term, :int, :hup)
-    for process in [waiting, running] {
-      process.signal(signal)
-      expect process.wait_for_exit(1s) == signal.exit_code()
-    }
-
-    expect started() == ["running"] and saved().runs.is_empty()
-    expect 2_600_000 < saved().account("daily").total < 2_800_000
-  })
-}
-
-test "an export that ignores a signal keeps its slot, and goes on being charged" {
-  with_slots(1, () => {
-    Exec.register("stubborn", Script { steps: [:sleep(10s)], ignores_signals: true })
-    process = start_command("run f daily stubborn")
-    wait(1s)
-    process.signal(:term)
-    expect process.wait_for_exit(1m) == 0 and charged_seconds("daily") == 10
-  })
-}
-
-test "status shows use, scores and turns" {
-  with_slots(1, () => {
-    for title in ["daily", "daily", "weekly", "gardens"] { _ = submit(title) }
-    stopped = submit("gardens")
-    stopped.signal(:stop)
-    wait(6s)
-
-    // Daily's load is the 6.10s that it has used, and 60s for the slot that it holds.
-    expect run_command("status f").stdout == """
-      slots: 1 of 1 held
-      half-life: 1h0m0s
-
-      NAME       SHARE  RUNNING  WAITING  TOTAL  RECENT    SCORE  TURN
-      news           3        1        2   6.1s    6.1s  22.035s
-        daily        2        1        1   6.1s    6.1s  33.052s     3
-        weekly       1        0        1   0.0s    0.0s   0.000s     2
-      home           1        0        1   0.0s    0.0s   0.000s
-        gardens      1        0        1   0.0s    0.0s   0.000s     1
-
-      slot 1: pid 4000001 (daily), charged 6.1s so far
-      next: pid 4000005 (gardens)
-      suspended: pid 4000006 (gardens)
-
-      """
-  })
-}
-
-test "use fades while nothing runs, and across a restart" {
-  with_slots(1, () => {
-    expect_success([submit("gardens")])
-    if each(false, true) {
-      wait(1h)
-    } else {
-      write_file(boot_file, "second")
-      scenarios.move_clock(1h)
-    }
-
-    expect run_command("status f").stdout.contains("10.0s    5.0s")
-  })
-}
-
-// A scene numbers its processes in order, and an export's own process takes a number too.
-fn ask_why(process_number: Int) -> Text { run_command("why f {4_000_000 + process_number}").stdout }
-
-test "why gives the sums behind a waiter's place" {
-  with_slots(1, () => {
-    for title in ["daily", "daily", "daily", "weekly"] { _ = submit(title) }
-    next = submit("gardens")
-    wait(2s)
-    expect ask_why(1) == "pid 4000001 (daily) is running in slot 1, charged 2.0s so far.\n"
-    expect ask_why(4) == """
-      pid 4000004 (daily) has waited 2.3s, and pid 4000006 (gardens) is next.
-      slots: 1 of 1 held
-      division: news scores 20.680s = (2.040s recent use + 1 running x 60.0s) / share 3
-        behind home (0.000s)
-      title: daily scores 31.020s = (2.040s recent use + 1 running x 60.0s) / share 2
-        behind weekly (0.000s)
-      line: 1 earlier export of daily waiting
-
-      """
-
-    expect ask_why(6).contains("and it is next.")
-    expect ask_why(6).contains("first among the titles that are waiting in home")
-    next.signal(:stop)
-    wait(6s)
-    expect ask_why(6).contains("is suspended")
-    expect ask_why(5).contains("and it is next.")
-    expect run_command("why f 9")
-      == CommandResult { exit_code: 1, stderr: "turns: no export here has pid 9\n" }
-  })
-}
-
-test "a waiter explains itself with --why or at SIGUSR1, and goes on waiting" {
-  with_slots(1, () => {
-    running = start_command("run --why f gardens export")
-    wait(100ms)
-    first = submit("daily")
-    second = start_command("run {each("--why f weekly", "f weekly --why --")} export")
-    wait(1s)
-    expect running.stderr() == "" and first.stderr() == ""
-    expect second.stderr().contains("behind daily (a tie, settled by name)")
-
-    for process in [running, first] { process.signal(:usr1) }
-    expect_success([running, first, second])
-    expect running.stderr().contains("is running") and first.stderr().contains("it is next")
-  })
-}
-
-fn agree_on(agreed: Shares) -> CommandResult { agree_on_text(agreed.text()) }
-
-fn agree_on_text(text: Str) -> CommandResult {
-  write_file("shares", text)
-  run_command("agree f shares")
 }
 
 test "a title can only be dropped once its exports are done, and keeps its history" {
@@ -611,33 +442,8 @@ test "an export that's held up at any point doesn't undo what another recorded" 
   })
 }
 
-test "a frozen report doesn't keep a new ticket from being locked" {
-  with_slots(1, () => {
-    write_file("f/waiting/1-2-daily", "")
-    operation = each(1..=30)
-    (_, interruption) = sim.pause_at_file_operation(
-      operation,
-      4s,
-      () => run_command("status f"),
-      _ => scenarios.main_host().run_function(() => _ = io.lock("f/waiting/1-2-daily", 0s)),
-    )
-
-    if operation == 30 { expect interruption is none }
-  })
-}
-
 fn total_charged() -> Duration {
   1us * saved().accounts.values().sum(account => account.total)
-}
-
-// A disk that the simulation fills would stay full for ever, so this makes room after a while.
-fn run_together(titles: [Str]) -> List<CommandResult> {
-  (results, _) = tasks.race(
-    () => tasks.map(titles, title => run_command("run f {title} lone")),
-    () => while tasks.sleep(10s) is :woke { make_room() },
-  )
-
-  results
 }
 
 // Whatever fails, one slot runs one export, and isn't charged for more time than has passed. A test
@@ -728,17 +534,6 @@ fn fill_disk(copies_on_write: Bool) {
   scenarios.main_host().edit_disk(disk => {
     if copies_on_write { disk.fullness = :full } else { disk.free_bytes = 0 }
   })
-}
-
-fn make_room() {
-  scenarios.main_host().edit_disk(disk => {
-    disk.fullness = :not_full
-    disk.free_bytes = 1_000_000
-  })
-}
-
-fn names_in(folder: Path) -> List<Text> {
-  scenarios.main_host().run_function(() => io.list_names(folder))
 }
 
 test "waiters outlast a full disk, and then each runs once" {
@@ -848,53 +643,6 @@ test "a waiter still fails on a failing disk, even after a full one" {
   })
 }
 
-const limited_shares = """
-  slots 4
-  half-life 1h
-  division news 3
-    at-most 3
-    keep 2
-    title daily 2
-      at-most 2
-    title weekly 1
-      keep 1
-  division home 1
-    title gardens 1
-      keep 2
-      at-most 9
-  """
-
-test "status lists the limits in the order of the shares" {
-  with_slots(1, () => {
-    expect agree_on_text(limited_shares) == CommandResult {}
-    expect run_command("status f").stdout == """
-      slots: 0 of 4 held
-      half-life: 1h0m0s
-      division news: keep 2, at-most 3
-      title daily: at-most 2
-      title weekly: keep 1
-      title gardens: keep 2, at-most 9
-
-      NAME       SHARE  RUNNING  WAITING  TOTAL  RECENT   SCORE  TURN
-      news           3        0        0   0.0s    0.0s  0.000s
-        daily        2        0        0   0.0s    0.0s  0.000s
-        weekly       1        0        0   0.0s    0.0s  0.000s
-      home           1        0        0   0.0s    0.0s  0.000s
-        gardens      1        0        0   0.0s    0.0s  0.000s
-
-      """
-
-    expect run_command("run f daily -- export") == CommandResult {} and Exec.calls.size == 1
-  })
-}
-
-fn expect_refusal(text: Str, reason: Str) {
-  before = read_file("f/ledger.json")
-  refused = CommandResult { exit_code: 1, stderr: "turns: \"shares\": {reason}\n" }
-  expect agree_on_text(text) == refused and run_command("agree new shares") == refused
-  expect read_file("f/ledger.json") == before and not names_in(".").has("new")
-}
-
 test "limits that make no sense are refused, and change nothing" {
   with_slots(1, () => {
     expect_refusal(
@@ -958,12 +706,6 @@ test "a ledger with limits that would be refused is damaged" {
 // Submits five exports, which are labeled d1 to d5 for daily.
 fn submit_five(title: Str) -> List<HostProcess> {
   List.filled_by(5, at => submit(title, "{title[..1]}{at + 1}"))
-}
-
-fn end(process: HostProcess) {
-  process.signal(:term)
-  expect process.wait_for_exit(1s) == 143
-  wait(100ms)
 }
 
 // Returns the last cell of a title's row in `status`.
@@ -1112,18 +854,6 @@ fn time_to_finish(processes: [HostProcess]) -> Duration {
   Clock.monotonic() - began
 }
 
-// Waits this many seconds, and returns the file operations per second for each of the processes.
-fn file_operation_rate(processes: Int, seconds: Int) -> Int {
-  before = sim.file_operations()
-  wait(1s * seconds)
-  (sim.file_operations() - before) / (seconds * processes)
-}
-
-// Starts an export for each title, all at once.
-fn submit_together(titles: [Text], program: Str = "export") -> List<HostProcess> {
-  titles.map(title => start_command("run f {title} {program} page"))
-}
-
 test "a slot isn't left idle for titles that are ahead but held back" {
   with_shares(equal_magazines(2), until_ended, () => {
     earlier = submit("daily")
@@ -1164,22 +894,6 @@ test "many titles at their caps don't all keep looking at the slots" {
     end(running[23])
     wait(100ms)
     expect Exec.calls.size == 25
-  })
-}
-
-// Plays a scene in a folder that an earlier version wrote, whose recent use has long since faded.
-fn with_old_history(scene: fn()) {
-  with_slots(2, () => {
-    write_ledger(magazines(2).titles(["kitchens"]), [
-      ("daily", 100s, 50s),
-      ("weekly", 300s, 150s),
-      ("gardens", 40s, 20s),
-      ("kitchens", 7s, 3500ms),
-      ("Top 10", 25s, 12500ms),
-      ("top 10", 1000s, 500s),
-    ])
-
-    scene()
   })
 }
 
@@ -1275,11 +989,6 @@ test "a history that two titles would both have is refused, and nothing moves" {
     // With no history, there's nothing to count twice.
     for _ in 0..2 { expect run_command("agree new shares") == CommandResult {} }
   })
-}
-
-fn use_slot(title: Str, length: Duration) {
-  set_length("timed", length)
-  expect run_command("run f {title} timed earlier") == CommandResult {}
 }
 
 // Returns the TOTAL, RECENT and SCORE that `status` gives a division or a title, to the second.
@@ -1430,34 +1139,6 @@ test "in an earlier version's folder, the titles that were charged last held a s
     expect reasons_behind(["gardens", "kitchens", "zoo", "weekly"]).contains(
       "behind zoo (a tie, settled by its never having had a slot), kitchens (a tie, settled by name)\n"
     )
-  })
-}
-
-// Being paused is like SIGSTOP. Only once `status` shows the export in a slot is it too late.
-test "a waiter that's canceled while it's stopped, at any point, starts nothing and pays nothing" {
-  set_time_limit(120s)
-  with_slots(1, () => {
-    holder = submit("daily", "holder")
-    waiter = submit("weekly", "canceled")
-    holder.signal(:kill)
-
-    operation = each(1..=100)
-    (_, was_in_line) = sim.pause_at_file_operation(
-      operation,
-      4s,
-      () => wait(5s),
-      _ => {
-        is_in_line = not run_command("status f").stdout.contains("slot 1: ")
-        waiter.signal(:term)
-        is_in_line
-      },
-    )
-
-    if operation == 100 { expect was_in_line != true }
-    if was_in_line != true { return }
-    expect waiter.wait_for_exit(1s) == 143 and started() == ["holder"]
-    expect not saved().accounts.has("weekly") and names_in("f/waiting") == []
-    expect run_command("run f gardens export") == CommandResult {}
   })
 }
 
