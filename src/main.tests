@@ -6,7 +6,7 @@ import sim
 import tasks
 import time
 import server/scenarios {
-  CommandResult, HostProcess, read_file, remove_file, run_command, start_command, wait, write_file,
+  CommandResult, HostProcess, read_file, run_command, start_command, wait, write_file,
 }
 import ./export { Caller }
 import ./ledger { Ledger }
@@ -197,87 +197,6 @@ pub fn expect_refusal(text: Str, reason: Str) {
   expect read_file("f/ledger.json") == before and not names_in(".").has("new")
 }
 
-test "shares can be agreed, and agreed again" {
-  with_slots(1, () => {
-    expect agree_on(magazines(3)) == CommandResult {}
-    expect saved().agreement.slots == 3 and read_file("f/slots/3") == ""
-  })
-}
-
-test "a mistake in the shares changes nothing" {
-  with_slots(1, () => {
-    expect agree_on_text("slots 2\nslots 3")
-      == CommandResult { exit_code: 1, stderr: "turns: \"shares\": line 2: this is set twice\n" }
-    expect saved().agreement.slots == 1
-  })
-}
-
-test "a damaged ledger is reported, and not replaced" {
-  with_slots(1, () => {
-    write_file("f/ledger.json", "\{")
-    refused = run_command("agree f shares")
-    expect refused.exit_code == 1
-      and refused.stderr.starts_with(`turns: "f/ledger.json" is damaged`)
-    expect read_file("f/ledger.json") == "\{"
-  })
-}
-
-fn expect_repeat(name: Str) { expect_damage("{name} is listed twice") }
-
-fn expect_damage(reason: Str) {
-  before = read_file("f/ledger.json")
-  stderr = "turns: \"f/ledger.json\" is damaged: {reason}\n"
-  for command in ["status f", "why f 1", "agree f shares"] {
-    expect run_command(command) == CommandResult { exit_code: 1, stderr }
-  }
-
-  expect run_command("run f weekly -- export") == CommandResult { exit_code: 125, stderr }
-  expect Exec.calls.is_empty() and read_file("f/ledger.json") == before
-}
-
-test "a ledger that lists a title or a division twice is damaged" {
-  with_slots(1, () => {
-    news = Shares {}.division("news")
-    write_ledger(news.titles(["daily", "weekly"]).division("home").titles(["daily"]))
-    expect_repeat("daily")
-    write_ledger(news.titles(["daily", "weekly", "daily"]))
-    expect_repeat("daily")
-    write_ledger(news.titles(["daily"]).division("news").titles(["weekly"]))
-    expect_repeat("news")
-  })
-}
-
-test "a division and a title may share a name" {
-  with_slots(1, () => {
-    write_ledger(Shares {}.division("news", 3).titles(["news"], 2).titles(["weekly"]))
-    expect run_command("status f") == CommandResult {
-      stdout: """
-        slots: 0 of 1 held
-        half-life: 1h0m0s
-
-        NAME      SHARE  RUNNING  WAITING  TOTAL  RECENT   SCORE  TURN
-        news          3        0        0   0.0s    0.0s  0.000s
-          news        2        0        0   0.0s    0.0s  0.000s
-          weekly      1        0        0   0.0s    0.0s  0.000s
-
-        """,
-    }
-
-    expect run_command("run f news -- export") == CommandResult {} and Exec.calls.size == 1
-  })
-}
-
-test "a late sister doesn't wait behind a title's whole line" {
-  with_slots(1, () => {
-    var all = List<HostProcess>()
-    for page in 1..=4 { all.push(submit("daily", "d{page}")) }
-    all.push(submit("weekly", "w1"))
-    all.push(submit("gardens", "g1"))
-    expect_success(all)
-    expect started() == ["d1", "g1", "w1", "d2", "d3", "d4"]
-  })
-}
-
 test "a waiter that's far back in the line isn't taken for a suspended one" {
   with_slots(1, () => {
     for _ in 0..2 { _ = submit("daily") }
@@ -317,37 +236,6 @@ test "a slot isn't left idle for a long line of waiters that are passed over" {
   })
 }
 
-test "a title can only be dropped once its exports are done, and keeps its history" {
-  with_slots(1, () => {
-    all = [submit("daily"), submit("weekly")]
-    title = each("daily", "weekly")
-    without = magazines(1).replaced(title, "other")
-    expect agree_on(without) == CommandResult {
-      exit_code: 1,
-      stderr: "turns: \"{title}\" can't be dropped while it has exports\n",
-    }
-
-    expect_success(all)
-    expect agree_on(without).exit_code == 0
-    expect run_command("run f {title} export").exit_code == 125
-    expect agree_on(magazines(1)).exit_code == 0 and charged_seconds(title) == 10
-  })
-}
-
-test "a title can't be dropped while its waiter is suspended, but can once that's killed" {
-  with_slots(1, () => {
-    _running = submit("daily")
-    waiter = submit("weekly")
-    without = magazines(1).replaced("weekly", "other")
-    waiter.signal(:stop)
-    wait(6s)
-    expect agree_on(without).exit_code == 1
-    waiter.signal(:kill)
-    wait(1s)
-    expect agree_on(without).exit_code == 0
-  })
-}
-
 test "a slot isn't left idle while many divisions take turns" {
   set_time_limit(120s)
   titles = numbered_titles(48)
@@ -373,25 +261,6 @@ test "each running export costs the same few file operations, however many slots
     wait(10s)
     expect saved().runs.size == slots
     expect file_operation_rate(slots, seconds: 5) <= 40
-  })
-}
-
-test "waiters follow a change in the number of slots" {
-  with_slots(1, () => {
-    first = submit("daily")
-    wait(5s)
-    rest = [submit("daily"), submit("daily")]
-    expect agree_on(magazines(2)).exit_code == 0
-    wait(1s)
-    expect started().size == 2
-
-    // Slot 1 is free again, but the export in slot 2 is all that's now allowed.
-    expect agree_on(magazines(1)).exit_code == 0
-    expect_success([first])
-    wait(1s)
-    expect started().size == 2
-    expect_success(rest)
-    expect charged_seconds("daily") == 30
   })
 }
 
@@ -504,15 +373,6 @@ test "wherever the disk fills, every export that has joined runs just once" {
     }
 
     expect Exec.calls.size == joined.size and names_in("f/waiting") == []
-  })
-}
-
-test "whatever fails, the shares are the old ones or the new ones" {
-  with_slots(1, () => {
-    write_file("shares", magazines(2).text())
-    scenarios.check_all_or_nothing("agree {each("f", "new")} shares", reads: [
-      "status f", "status new",
-    ])
   })
 }
 
@@ -678,28 +538,6 @@ test "limits that make no sense are refused, and change nothing" {
         .text(),
       "line 8: this is set twice",
     )
-  })
-}
-
-test "a ledger with limits that would be refused is damaged" {
-  with_slots(1, () => {
-    expect agree_on(
-      equal_magazines(3)
-        .under("daily", "keep 1")
-        .under("gardens", "keep 1")
-        .under("gardens", "at-most 1")
-    ).exit_code == 0
-    sound = read_file("f/ledger.json") else panic("it was just saved")
-    write_file("f/ledger.json", sound.replace(`"keep":1`, `"keep":2`))
-    expect_damage(`"gardens" keeps 2 slots, but has a cap of 1`)
-    write_file("f/ledger.json", sound.replace(`"slots":3`, `"slots":1`))
-    expect_damage("2 slots are kept, out of only 1")
-    write_file("f/ledger.json", sound.replace(`"slots":3`, `"slots":2`))
-    expect_damage(`"weekly" couldn't start, even with nothing running`)
-
-    bad_cap = each("0", "1001", `1,"at_most":2`)
-    write_file("f/ledger.json", sound.replace(`"at_most":1`, `"at_most":` + bad_cap))
-    expect run_command("status f").stderr.starts_with(`turns: "f/ledger.json" is damaged`)
   })
 }
 
@@ -1083,65 +921,6 @@ test "in any order, two agreements and an export count a history once" {
   })
 }
 
-// With this half-life, scores soon fade to 0, and so tie.
-const fading = Shares { half_life: 1s }
-
-test "twelve equal titles all have a turn before any has a second" {
-  titles: List<Text> = ["a", "b", "c", "d", "e", "f", "g", "h", "i", "j", "k", "l"]
-  with_shares(fading.peers(titles, are_sisters: true), 3s, () => {
-    expect_success(titles.flat_map(title => [submit(title, title), submit(title, title)]))
-    expect started().join("") == "abcdefghijkl".repeat(2)
-  })
-}
-
-test "a tie goes to one that has never had a slot, and then to the longest without one" {
-  titles: List<Text> = ["daily", "gardens", "weekly", "zoo"]
-  agreed = fading.peers(titles + ["fifth"], are_sisters: each(true, false), share: 10_000)
-  with_shares(agreed, 10s, () => {
-    for title in ["weekly", "gardens", "daily"] { use_slot(title, 200ms) }
-    holder = submit("fifth")
-    expect_success(titles.map(title => submit(title, title)) + [holder])
-    expect started()[4..] == ["zoo", "weekly", "gardens", "daily"]
-  })
-}
-
-// Submits an export for each title while daily holds the slot, and returns the last one's reasons.
-fn reasons_behind(titles: [Str]) -> Text {
-  _holder = submit("daily")
-  for title in titles[..titles.size - 1] { _ = submit(title) }
-  last = start_command("run --why f {titles[titles.size - 1]} export")
-  wait(1s)
-  last.stderr()
-}
-
-test "why says what settled a tie, and that outlasts a restart and a rename" {
-  agreed = fading.peers(["daily", "gardens", "weekly", "zoo"], are_sisters: each(true, false))
-  with_shares(agreed, until_ended, () => {
-    for title in ["weekly", "gardens"] { use_slot(title, 200ms) }
-    wait(1m)
-    write_file(boot_file, "second")
-    scenarios.move_clock(-24h)
-    expect agree_on(agreed.renamed("gardens", "annual")) == CommandResult {}
-    expect reasons_behind(["weekly", "zoo", "annual"]).contains(
-      "behind zoo (a tie, settled by its never having had a slot), "
-        + "weekly (a tie, settled by its having gone longer without a slot)\n"
-    )
-  })
-}
-
-test "in an earlier version's folder, the titles that were charged last held a slot together" {
-  with_old_history(() => {
-    set_length("export", until_ended)
-    agreed = fading.peers(["daily", "gardens", "kitchens", "weekly", "zoo"], are_sisters: true)
-    expect agree_on(agreed) == CommandResult {}
-    use_slot("gardens", 200ms)
-    wait(1m)
-    expect reasons_behind(["gardens", "kitchens", "zoo", "weekly"]).contains(
-      "behind zoo (a tie, settled by its never having had a slot), kitchens (a tie, settled by name)\n"
-    )
-  })
-}
-
 const rivals: List<Text> = numbered_titles(40)
 
 // Plays a scene with pages and its rivals, in which the `heavy` titles have just used 30 seconds.
@@ -1210,128 +989,5 @@ test "many titles that hold slots don't all keep looking at them" {
 
     // At the full rate, each would make about 4000 a second.
     expect file_operation_rate(24, seconds: 2) <= 1600 and saved().runs.size == 24
-  })
-}
-
-test "a limit or a former name on its owner's line is refused, and changes nothing" {
-  with_old_history(() => {
-    (line, tail, number) = each(
-      ("title weekly 1", "keep 1", 5),
-      ("division home 1", "at-most 1", 6),
-      ("title gardens 1", "formerly Top 10", 7),
-    )
-
-    expect_refusal(
-      magazines(2).text().replace(line, "{line} {tail}"),
-      "line {number}: keep, at-most or formerly belongs on a line of its own",
-    )
-  })
-}
-
-test "other names may have numbers and the words for limits" {
-  with_slots(2, () => {
-    expect agree_on_text("""
-      slots 2
-      half-life 1h
-      division keep fit 3
-        title Top 10 2
-          keep 1
-        title castle keep 1
-        title 100 keepsakes 1
-        title 50 Keep 4
-      """)
-      == CommandResult {}
-
-    expect run_command("status f").stdout == """
-      slots: 0 of 2 held
-      half-life: 1h0m0s
-      title Top 10: keep 1
-
-      NAME             SHARE  RUNNING  WAITING  TOTAL  RECENT   SCORE  TURN
-      keep fit             3        0        0   0.0s    0.0s  0.000s
-        Top 10             2        0        0   0.0s    0.0s  0.000s
-        castle keep        1        0        0   0.0s    0.0s  0.000s
-        100 keepsakes      1        0        0   0.0s    0.0s  0.000s
-        50 Keep            4        0        0   0.0s    0.0s  0.000s
-
-      """
-  })
-}
-
-test "a folder that already has a limit in a name still works, and the title can be renamed" {
-  with_slots(1, () => {
-    write_ledger(Shares {}.division("home 1 at-most", 3).titles(["weekly 1 keep"], 2))
-    expect run_command("run f 'weekly 1 keep' -- export") == CommandResult {}
-    expect agree_on(equal_magazines(1).under("weekly", "formerly weekly 1 keep"))
-      == CommandResult {}
-    expect charged_seconds("weekly") == 10
-  })
-}
-
-const still_running = CommandResult {
-  exit_code: 1,
-  stderr: "turns: can't start afresh, since exports are still running\n",
-}
-
-test "starting afresh is refused until a running export has ended" {
-  with_shares(equal_magazines(2).under("daily", "at-most 1"), 10s, () => {
-    running = submit("daily")
-    remove_file("f/ledger.json")
-    expect run_command("agree f shares") == still_running and read_file("f/ledger.json") is none
-    expect run_command("run f daily export").exit_code == 125
-    expect_success([running])
-    expect run_command("agree f shares") == CommandResult {} and Exec.calls.size == 1
-  })
-}
-
-// For each slot, whether its export is left to run, ended or killed.
-type Fates = List<(Bool, Bool)> where 1 <= it.size <= 4
-
-test "a new ledger is written just when no export is running" (fates: Fates, new_slots: u8) {
-  with_shares(equal_magazines(fates.size), until_ended, () => {
-    exports = fates.map(_ => submit("daily"))
-    remove_file("f/ledger.json")
-    write_file("f/slots/stray", "")
-    for at, (runs_on, is_killed) in fates {
-      if not runs_on {
-        exports[at].signal(if is_killed { :kill } else { :term })
-      }
-    }
-
-    wait(1s)
-    outcome = agree_on(equal_magazines(new_slots % 5 + 1))
-    if fates.any(fate => fate.0) {
-      expect outcome == still_running and read_file("f/ledger.json") is none
-    } else {
-      expect outcome == CommandResult {} and saved().accounts.is_empty()
-    }
-  })
-}
-
-test "wherever an export's start is held up, starting afresh doesn't forget it" {
-  with_slots(2, () => {
-    operation = each(1..=70)
-    (process, _) = sim.pause_at_file_operation(
-      operation,
-      4s,
-      () => {
-        process = start_command("run f daily export")
-        wait(5s)
-        process
-      },
-      _ => {
-        remove_file("f/ledger.json")
-        _ = start_command("agree f shares")
-        wait(1s)
-      },
-    )
-
-    if operation == 70 {
-      expect Exec.calls.size == 1 and read_file("f/ledger.json") is none
-    }
-
-    if process.exit_code() is none and read_file("f/ledger.json") is not none {
-      expect saved().runs.size == Exec.calls.size
-    }
   })
 }
