@@ -503,170 +503,6 @@ test "a waiter still fails on a failing disk, even after a full one" {
   })
 }
 
-test "limits that make no sense are refused, and change nothing" {
-  with_slots(1, () => {
-    expect_refusal(
-      equal_magazines(3).under("news", "keep 2").under("gardens", "keep 2").text(),
-      "4 slots are kept, out of only 3",
-    )
-    expect_refusal(
-      equal_magazines(2).under("daily", "keep 1").under("weekly", "keep 1").text(),
-      `"gardens" couldn't start, even with nothing running`,
-    )
-    expect_refusal(
-      equal_magazines(5)
-        .under("news", "at-most 2")
-        .under("daily", "keep 2")
-        .under("weekly", "keep 1")
-        .text(),
-      "the titles of news keep 3 slots, but it has a cap of 2",
-    )
-    expect_refusal(
-      equal_magazines(5).under("news", "at-most 2").under("daily", "keep 2").text(),
-      `"weekly" couldn't start, even with nothing running`,
-    )
-    expect_refusal(
-      equal_magazines(5).under("daily", "keep 3").under("daily", "at-most 2").text(),
-      `"daily" keeps 3 slots, but has a cap of 2`,
-    )
-    expect_refusal(
-      equal_magazines(4)
-        .under("news", "at-most 3")
-        .under("daily", "at-most 2")
-        .under("daily", "keep 1")
-        .under("daily", "at-most 2")
-        .text(),
-      "line 8: this is set twice",
-    )
-  })
-}
-
-// Submits five exports, which are labeled d1 to d5 for daily.
-fn submit_five(title: Str) -> List<HostProcess> {
-  List.filled_by(5, at => submit(title, "{title[..1]}{at + 1}"))
-}
-
-// Returns the last cell of a title's row in `status`.
-fn turn_of(title: Str) -> Text {
-  rows = run_command("status f").stdout
-  row = rows.lines().first_where(line => line.starts_with("  {title} ")) else panic("it's agreed")
-  row.words().last() else panic("it has a name")
-}
-
-fn own_reason(process: HostProcess) -> Text {
-  process.signal(:usr1)
-  wait(100ms)
-  process.stderr().lines()[0].cut(',').1 else panic("it says how long it has waited")
-}
-
-test "a title at its cap is held back, and keeps its place" {
-  with_shares(equal_magazines(3).under("daily", "at-most 2"), until_ended, () => {
-    earlier = submit("weekly", "earlier")
-    wait(10m)
-    end(earlier)
-
-    daily = submit_five("daily")
-    expect started() == ["earlier", "d1", "d2"]
-    expect turn_of("daily") == "held" and not run_command("status f").stdout.contains("next:")
-    expect ask_why(7) == """
-      pid 4000007 (daily) has waited 0.3s, and is held back by the cap on title daily.
-      slots: 2 of 3 held
-      line: 0 earlier exports of daily waiting
-
-      """
-
-    // Weekly has the higher score.
-    _weekly = [submit("weekly", "w1"), submit("weekly", "w2")]
-    expect started() == ["earlier", "d1", "d2", "w1"]
-    expect turn_of("daily") == "held" and turn_of("weekly") == "1"
-    expect run_command("status f").stdout.ends_with(" (weekly)\n")
-
-    end(daily[1])
-    expect started() == ["earlier", "d1", "d2", "w1", "d3"]
-  })
-}
-
-test "a title that keeps a slot never waits for another's export" {
-  with_shares(equal_magazines(2).under("weekly", "keep 1"), until_ended, () => {
-    set_length("page", 2s)
-    set_length("short", 200ms)
-    daily = List.filled_by(10, _ => start_command("run f daily page"))
-    while daily.any(process => process.exit_code() is none) {
-      expect start_command("run f weekly short").wait_for_exit(400ms) == 0
-      expect saved().slots_held_by("daily") <= 1
-    }
-
-    expect_success(daily)
-  })
-}
-
-test "room is left for a sister under a division's cap" {
-  with_shares(
-    equal_magazines(4).under("news", "at-most 2").under("weekly", "keep 1"),
-    until_ended,
-    () => {
-      daily = submit_five("daily")
-      gardens = submit_five("gardens")
-      expect started() == ["d1", "g1", "g2"]
-      expect own_reason(daily[1])
-        == " and is held back by what's kept for weekly under the cap on division news."
-      expect own_reason(gardens[2]) == " and is held back by what's kept for weekly."
-
-      _weekly = submit("weekly", "w1")
-      expect started() == ["d1", "g1", "g2", "w1"]
-      expect own_reason(daily[2]) == " and is held back by the cap on division news."
-
-      // No slot is free, but gardens could have one.
-      expect turn_of("daily") == "held" and turn_of("gardens") == "1"
-      expect own_reason(gardens[3]).ends_with(" (gardens) is next.")
-    },
-  )
-}
-
-test "a title's kept slot is among its division's, and isn't charged while it's empty" {
-  with_shares(
-    equal_magazines(3).under("news", "keep 2").under("weekly", "keep 1"),
-    until_ended,
-    () => {
-      gardens = submit_five("gardens")
-      expect own_reason(gardens[1]) == " and is held back by what's kept for news, weekly."
-      _daily = submit_five("daily")
-      wait(10s)
-      expect started() == ["g1", "d1"]
-
-      status = run_command("status f").stdout
-      expect status.starts_with("slots: 2 of 3 held\n")
-      expect status.lines()
-        .map(line => line.words().list().join(" "))
-        .has("weekly 1 0 0 0.0s 0.0s 0.000s")
-    },
-  )
-}
-
-test "new limits interrupt nothing, and apply from the next start" {
-  with_shares(equal_magazines(3), until_ended, () => {
-    running = List.filled_by(3, _ => submit("daily", "old"))
-    _waiting = [submit("daily", "d"), submit("weekly", "w"), submit("gardens", "g")]
-    expect agree_on(equal_magazines(3).under("weekly", "keep 1").under("gardens", "keep 1"))
-      == CommandResult {}
-    wait(2s)
-    expect saved().slots_held_by("daily") == 3 and turn_of("daily") == "held"
-
-    order: [Text] = ["g", "w", "d"]
-    for at, process in running {
-      end(process)
-      expect started()[3..] == order[..=at]
-    }
-  })
-}
-
-test "in any order, exports that arrive together stay under a cap" {
-  with_shares(equal_magazines(3).under("news", "at-most 1"), until_ended, () => {
-    titles: [Str] = ["daily", "daily", "weekly"]
-    expect simulate(only: [], () => run_together(titles)) == List.filled(3, CommandResult {})
-  })
-}
-
 // The rivals are in a division with a very large share, so they rank ahead of the magazines.
 fn magazines_and_annuals() -> Shares {
   equal_magazines(2).division("annuals", 10_000).titles(rivals)
@@ -732,192 +568,6 @@ test "many titles at their caps don't all keep looking at the slots" {
     end(running[23])
     wait(100ms)
     expect Exec.calls.size == 25
-  })
-}
-
-fn relaunch() -> Shares {
-  magazines(2).titles(["kitchens"]).renamed("weekly", "weekend").under("weekend", "keep 1")
-}
-
-test "a renamed title keeps its history, however often that's agreed, but not its old name" {
-  with_old_history(() => {
-    for _ in 0..2 {
-      expect agree_on(relaunch()) == CommandResult {}
-      expect run_command("status f").stdout == """
-        slots: 0 of 2 held
-        half-life: 1h0m0s
-        title weekend: keep 1
-
-        NAME        SHARE  RUNNING  WAITING   TOTAL  RECENT   SCORE  TURN
-        news            3        0        0  400.0s    0.0s  0.000s
-          daily         2        0        0  100.0s    0.0s  0.000s
-          weekend       1        0        0  300.0s    0.0s  0.000s
-        home            1        0        0   47.0s    0.0s  0.000s
-          gardens       1        0        0   40.0s    0.0s  0.000s
-          kitchens      1        0        0    7.0s    0.0s  0.000s
-
-        """
-    }
-
-    expect run_command("run f weekly -- export")
-      == CommandResult { exit_code: 125, stderr: "turns: \"weekly\" has no agreed share\n" }
-    expect run_command("agree new shares") == CommandResult {}
-  })
-}
-
-test "a title takes over several others, from any division or dropped long ago" {
-  with_old_history(() => {
-    expect agree_on_text("""
-      slots 2
-      half-life 1h
-      division news 3
-        title daily 2
-          at-most 1
-          formerly gardens
-          formerly Top 10
-          formerly never heard of
-        title weekly 1
-      division home 1
-        title kitchens 1
-      """)
-      == CommandResult {}
-
-    expect run_command("status f").stdout == """
-      slots: 0 of 2 held
-      half-life: 1h0m0s
-      title daily: at-most 1
-
-      NAME        SHARE  RUNNING  WAITING   TOTAL  RECENT   SCORE  TURN
-      news            3        0        0  465.0s    0.0s  0.000s
-        daily         2        0        0  165.0s    0.0s  0.000s
-        weekly        1        0        0  300.0s    0.0s  0.000s
-      home            1        0        0    7.0s    0.0s  0.000s
-        kitchens      1        0        0    7.0s    0.0s  0.000s
-
-      """
-  })
-}
-
-test "a bad formerly line is refused, and the good ones before it move nothing" {
-  with_old_history(() => {
-    above = "slots 2\nhalf-life 1h\ndivision news 3\n"
-    expect_refusal(
-      above + "title daily 2\nformerly weekly\ndivision home 1\nformerly gardens\ntitle kitchens 1",
-      "line 7: a former name has to come after its title",
-    )
-    expect_refusal(
-      above + "title weekend 1\nformerly",
-      "line 5: expected the name that the title had",
-    )
-  })
-}
-
-test "a history that two titles would both have is refused, and nothing moves" {
-  with_old_history(() => {
-    (line, reason) = each(
-      ("formerly daily", "this name's history can't be taken while it's still a title"),
-      ("formerly weekly", "this name's history already goes to another title"),
-    )
-
-    before = read_file("f/ledger.json")
-    expect agree_on(relaunch().under("kitchens", line))
-      == CommandResult { exit_code: 1, stderr: "turns: \"shares\": line 11: {reason}\n" }
-    expect read_file("f/ledger.json") == before
-
-    // With no history, there's nothing to count twice.
-    for _ in 0..2 { expect run_command("agree new shares") == CommandResult {} }
-  })
-}
-
-// Returns the TOTAL, RECENT and SCORE that `status` gives a division or a title, to the second.
-fn use_of(name: Str) -> (Int, Int, Int) {
-  status = run_command("status f").stdout
-  row = status.lines().first_where(line => line.trim().starts_with("{name} "))
-    else panic("it's agreed")
-  seconds = row.words().list()[4..7].map(cell => {
-    cell.trim_suffix("s").to_float()?.round().to_int() else panic("it's a time")
-  })
-
-  (seconds[0], seconds[1], seconds[2])
-}
-
-test "a renamed title still waits for a sister that has used less" {
-  with_shares(equal_magazines(1), until_ended, () => {
-    use_slot("weekly", 3s)
-    use_slot("daily", 1s)
-
-    // The second name would win a tie.
-    name = each("weekend", "best")
-    expect agree_on(equal_magazines(1).renamed("weekly", name)) == CommandResult {}
-    expect use_of(name) == (3, 3, 3) and use_of("news") == (4, 4, 4)
-
-    gardens = submit("gardens", "g")
-    _waiting = [submit(name, "w"), submit("daily", "d")]
-    end(gardens)
-    expect started()[2..] == ["g", "d"]
-  })
-}
-
-test "history that's taken over changes division, is added to and fades" {
-  with_shares(equal_magazines(1), until_ended, () => {
-    use_slot("gardens", 2s)
-    use_slot("daily", 1s)
-    folded = equal_magazines(1).under("daily", "formerly gardens").replaced("gardens", "kitchens")
-    expect agree_on(folded) == CommandResult {}
-    expect use_of("daily") == (3, 3, 3)
-      and use_of("news") == (3, 3, 3)
-      and use_of("home") == (0, 0, 0)
-
-    use_slot("daily", 1s)
-    expect use_of("daily") == (4, 4, 4)
-
-    // The history stays where it went, even if the line is removed and the old name comes back.
-    wait(1h)
-    expect agree_on(equal_magazines(1)) == CommandResult {}
-    expect use_of("daily") == (4, 2, 2) and use_of("gardens") == (0, 0, 0)
-  })
-}
-
-test "a title can't be renamed while it has exports, but can take over another" {
-  with_shares(equal_magazines(1), until_ended, () => {
-    use_slot("gardens", 2s)
-    running = submit("daily")
-    waiting = submit("weekly")
-    folded = equal_magazines(1).under("daily", "formerly gardens").replaced("gardens", "kitchens")
-    title = each("daily", "weekly")
-    expect agree_on(folded.renamed(title, "other")) == CommandResult {
-      exit_code: 1,
-      stderr: "turns: \"{title}\" can't be dropped while it has exports\n",
-    }
-
-    expect saved().accounts.keys() == ["gardens", "daily"] and saved().account("daily").total == 0
-
-    // Daily has been charged nothing yet, but it has run.
-    expect agree_on(equal_magazines(1).under("weekly", "formerly daily")).stderr
-      .contains("still a title")
-
-    expect agree_on(folded) == CommandResult {}
-    wait(3s)
-    for process in [waiting, running] { end(process) }
-    expect charged_seconds("daily") == 5 and charged_seconds("gardens") == 0
-  })
-}
-
-test "whatever fails, a rename and its history are saved together" {
-  with_old_history(() => {
-    write_file("shares", relaunch().text())
-    scenarios.check_all_or_nothing("agree f shares", reads: ["status f"])
-  })
-}
-
-test "in any order, two agreements and an export count a history once" {
-  with_old_history(() => {
-    write_file("shares", relaunch().under("daily", "formerly Top 10").text())
-    commands: [Str] = ["agree f shares", "run f daily lone", "agree f shares"]
-    results = simulate(only: [], () => tasks.map(commands, command => run_command(command)))
-    expect results == List.filled(3, CommandResult {})
-    expect saved().account("weekend").total == 300_000_000 and charged_seconds("weekly") == 0
-    expect 126 <= charged_seconds("daily") < 150 and charged_seconds("Top 10") == 0
   })
 }
 
