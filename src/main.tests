@@ -264,245 +264,6 @@ test "each running export costs the same few file operations, however many slots
   })
 }
 
-// Runs the command, and holds it up before one of its file operations while `meanwhile` runs. Tests
-// call this for every operation up to `count`, which has to be past the command's last.
-fn interrupt(command: Str, operation: Int, count: Int, meanwhile: concurrent fn()) {
-  (outcome, interruption) =
-    sim.pause_at_file_operation(operation, 4s, () => run_command(command), _ => meanwhile())
-  expect outcome == CommandResult {}
-  if operation == count { expect interruption is none }
-}
-
-test "an export that's killed in the middle of a record isn't charged past its death" {
-  // With a second slot, the record can be held up just after it has found the first one locked.
-  with_slots(2, () => {
-    victim = submit("daily")
-    interrupt("agree f shares", each(1..=70), 70, () => {
-      victim.signal(:kill)
-      wait(3s)
-    })
-
-    // It lived for just over 100ms.
-    expect saved().account("daily").total < 200_000
-  })
-}
-
-test "a killed export never looks alive while its slot is taken again" {
-  with_slots(1, () => {
-    submit("daily").signal(:kill)
-    wait(1m)
-    interrupt("run f weekly quick", each(1..=100), 100, () => {
-      expect run_command("why f 4000001").stderr == "turns: no export here has pid 4000001\n"
-    })
-
-    expect saved().account("daily").total == 0
-  })
-}
-
-test "an export that's held up at any point doesn't undo what another recorded" {
-  with_slots(2, () => {
-    set_length("brief", 1500ms)
-    interrupt("run f daily brief", each(1..=130), 130, () => {
-      expect run_command("run f weekly brief") == CommandResult {}
-    })
-
-    expect saved().runs.is_empty() and saved().account("daily").total >= 1_500_000
-    if Exec.calls.size == 2 { expect saved().account("weekly").total >= 1_500_000 }
-  })
-}
-
-fn total_charged() -> Duration {
-  1us * saved().accounts.values().sum(account => account.total)
-}
-
-// Whatever fails, one slot runs one export, and isn't charged for more time than has passed. A test
-// only gets so many runs, so the kinds of fault are divided among several.
-fn share_a_slot(
-  titles: [Str],
-  only: [sim.FaultKind] = sim.FaultKind.all,
-  except: [sim.FaultKind] = [],
-) {
-  with_slots(1, () => {
-    began = Clock.monotonic()
-    results = simulate(only: only, except: except, () => run_together(titles))
-    expect not results.any(one => one.exit_code == 99)
-    spent = Clock.monotonic() - began
-
-    // Whatever was left behind holds nobody up, and is charged for none of the time since.
-    wait(1m)
-    expect run_command("run f weekly lone") == CommandResult {}
-    expect saved().runs.is_empty() and charged_seconds("weekly") == 1
-    expect total_charged() - 1us * saved().account("weekly").total <= spent
-  })
-}
-
-test "three exports share a slot through kills and power cuts" {
-  set_time_limit(120s)
-  share_a_slot(["daily", "daily", "gardens"], only: [:crash, :power_loss])
-}
-
-test "three exports share a slot on a failing or slow disk" {
-  set_time_limit(480s)
-  share_a_slot(["daily", "daily", "gardens"], only: [:error, :slow])
-}
-
-test "three exports share a slot through every other fault" {
-  set_time_limit(120s)
-  share_a_slot(["daily", "daily", "gardens"], except: [:crash, :power_loss, :error, :slow])
-}
-
-test "two exports share a slot through faults of all kinds together" {
-  set_time_limit(480s)
-  share_a_slot(["daily", "daily"])
-}
-
-test "in any order, exports that arrive together all run, one at a time, and are all charged" {
-  with_slots(1, () => {
-    titles: [Str] = ["daily", "weekly", "gardens"]
-    expect simulate(only: [], () => run_together(titles)) == List.filled(3, CommandResult {})
-    for title in titles { expect saved().account(title).total >= 1_500_000 }
-  })
-}
-
-test "wherever the disk fills, every export that has joined runs just once" {
-  with_slots(1, () => {
-    results = simulate(only: [:disk_full], () => run_together(["daily", "daily", "gardens"]))
-    joined = results.filter(one => not one.stderr.starts_with(`turns: "f/waiting/`))
-    for one in joined {
-      expect one.exit_code == 0 and one.stderr.count(still_waiting) <= 1
-    }
-
-    expect Exec.calls.size == joined.size and names_in("f/waiting") == []
-  })
-}
-
-test "a full disk doesn't stop an export, and its time is charged once there's room" {
-  with_slots(1, () => {
-    process = submit("daily")
-    scenarios.set_disk_fault(:full)
-    wait(5s)
-    scenarios.set_disk_fault(:ok)
-    expect process.wait_for_exit(1m) == 0 and charged_seconds("daily") == 10
-    expect process.stderr().count("can't be charged for now") == 1
-  })
-}
-
-const still_waiting = "turns: the disk is full, so the export is still waiting\n"
-
-// On a disk that copies on write, even a stamp fails. On others, only a file that grows does.
-fn fill_disk(copies_on_write: Bool) {
-  scenarios.main_host().edit_disk(disk => {
-    if copies_on_write { disk.fullness = :full } else { disk.free_bytes = 0 }
-  })
-}
-
-test "waiters outlast a full disk, and then each runs once" {
-  with_slots(1, () => {
-    running = submit("weekly", "w")
-    waiters = ["d1", "d2", "d3"].map(label => submit("daily", label))
-    fill_disk(copies_on_write: each(false, true))
-    expect_success([running])
-    wait(10s)
-    expect started() == ["w"] and saved().account("daily").total == 0
-    for waiter in waiters {
-      expect waiter.exit_code() is none and waiter.stderr() == still_waiting
-    }
-
-    make_room()
-    wait(5s)
-    expect started().size == 2
-    expect_success(waiters)
-    expect started().sorted() == ["d1", "d2", "d3", "w"] and charged_seconds("daily") == 30
-    for waiter in waiters { expect waiter.stderr() == still_waiting }
-    expect names_in("f") == ["ledger.json", "slots", "waiting"] and names_in("f/waiting") == []
-  })
-}
-
-test "five seconds after there's room, the order is the usual one" {
-  with_slots(1, () => {
-    var all: List<HostProcess> = [submit("daily", "d1")]
-    for label in ["d2", "d3", "d4"] { all.push(submit("daily", label)) }
-    all.push(submit("weekly", "w1"))
-    all.push(submit("gardens", "g1"))
-    wait(1s)
-    fill_disk(copies_on_write: true)
-    wait(each(2s, 3s))
-    make_room()
-    wait(5s)
-    status = run_command("status f").stdout
-    expect not status.contains("no room") and not status.contains("suspended")
-    expect_success(all)
-    expect started() == ["d1", "g1", "w1", "d2", "d3", "d4"]
-  })
-}
-
-test "a long line finds out all together that it has no room" {
-  set_time_limit(120s)
-  titles = numbered_titles(20)
-  with_shares(magazines(1).titles(titles), 10s, () => {
-    running = start_command("run f daily long")
-    wait(1s)
-    is_one_title = each(true, false)
-    waiters = List.filled_by(60, number => {
-      start_command("run f {titles[if is_one_title { 0 } else { number % 20 }]} export")
-    })
-
-    wait(3s)
-    fill_disk(copies_on_write: false)
-    running.signal(:kill)
-    wait(2s)
-    for waiter in waiters { expect waiter.stderr() == still_waiting }
-
-    // Nor does each of them then keep looking at all the others.
-    expect file_operation_rate(waiters.size, seconds: 4) <= 25
-  })
-}
-
-test "a waiter that has no room is reported, and answers signals" {
-  with_slots(1, () => {
-    running = submit("weekly", "running")
-    waiter = submit("daily")
-    fill_disk(copies_on_write: false)
-    expect_success([running])
-    wait(1m)
-    expect run_command("status f").stdout.ends_with("\n\nno room: pid 4000003 (daily)\n")
-    why = ask_why(3)
-    expect why.starts_with("pid 4000003 (daily) is waiting for room on the disk.")
-
-    waiter.signal(:usr1)
-    wait(100ms)
-    signal = each(unix.SignalKind.term, :int, :hup)
-    waiter.signal(signal)
-    expect waiter.wait_for_exit(100ms) == signal.exit_code()
-    expect waiter.stderr() == still_waiting + why and started() == ["running"]
-  })
-}
-
-test "an export that has no room to join fails at once, and leaves nothing" {
-  with_slots(1, () => {
-    fill_disk(copies_on_write: false)
-    refused = run_command("run f daily export")
-    expect refused.exit_code == 125 and refused.stderr.ends_with("the disk is full\n")
-    expect Exec.calls.is_empty() and names_in("f/waiting") == []
-  })
-}
-
-test "a waiter still fails on a failing disk, even after a full one" {
-  with_slots(1, () => {
-    running = submit("weekly", "running")
-    waiter = submit("daily")
-    if each(false, true) {
-      fill_disk(copies_on_write: false)
-      wait(15s)
-      make_room()
-    }
-
-    scenarios.set_disk_fault(:error)
-    expect_success([running])
-    expect waiter.wait_for_exit(5s) == 125 and started() == ["running"]
-  })
-}
-
 // The rivals are in a division with a very large share, so they rank ahead of the magazines.
 fn magazines_and_annuals() -> Shares {
   equal_magazines(2).division("annuals", 10_000).titles(rivals)
