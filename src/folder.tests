@@ -16,7 +16,7 @@ pub fn with_folder(scene: fn(SharedFolder)) {
   files: [(Str, [u8])] = [("/proc/sys/kernel/random/boot_id", "first")]
   scenarios.run(no_main, autostart: false, files: files, () => main_host().run_function(() => {
     shared = SharedFolder.open_or_create("f")
-    shared.agree(agreed(1))
+    shared.agree(agreed(1), [])
     scene(shared)
   }))
 }
@@ -162,10 +162,10 @@ test "either of a slot's locks is enough to stop a fresh start" with scenarios {
     file = shared.top.open(slot_file(1))
     if each(true, false) { file.lock() } else { byte_lock.set(file, :shared) }
     shared.top.remove(ledger_file)
-    expect shared.agree(agreed(2)) fails error.Error { .. }
+    expect shared.agree(agreed(2), []) fails error.Error { .. }
     expect not shared.top.exists(ledger_file) and shared.top.list_names("slots") == ["1"]
     _ = take file
-    shared.agree(agreed(2))
+    shared.agree(agreed(2), [])
   })
 }
 
@@ -345,11 +345,11 @@ test "the waiters and the reports agree on who's next" (steps: Steps) with scena
         :kill_export(number) => _ = pick(edit office.running, number)
         :set_slots(number) => {
           office.slots = number % 3 + 1
-          shared.agree(agreed(office.slots))
+          shared.agree(agreed(office.slots), [])
         }
         :set_limits(number) => {
           office.slots = 3
-          shared.agree(with_limits(number))
+          shared.agree(with_limits(number), [])
         }
         :pass(is_long) => {
           _ = tasks.sleep(if is_long { 1h } else { 1s })

@@ -1,6 +1,20 @@
 // Moving a former name's history to the title that has taken its place.
 part of ledger
 
+pub table Contest | message: Str {
+  still_a_title   | "this name's history can't be taken while it's still a title"
+  two_heirs       | "this name's history already goes to another title"
+}
+
+// A `formerly` line that's refused. The parser can't tell, since it depends on who has a history.
+pub data ContestedName { contest: Contest, line_number: Int }
+
+ContestedName is Shown {
+  fn text(self) -> LogLine {
+    "line {@line_number}: {system.unquoted_line(@contest.message)}"
+  }
+}
+
 spec fn has_history(accounts: Map<Text, Account>, name: Text) -> Bool {
   charged(accounts, name) > 0 or remembered(accounts, name) > 0 or last_seen(accounts, name) > 0
 }
@@ -162,9 +176,12 @@ fn Ledger.heirs(self, former_names: [FormerName]) -> Map<Text, Text> {
     prove has_history(@accounts, former.name) == (@account(former.name) != Account {})
     if former.name == former.title or @account(former.name) == Account {} { continue }
     line_number = former.line_number
-    if @agreement.has_title(former.name) { fail BadShares { mistake: :still_a_title, line_number } }
+    if @agreement.has_title(former.name) {
+      fail ContestedName { contest: :still_a_title, line_number }
+    }
+
     if heirs.get(former.name) is some(heir) and heir != former.title {
-      fail BadShares { mistake: :two_heirs, line_number }
+      fail ContestedName { contest: :two_heirs, line_number }
     }
 
     heirs[former.name] = former.title

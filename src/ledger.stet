@@ -5,7 +5,8 @@
 part inheritance
 
 import json { Json }
-import ./shares { Agreement, BadShares, FormerName, Slot }
+import system
+import ./shares { Agreement, FormerName, Slot }
 import ./usage { Account, Instant, Micros }
 
 // One export. `arrived` is the machine's uptime when it joined.

@@ -138,7 +138,7 @@ test "former names move each second to one title" (rounds: List<(Relaunch, u8)>)
     proposal = shares.parse(text)
     book.agree(proposal.agreement)
     if is_contested {
-      expect book.inherit(proposal.former_names) fails BadShares { .. }
+      expect book.inherit(proposal.former_names) fails ContestedName { .. }
     } else {
       book.inherit(proposal.former_names)
       owners = owners.map(owner => moved[owner])

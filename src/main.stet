@@ -64,8 +64,12 @@ fn agree(path: Path, shares_file: Path) {
     }
 
     SharedFolder.open_or_create(path).agree(agreement, former_names)
-  } catch shares.BadShares(e) {
-    fail error.other("{shares_file.display()}: {e}")
+  } catch e {
+    if e is shares.BadShares(_) | ledger.ContestedName(_) {
+      fail error.other("{shares_file.display()}: {e}")
+    }
+
+    fail e
   }
 }
 

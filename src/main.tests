@@ -26,7 +26,7 @@ pub NoDescriptors is Caller {
 
 pub const boot_file = "/proc/sys/kernel/random/boot_id"
 
-// No scene waits this long for an export.
+// The length of an export that the scene ends, or leaves running.
 pub const until_ended = 1h
 
 // Plays a scene in which these shares have been agreed in the folder "f". The program `export`

@@ -19,7 +19,7 @@ test "no waiter expects more turns before its own than there are" (
   }
 
   with_folder(shared => {
-    shared.agree(shares.parse(text).agreement)
+    shared.agree(shares.parse(text).agreement, [])
     var silent = suspended.map(((number, _)) => arrive(shared, "t{number % 9}"))
     for edit place in silent { place.fall_silent() }
     var waiting = crowd.map(((number, _)) => arrive(shared, "t{number % 9}"))

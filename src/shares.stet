@@ -118,8 +118,6 @@ pub table Mistake    | message: Str {
   limit_comes_first  | "a limit has to come after its division or title"
   no_former_name     | "expected the name that the title had"
   former_comes_first | "a former name has to come after its title"
-  still_a_title      | "this name's history can't be taken while it's still a title"
-  two_heirs          | "this name's history already goes to another title"
   no_slots           | "there's no line for the slots, such as: slots 4"
   no_half_life       | "there's no line for the half-life, such as: half-life 2h"
   no_titles          | "there are no titles"
