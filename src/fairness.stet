@@ -94,7 +94,7 @@ pub proof fn the_lowest_score_goes_first(
 
 spec fn has_had_a_slot(book: Ledger, title: Title) -> Bool {
   account = book.account(title.name)
-  account.total > 0 or account.held_at > 0 or limits.due_held(book.runs, title) > 0
+  account.total > 0 or account.saved_last_held > 0 or limits.due_held(book.runs, title) > 0
 }
 
 spec fn is_newcomer(book: Ledger, title: Title) -> Bool {

@@ -16,7 +16,7 @@ ContestedName is Shown {
 }
 
 spec fn has_history(accounts: Map<Text, Account>, name: Text) -> Bool {
-  charged(accounts, name) > 0 or remembered(accounts, name) > 0 or last_seen(accounts, name) > 0
+  charged(accounts, name) > 0 or remembered(accounts, name) > 0 or last_held_of(accounts, name) > 0
 }
 
 // The line asks for a history that another title has a right to, by its own name or by a line.
@@ -56,13 +56,13 @@ spec fn recent_of(
   entries.sum(past => if goes_to(former_names, past.key, title) { past.value.recent } else { 0 })
 }
 
-spec fn latest_of(
+spec fn last_held_among(
   entries: [MapEntry<Text, Account>],
   former_names: [FormerName],
   title: Text,
 ) -> Int {
   past = entries.last() else return 0
-  earlier = latest_of(entries[..entries.size - 1], former_names, title)
+  earlier = last_held_among(entries[..entries.size - 1], former_names, title)
   if goes_to(former_names, past.key, title) {
     max(earlier, past.value.last_held())
   } else {
@@ -95,7 +95,8 @@ pub fn Ledger.inherit(edit self, former_names: [FormerName]) {
   // It last held a slot when the latest of those did.
   claim if succeeds {
     every title: Text {
-      last_seen(@accounts, title) == latest_of((old @accounts).entry_list(), former_names, title)
+      last_held_of(@accounts, title)
+        == last_held_among((old @accounts).entry_list(), former_names, title)
     }
   }
 
@@ -128,13 +129,11 @@ pub fn Ledger.inherit(edit self, former_names: [FormerName]) {
     }
 
     invariant every title: Text {
-      last_seen(merged, title) == latest_of(entries[..at], former_names, title)
+      last_held_of(merged, title) == last_held_among(entries[..at], former_names, title)
     }
 
     edit account = merged.get_or_insert(heirs.get(past.key) else past.key, Account {})
-    account.total += past.value.total
-    account.recent += past.value.recent
-    account.held_at = max(account.held_at, past.value.held_at)
+    account.add(past.value)
   }
 
   prove every renamed in former_names {

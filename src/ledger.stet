@@ -49,17 +49,26 @@ spec fn remembered(accounts: Map<Text, Account>, title: Text) -> Int {
   if accounts.get(title) is some(account) { account.recent } else { 0 }
 }
 
-pub spec fn last_seen(accounts: Map<Text, Account>, title: Text) -> Int {
-  if accounts.get(title) is some(account) { max(account.held_at, min(account.total, 1)) } else { 0 }
+// `Account.last_held` as README.md defines it, apart from the code that works it out.
+pub spec fn last_held_of(accounts: Map<Text, Account>, title: Text) -> Int {
+  if accounts.get(title) is some(account) {
+    max(account.saved_last_held, min(account.total, 1))
+  } else {
+    0
+  }
 }
 
 // The titles that hold slots have become later than any title was, and the rest are as they were.
-spec fn are_marked(accounts: Map<Text, Account>, before: Map<Text, Account>, runs: [Run]) -> Bool {
+spec fn is_last_held_updated(
+  accounts: Map<Text, Account>,
+  before: Map<Text, Account>,
+  runs: [Run],
+) -> Bool {
   every title: Text {
     if runs.any(run => run.ticket.title == title) {
-      every other: Text { last_seen(accounts, title) > last_seen(before, other) }
+      every other: Text { last_held_of(accounts, title) > last_held_of(before, other) }
     } else {
-      last_seen(accounts, title) == last_seen(before, title)
+      last_held_of(accounts, title) == last_held_of(before, title)
     }
   }
 }
@@ -111,51 +120,54 @@ pub fn Ledger.record(edit self, now: Instant, held: [Slot]) {
   }
 
   claim if now.boot != old @recorded.boot or now.uptime >= old @recorded.uptime {
-    are_marked(@accounts, old @accounts, @runs)
+    is_last_held_updated(@accounts, old @accounts, @runs)
   }
 
   @drop_killed(now.boot, held)
   proof pigeonhole(@runs, run => run.slot, held)
   if now.boot == @recorded.boot and now.uptime < @recorded.uptime { return }
   elapsed = now.since(@recorded)
-  mark_holders(edit @accounts, @runs)
+  update_last_held(edit @accounts, @runs)
   fade(edit @accounts, elapsed, @agreement.half_life)
   charge(edit @accounts, @runs, elapsed, @agreement.half_life)
   @recorded = now
 }
 
-fn mark_holders(edit accounts: Map<Text, Account>, runs: [Run]) {
-  claim are_marked(accounts, old accounts, runs)
+fn update_last_held(edit accounts: Map<Text, Account>, runs: [Run]) {
+  claim is_last_held_updated(accounts, old accounts, runs)
   claim all_charged(accounts) == all_charged(old accounts)
   claim every title: Text {
     charged(accounts, title) == charged(old accounts, title)
       and remembered(accounts, title) == remembered(old accounts, title)
   }
 
-  latest = latest_tick(accounts)
+  latest = latest_last_held(accounts)
   for at, run in runs {
     invariant every title: Text {
-      last_seen(accounts, title)
+      last_held_of(accounts, title)
         == if runs[..at].any(one => one.ticket.title == title) {
           latest + 1
         } else {
-          last_seen(old accounts, title)
+          last_held_of(old accounts, title)
         }
     }
 
     edit account = accounts.get_or_insert(run.ticket.title, Account {})
-    account.held_at = latest + 1
+    account.saved_last_held = latest + 1
   }
 }
 
-fn latest_tick(accounts: Map<Text, Account>) -> usage.Tick {
-  claim every title: Text { last_seen(accounts, title) <= result }
+fn latest_last_held(accounts: Map<Text, Account>) -> usage.Tick {
+  claim every title: Text { last_held_of(accounts, title) <= result }
 
   accounts.values().map(account => account.last_held()).max() else usage.never_held
 }
 
 fn fade(edit accounts: Map<Text, Account>, elapsed: Micros, half_life: shares.HalfLife) {
-  claim every title: Text { last_seen(accounts, title) == last_seen(old accounts, title) }
+  claim every title: Text {
+    last_held_of(accounts, title) == last_held_of(old accounts, title)
+  }
+
   claim all_charged(accounts) == all_charged(old accounts)
   claim every title: Text {
     charged(accounts, title) == charged(old accounts, title)
@@ -185,8 +197,8 @@ fn charge(
   }
 
   claim every title: Text {
-    if last_seen(old accounts, title) > 0 or not runs.any(run => run.ticket.title == title) {
-      last_seen(accounts, title) == last_seen(old accounts, title)
+    if last_held_of(old accounts, title) > 0 or not runs.any(run => run.ticket.title == title) {
+      last_held_of(accounts, title) == last_held_of(old accounts, title)
     }
   }
 
@@ -223,14 +235,14 @@ pub fn Ledger.start(edit self, slot: Slot, ticket: Ticket) {
   claim identical(self, Ledger { ..old self, runs: @runs, accounts: @accounts })
 
   // It has had a slot, even if it's killed before it's charged anything.
-  claim are_marked(@accounts, old @accounts, @runs)
+  claim is_last_held_updated(@accounts, old @accounts, @runs)
   claim every title: Text {
     charged(@accounts, title) == charged(old @accounts, title)
       and remembered(@accounts, title) == remembered(old @accounts, title)
   }
 
   @runs.push(Run { slot, ticket, started: @recorded.uptime })
-  mark_holders(edit @accounts, @runs)
+  update_last_held(edit @accounts, @runs)
 }
 
 // Notes when each title's newest of these waiters arrived. They have to be oldest first.

@@ -38,7 +38,7 @@ spec fn due_division_score(book: Ledger, division: Division) -> Int {
 
 spec fn due_last_held(book: Ledger, title: Title) -> Int {
   if limits.due_held(book.runs, title) > 0 { return holding_now }
-  ledger.last_seen(book.accounts, title.name)
+  ledger.last_held_of(book.accounts, title.name)
 }
 
 // A division goes by the latest of its titles.
@@ -78,6 +78,7 @@ pub fn division_load(book: Ledger, division: Division) -> Int {
   division.titles.sum(title => title_load(book, title))
 }
 
+// As `Account.last_held`, but one that holds a slot now is later than all that don't.
 fn last_held(book: Ledger, title: Title) -> Tick {
   claim result == due_last_held(book, title)
 

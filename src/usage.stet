@@ -15,14 +15,29 @@ pub type Tick = Int where it >= 0
 pub const never_held: Tick = 0
 
 // `total` is all the slot time that a title has been charged, and `recent` is what hasn't faded.
-pub data Account { total: Micros = 0, recent: Micros = 0, held_at: Tick = never_held }
+// Read `saved_last_held` through `last_held`.
+pub data Account { total: Micros = 0, recent: Micros = 0, saved_last_held: Tick = never_held }
 
 pub Instant is Json
-pub Account is Json
+pub Account is Json { saved_last_held as "held_at" }
 
-// Earlier versions saved no `held_at`, so all the titles that they charged share the first tick.
+// When the title last held a slot. Older ledgers don't have that, so all the titles that they
+// charged share the first tick.
 pub fn Account.last_held(self) -> Tick {
-  if @total > 0 { max(@held_at, 1) } else { @held_at }
+  if @total > 0 { max(@saved_last_held, 1) } else { @saved_last_held }
+}
+
+// Adds another history to this one.
+pub fn Account.add(edit self, other: Account) {
+  claim @total == old @total + other.total and @recent == old @recent + other.recent
+  claim @last_held() == max((old self).last_held(), other.last_held())
+
+  @total += other.total
+  @recent += other.recent
+
+  // The saved ticks are enough. `last_held` only raises one if its total is above 0, and the sum of
+  // the totals is above 0 just when either of them is.
+  @saved_last_held = max(@saved_last_held, other.saved_last_held)
 }
 
 pub fn Instant.since(self, earlier: Instant) -> Micros {
