@@ -37,8 +37,8 @@ pub fn Ledger.new(agreement: Agreement, now: Instant) -> Ledger {
 
 pub fn Ledger.account(self, title: Str) -> Account { @accounts.get(title) else Account {} }
 
-pub fn Ledger.slots_held_by(self, title: Str) -> Size {
-  @runs.count(run => run.ticket.title == title)
+pub fn slots_held_by(runs: [Run], title: Str) -> Size {
+  runs.count(run => run.ticket.title == title)
 }
 
 spec fn charged(accounts: Map<Text, Account>, title: Text) -> Int {

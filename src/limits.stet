@@ -1,7 +1,7 @@
 // Caps and kept slots: which titles they let start, and which limits make no sense.
 part kept
 
-import ./ledger { Run }
+import ./ledger { Run, slots_held_by }
 import ./shares { Agreement, Division, Limit, Title }
 
 // What the limits say about a title's next export.
@@ -64,12 +64,10 @@ pub spec fn is_allowed(
     and (can_use_kept or leaves_enough)
 }
 
-fn held(runs: [Run], title: Title) -> Size { runs.count(run => run.ticket.title == title.name) }
-
 pub fn held_in(runs: [Run], division: Division) -> Int {
   claim result == due_held_in(runs, division)
 
-  division.titles.sum(title => held(runs, title))
+  division.titles.sum(title => slots_held_by(runs, title.name))
 }
 
 // These count the slots that are kept empty.
@@ -77,7 +75,7 @@ fn kept_for(runs: [Run], title: Title) -> Int {
   claim result == due_kept(runs, title)
 
   keep = title.keep else return 0
-  max(keep - held(runs, title), 0)
+  max(keep - slots_held_by(runs, title.name), 0)
 }
 
 fn kept_for_titles(runs: [Run], division: Division) -> Int {
@@ -116,7 +114,7 @@ pub fn division_access(runs: [Run], division: Division, has_spare_slot: Bool) ->
 }
 
 pub fn title_access(runs: [Run], title: Title, of_division: Access) -> Access {
-  if title.at_most is some(cap) and held(runs, title) >= cap { return :title_cap }
+  if title.at_most is some(cap) and slots_held_by(runs, title.name) >= cap { return :title_cap }
   if kept_for(runs, title) > 0 and of_division is not :division_cap { return :title_kept }
   of_division
 }

@@ -177,8 +177,8 @@ test "through any starts, ends and new limits, caps hold and kept slots are ther
     for division in book.agreement.divisions {
       expect in_division(division, running) <= (division.at_most else 99)
       for title in division.titles {
-        expect book.slots_held_by(title.name) <= (title.at_most else 99)
-        if book.slots_held_by(title.name) < (title.keep else 0) {
+        expect slots_held_by(book.runs, title.name) <= (title.at_most else 99)
+        if slots_held_by(book.runs, title.name) < (title.keep else 0) {
           ticket = ledger.Ticket { arrived: 0, pid, title: title.name }
           expect running.size < book.agreement.slots
             and ranking.next_turn(book, running.size, [ticket]) == ticket

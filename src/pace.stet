@@ -7,7 +7,7 @@
 // None of this decides a turn. It's all worked out with no lock, and `reserve_slot` ranks the
 // waiters again before it gives anyone a slot.
 import ./folder { SharedFolder, View }
-import ./ledger { Ledger, Run, Ticket }
+import ./ledger { Ledger, Run, Ticket, slots_held_by }
 import ./limits
 import ./ranking { Rank, Standing }
 import ./shares { Agreement, Division, Share, Title }
@@ -252,7 +252,7 @@ fn limited_holders(book: Ledger, own_division: Division, own: Title) -> Int {
 }
 
 fn title_is_limited_holder(book: Ledger, title: Title) -> Bool {
-  (title.keep is not none or title.at_most is not none) and book.slots_held_by(title.name) > 0
+  (title.keep is not none or title.at_most is not none) and slots_held_by(book.runs, title.name) > 0
 }
 
 fn division_is_limited_holder(book: Ledger, division: Division) -> Bool {

@@ -2,7 +2,7 @@
 // same ledger and the same waiters gets the same answer.
 part fairness
 
-import ./ledger { Ledger, Ticket }
+import ./ledger { Ledger, Ticket, slots_held_by }
 import ./limits
 import ./shares { Division, Title }
 import ./usage { Micros, Tick }
@@ -69,7 +69,7 @@ spec fn is_standing_of(
 pub fn title_load(book: Ledger, title: Title) -> Int {
   claim result == due_load(book, title)
 
-  book.account(title.name).recent + book.slots_held_by(title.name) * advance(book)
+  book.account(title.name).recent + slots_held_by(book.runs, title.name) * advance(book)
 }
 
 pub fn division_load(book: Ledger, division: Division) -> Int {
@@ -82,7 +82,7 @@ pub fn division_load(book: Ledger, division: Division) -> Int {
 fn last_held(book: Ledger, title: Title) -> Tick {
   claim result == due_last_held(book, title)
 
-  if book.slots_held_by(title.name) > 0 {
+  if slots_held_by(book.runs, title.name) > 0 {
     holding_now
   } else {
     book.account(title.name).last_held()

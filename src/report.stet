@@ -1,7 +1,7 @@
 // What `status` and `why` print. They rank with the same functions as the waiters do.
 import time
 import unicode
-import ./ledger { Ledger, Ticket }
+import ./ledger { Ledger, Ticket, slots_held_by }
 import ./limits
 import ./ranking { Rank }
 import ./shares
@@ -31,7 +31,7 @@ fn Survey.charge_text(self, run: ledger.Run) -> Text {
 
 // Adds up these titles, for the columns from RUNNING to RECENT.
 fn Survey.usage_cells(self, titles: [shares.Title]) -> List<Text> {
-  running = titles.sum(title => @book.slots_held_by(title.name))
+  running = titles.sum(title => slots_held_by(@book.runs, title.name))
   waiting = @awake.count(ticket => titles.any(title => title.name == ticket.title))
   total = titles.sum(title => @book.account(title.name).total)
   recent = titles.sum(title => @book.account(title.name).recent)
@@ -183,7 +183,7 @@ fn Survey.keepers(self, divisions: [shares.Division]) -> Text {
 // Shows the sum behind a score.
 fn Survey.working(self, titles: [shares.Title], share: Int) -> Text {
   recent = score(titles.sum(title => @book.account(title.name).recent))
-  running = titles.sum(title => @book.slots_held_by(title.name))
+  running = titles.sum(title => slots_held_by(@book.runs, title.name))
   "({recent} recent use + {running} running x {seconds(ranking.advance(@book))}) / share {share}"
 }
 

@@ -1,6 +1,7 @@
 // Caps and kept slots.
 import server/scenarios { CommandResult, HostProcess, run_command, start_command, wait }
 import ../export { Caller }
+import ../ledger { slots_held_by }
 import ../main {
   NoDescriptors, agree_on, ask_why, end, expect_refusal, expect_success, run_together, saved,
   set_length, started, submit, until_ended, with_shares, with_slots,
@@ -100,7 +101,7 @@ test "a title that keeps a slot never waits for another's export" {
     daily = List.filled_by(10, _ => start_command("run f daily page"))
     while daily.any(process => process.exit_code() is none) {
       expect start_command("run f weekly short").wait_for_exit(400ms) == 0
-      expect saved().slots_held_by("daily") <= 1
+      expect slots_held_by(saved().runs, "daily") <= 1
     }
 
     expect_success(daily)
@@ -157,7 +158,7 @@ test "new limits interrupt nothing, and apply from the next start" {
     expect agree_on(equal_magazines(3).under("weekly", "keep 1").under("gardens", "keep 1"))
       == CommandResult {}
     wait(2s)
-    expect saved().slots_held_by("daily") == 3 and turn_of("daily") == "held"
+    expect slots_held_by(saved().runs, "daily") == 3 and turn_of("daily") == "held"
 
     order: [Text] = ["g", "w", "d"]
     for at, process in running {
