@@ -66,13 +66,13 @@ spec fn is_standing_of(
     and one.is_held_back == not may_start(book, held_count, division, title)
 }
 
-pub fn title_load(book: Ledger, title: Title) -> Int {
+fn title_load(book: Ledger, title: Title) -> Int {
   claim result == due_load(book, title)
 
   book.account(title.name).recent + slots_held_by(book.runs, title.name) * advance(book)
 }
 
-pub fn division_load(book: Ledger, division: Division) -> Int {
+fn division_load(book: Ledger, division: Division) -> Int {
   claim result == division.titles.sum(title => due_load(book, title))
 
   division.titles.sum(title => title_load(book, title))

@@ -3,7 +3,7 @@ import time
 import unicode
 import ./ledger { Ledger, Ticket, slots_held_by }
 import ./limits
-import ./ranking { Rank }
+import ./ranking { Rank, Standing }
 import ./shares
 import ./usage { Instant }
 
@@ -29,48 +29,14 @@ fn Survey.charge_text(self, run: ledger.Run) -> Text {
   "charged {seconds(@book.recorded.uptime - run.started)} so far"
 }
 
-// Adds up these titles, for the columns from RUNNING to RECENT.
-fn Survey.usage_cells(self, titles: [shares.Title]) -> List<Text> {
-  running = titles.sum(title => slots_held_by(@book.runs, title.name))
-  waiting = @awake.count(ticket => titles.any(title => title.name == ticket.title))
-  total = titles.sum(title => @book.account(title.name).total)
-  recent = titles.sum(title => @book.account(title.name).recent)
-  ["{running}", "{waiting}", seconds(total), seconds(recent)]
-}
-
-fn limits_line(owner: Str, keep: shares.Limit?, at_most: shares.Limit?) -> Text {
-  var parts = List<Text>()
-  if keep is some(count) { parts.push("keep {count}") }
-  if at_most is some(count) { parts.push("at-most {count}") }
-  if parts.is_empty() { "" } else { "{owner}: {parts.join(", ")}\n" }
-}
-
 pub fn Survey.status(self) -> Text {
-  ranked = ranking.rank(ranking.standings(@book, @held_count), @awake)
-  var rows: List<List<Text>> = [
-    ["NAME", "SHARE", "RUNNING", "WAITING", "TOTAL", "RECENT", "SCORE", "TURN"],
-  ]
+  text = "{@settings()}\n{@usage_table()}"
+  notes = @notes()
+  if notes.is_empty() { text } else { "{text}\n{notes}" }
+}
 
-  for division in @book.agreement.divisions {
-    var row: List<Text> = [division.name, "{division.share}"]
-    row.append(@usage_cells(division.titles))
-    row.push(score(ranking.division_load(@book, division) / division.share))
-    rows.push(row)
-
-    for title in division.titles {
-      row = ["  {title.name}", "{title.share}"]
-      row.append(@usage_cells([title]))
-      row.push(score(ranking.title_load(@book, title) / title.share))
-      if ranked.find_where(one => one.title.name == title.name) is some(index) {
-        row.push("{index + 1}")
-      } else if @awake.any(ticket => ticket.title == title.name) {
-        row.push("held")
-      }
-
-      rows.push(row)
-    }
-  }
-
+// The lines above the table.
+fn Survey.settings(self) -> Text {
   var text = "slots: {@slots_text()}\n"
   text.add("half-life: {time.format_duration(@book.agreement.half_life)}\n")
   for division in @book.agreement.divisions {
@@ -80,18 +46,56 @@ pub fn Survey.status(self) -> Text {
     }
   }
 
-  text.add("\n")
-  text.add(unicode.format_table(rows, [
-    :left,
-    :right,
-    :right,
-    :right,
-    :right,
-    :right,
-    :right,
-    :right,
-  ]))
+  text
+}
 
+fn limits_line(owner: Str, keep: shares.Limit?, at_most: shares.Limit?) -> Text {
+  var parts = List<Text>()
+  if keep is some(count) { parts.push("keep {count}") }
+  if at_most is some(count) { parts.push("at-most {count}") }
+  if parts.is_empty() { "" } else { "{owner}: {parts.join(", ")}\n" }
+}
+
+fn Survey.usage_table(self) -> Text {
+  all = ranking.standings(@book, @held_count)
+  ranked = ranking.rank(all, @awake)
+  title_scores = Map.of(all, one => (one.title.name, one.title.score))
+  division_scores = Map.of(all, one => (one.division.name, one.division.score))
+  var rows: List<List<Text>> = [
+    ["NAME", "SHARE", "RUNNING", "WAITING", "TOTAL", "RECENT", "SCORE", "TURN"],
+  ]
+
+  for division in @book.agreement.divisions {
+    // A division that has no titles has no standing, and no load.
+    division_score = division_scores.get(division.name) else 0
+    rows.push(@row(division.name, division.share, division.titles, division_score))
+    for title in division.titles {
+      var row = @row("  {title.name}", title.share, [title], title_scores[title.name])
+      if @turn_cell(ranked, title.name) is some(turn) { row.push(turn) }
+      rows.push(row)
+    }
+  }
+
+  unicode.format_table(rows, [:left, :right, :right, :right, :right, :right, :right, :right])
+}
+
+// The columns up to SCORE, for a title or for a division of these titles.
+fn Survey.row(self, name: Str, share: Int, titles: [shares.Title], own_score: Int) -> List<Text> {
+  running = titles.sum(title => slots_held_by(@book.runs, title.name))
+  waiting = @awake.count(ticket => titles.any(title => title.name == ticket.title))
+  total = titles.sum(title => @book.account(title.name).total)
+  recent = titles.sum(title => @book.account(title.name).recent)
+  [name, "{share}", "{running}", "{waiting}", seconds(total), seconds(recent), score(own_score)]
+}
+
+// Returns none if the title isn't waiting.
+fn Survey.turn_cell(self, ranked: [Standing], title: Str) -> Text? {
+  if ranked.find_where(one => one.title.name == title) is some(index) { return "{index + 1}" }
+  if @awake.any(ticket => ticket.title == title) { "held" } else { none }
+}
+
+// The lines below the table.
+fn Survey.notes(self) -> Text {
   var notes = ""
   for run in @book.runs.sorted_by(run => run.slot) {
     notes.add("slot {run.slot}: {label(run.ticket)}, {@charge_text(run)}\n")
@@ -103,7 +107,7 @@ pub fn Survey.status(self) -> Text {
 
   for ticket in @silent { notes.add("suspended: {label(ticket)}\n") }
   for ticket in @no_room { notes.add("no room: {label(ticket)}\n") }
-  if notes.is_empty() { text } else { "{text}\n{notes}" }
+  notes
 }
 
 // Explains where the export with this pid stands. Several containers may each have that pid, and

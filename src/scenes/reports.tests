@@ -4,7 +4,10 @@ import io
 import sim
 import server/scenarios { CommandResult, run_command, start_command, wait, write_file }
 import ../export { Caller }
-import ../main { NoDescriptors, agree_on_text, ask_why, expect_success, submit, with_slots }
+import ../main {
+  NoDescriptors, agree_on_text, ask_why, expect_success, submit, with_shares, with_slots,
+}
+import ./samples { Shares }
 
 with scenarios
 with Caller = NoDescriptors {}
@@ -73,6 +76,20 @@ test "status lists the limits in the order of the shares" {
       """
 
     expect run_command("run f daily -- export") == CommandResult {} and Exec.calls.size == 1
+  })
+}
+
+test "status lists a division that has no titles, with a score of 0" {
+  with_shares(Shares {}.division("empty", 2).division("news", 4).titles(["daily"], 2), 2s, () => {
+    expect run_command("run f daily export") == CommandResult {}
+    _running = submit("daily")
+    expect run_command("status f").stdout.contains("""
+      NAME     SHARE  RUNNING  WAITING  TOTAL  RECENT    SCORE  TURN
+      empty        2        0        0   0.0s    0.0s   0.000s
+      news         4        1        0   2.0s    2.0s  15.504s
+        daily      2        1        0   2.0s    2.0s  31.009s
+
+      """)
   })
 }
 
