@@ -89,8 +89,9 @@ fn SharedFolder.make_slots(self, agreement: Agreement) {
   @top.sync("slots")
 }
 
-// With no ledger, only the slots' files show what's running, or how many slots there were. An
-// earlier version's export holds just the flock.
+// With no ledger, only the slots' files show what's running, or how many slots there were. Either
+// of a slot's locks is enough: an export whose `turns` was killed has only the handle that it was
+// lent, and may have released the other.
 fn SharedFolder.check_nothing_is_running(self) {
   claim if succeeds { were_all_found_free() }
 

@@ -146,13 +146,14 @@ test "an export can't free its slot by unlocking the handle that it's lent" with
   })
 }
 
-test "a slot that an earlier version holds, by its flock alone, isn't taken" with scenarios {
+// That's all that is left if an export releases its byte lock, and its `turns` is then killed.
+test "a slot that's held by its flock alone isn't taken" with scenarios {
   with_folder(shared => {
-    earlier = shared.top.open(slot_file(1))
-    earlier.lock()
+    lent = shared.top.open(slot_file(1))
+    lent.lock()
     place = arrive(shared, "a")
     expect try_to_start(shared, place) is none
-    earlier.unlock()
+    lent.unlock()
     expect try_to_start(shared, place) is not none
   })
 }

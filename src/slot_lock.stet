@@ -12,8 +12,8 @@ pub type SlotLock { kept: io.File, pub readonly lent: io.File }
 pub fn acquire(folder: io.Folder, name: Str, wait: Duration) -> SlotLock? {
   lock = SlotLock { kept: folder.open(name), lent: folder.open(name) }
 
-  // The byte's locks are shared, so it takes this to keep out a second owner. It's also all that
-  // earlier versions of turns take or look for.
+  // The byte's locks are shared, so it takes this to keep out a second owner. It also keeps the
+  // slot for a dying export whose `turns` was killed, if that export has released its byte lock.
   lock.lent.lock(wait) catch io.Error { reason: :busy, .. } { return none }
   byte_lock.set(lock.kept, :shared)
   byte_lock.set(lock.lent, :shared)
